@@ -1,0 +1,16 @@
+# Notes
+
+## Open questions
+SPEC.md is a short brief, so these were decided here.
+- **What is an operation?** One addition, subtraction, multiplication or division of two numbers. A transpose is free.
+- **What if something that's inverted is singular?** The package sees no numbers, so it can't tell. The formula then has no value, and nothing is promised of the plan, which may have one: `inv(A) * A` becomes the identity.
+- **Is a 1×1 matrix a scalar?** Yes in a product or a solve, so `(x' * y) * A` is accepted. Not in a sum, so `A + 1` is a mismatch.
+- **Should products be multiplied out over sums, or repeated parts be shared?** The brief lists neither, so neither is done.
+
+## Rules that must always hold
+1. The plan's result has the same shape as my formula's.
+2. Whenever my formula has a value, the plan has the same one in exact arithmetic. So it never swaps factors without a law, and never inverts something that might be singular when my formula doesn't.
+3. The plan never counts more operations than my formula.
+4. No other grouping of a chain of products is cheaper than the plan's.
+5. A property that's reported for a result is true of it.
+6. A formula is refused for its shapes only if they don't fit, and then I'm told the two operands that disagree.
