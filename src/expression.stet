@@ -1,0 +1,76 @@
+// The tree of a formula, and how it's printed.
+
+// An operation on matrices of this size counts about 2^97, which leaves room to add up in an i128.
+pub const max_dimension = 1 << 32
+
+pub type Dimension = Int where 1 <= it <= max_dimension
+
+// A number is kept as it's written, such as "-0.5", so that nothing is ever rounded.
+pub type Numeral = Text where is_numeral(it)
+
+pub type Expression =
+  | operand(Text)
+  | number(Numeral)
+  | identity(Dimension)
+  | transpose(Expression)
+  | inverse(Expression)
+  | binary(Operator, Expression, Expression)
+
+// `A \ B` solves for inv(A) * B, and `A / B` solves for A * inv(B).
+pub table Operator | symbol: Str | is_sum: Bool {
+  add              | "+"         | true
+  subtract         | "-"         | true
+  multiply         | "*"         | false
+  solve_left       | `\`         | false
+  solve_right      | "/"         | false
+}
+
+pub fn is_numeral(text: Str) -> Bool {
+  (whole, fraction) = text.trim_prefix("-").cut('.')
+  is_digits(whole) and is_digits(fraction else "0")
+}
+
+fn is_digits(text: Str) -> Bool {
+  not text.is_empty() and text.bytes.all(byte => byte.is_digit())
+}
+
+// A product inside another is always in parentheses, since the grouping is the point of a plan.
+pub Expression is Shown {
+  fn text(self) -> Text {
+    var out = ""
+    write(edit out, self)
+    out
+  }
+}
+
+fn write(edit out: Text, expression: Expression) {
+  match expression {
+    :operand(name) => out.add(name)
+    :number(numeral) => out.add(numeral)
+    :identity(size) => out.add("I({size})")
+    :transpose(inner) => {
+      is_negative = inner is :number(numeral) and numeral.starts_with("-")
+      write_part(edit out, inner, is_negative or inner is :binary(_, _, _))
+      out.add("'")
+    }
+    :inverse(inner) => {
+      out.add("inv")
+      write_part(edit out, inner, true)
+    }
+    :binary(operator, left, right) => {
+      write_part(edit out, left, not operator.is_sum and left is :binary(_, _, _))
+      out.add(" {operator.symbol} ")
+      write_part(
+        edit out,
+        right,
+        right is :binary(inner, _, _) and (inner.is_sum or not operator.is_sum),
+      )
+    }
+  }
+}
+
+fn write_part(edit out: Text, part: Expression, needs_parentheses: Bool) {
+  if needs_parentheses { out.add("(") }
+  write(edit out, part)
+  if needs_parentheses { out.add(")") }
+}
