@@ -1,0 +1,35 @@
+// The matrices that a formula may name.
+import ./expression { Dimension }
+import ./facts { Facts, Property, Shape }
+import ./parser { is_name }
+import ./problem { Problem }
+
+// A vector has one column, and a scalar is 1×1. The properties are taken on trust.
+pub data Operand { name: Text, rows: Int, columns: Int, properties: List<Property> = [] }
+
+pub fn Operand.new(name: Str, rows: Int, columns: Int, properties: [Property] = []) -> Operand {
+  Operand { name, rows, columns, properties }
+}
+
+pub type Declared = Map<Text, Facts>
+
+pub fn declare(operands: [Operand]) -> Declared fails Problem {
+  var declared = Map<Text, Facts>()
+  for operand in operands {
+    if declared.has(operand.name) { fail :duplicate_operand(operand.name) }
+    declared[operand.name] = facts_of(operand)
+  }
+
+  declared
+}
+
+fn facts_of(operand: Operand) -> Facts fails Problem {
+  if not is_name(operand.name) { fail :invalid_name(operand.name) }
+  rows = Dimension.of(operand.rows) else fail :invalid_dimensions(operand.name)
+  columns = Dimension.of(operand.columns) else fail :invalid_dimensions(operand.name)
+  if rows != columns and operand.properties.first() is some(property) {
+    fail :needs_square(operand.name, property)
+  }
+
+  Facts.of(Shape { rows, columns }, operand.properties)
+}
