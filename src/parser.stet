@@ -35,6 +35,7 @@ fn parse_product(edit input: Scanner) -> Expression {
   product
 }
 
+// allow(deep-input): a printed plan nests once for each factor, and has to be read back.
 fn parse_factor(edit input: Scanner) -> Expression {
   max_depth 2000
 

@@ -45,7 +45,10 @@ test "a mistake is reported with its place" {
   expect parse(text) fails scan.ParseError { .. }
 }
 
-test "deep nesting is refused" { expect parse("(".repeat(100_000)) fails TooDeep {} }
+test "nesting is refused only past the limit" {
+  expect parse("(".repeat(1999) + "A" + ")".repeat(1999)) == :operand("A")
+  expect parse("(".repeat(100_000)) fails TooDeep {}
+}
 
 // Generated names are seldom valid, so they're replaced.
 fn with_valid_names(formula: Expression) -> Expression {

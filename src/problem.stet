@@ -1,6 +1,6 @@
 // The reasons for which a formula or its operands are refused.
 import scan
-import ./expression { Expression, max_dimension }
+import ./expression { Dimension, Expression, max_dimension }
 import ./facts { Property }
 
 pub type Problem =
@@ -18,7 +18,7 @@ pub data Mismatch { left: Extent, right: Extent, within: Expression }
 
 // The number of rows or columns that an operand was declared with. A number or an identity in the
 // formula is named as it's printed.
-pub data Extent { operand: Text, axis: Axis, size: Int }
+pub data Extent { operand: Text, axis: Axis, size: Dimension }
 
 pub type Axis = rows | columns
 

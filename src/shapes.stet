@@ -1,0 +1,134 @@
+// Checks that the shapes in a formula fit, and finds the two operands to blame if they don't.
+import ./expression { Dimension, Expression, Operator }
+import ./facts { Shape }
+import ./operands { Declared }
+import ./problem { Extent, Mismatch, Problem }
+
+// A shape that remembers which operand each of its sizes came from.
+data Outline { rows: Extent, columns: Extent }
+
+fn Outline.of(operand: Str, rows: Dimension, columns: Dimension) -> Outline {
+  Outline {
+    rows: Extent { operand, axis: :rows, size: rows },
+    columns: Extent { operand, axis: :columns, size: columns },
+  }
+}
+
+fn Outline.shape(self) -> Shape { Shape { rows: @rows.size, columns: @columns.size } }
+
+fn Outline.flipped(self) -> Outline { Outline { rows: @columns, columns: @rows } }
+
+pub fn check(formula: Expression, declared: Declared) -> Shape fails Problem {
+  claim if succeeds { shape_of(formula, declared) == result }
+  claim if shape_of(formula, declared) is not none { succeeds or fails :too_deep }
+  claim if fails :mismatch(found) { is_real(found, formula, declared) }
+
+  (outline(formula, declared) catch TooDeep(_) { fail :too_deep }).shape()
+}
+
+fn outline(formula: Expression, declared: Declared) -> Outline fails Problem | TooDeep {
+  // The later passes recurse as deeply as this one, so this keeps them all within the stack.
+  max_depth 2000
+
+  claim if succeeds { shape_of(formula, declared) == result.shape() }
+  claim if succeeds {
+    occurs(result.rows, formula, declared) and occurs(result.columns, formula, declared)
+  }
+
+  claim if fails Problem(_) { shape_of(formula, declared) is none }
+  claim if fails Problem(:mismatch(found)) { is_real(found, formula, declared) }
+
+  match formula {
+    :operand(name) => {
+      facts = declared.get(name) else fail Problem.unknown_operand(name)
+      Outline.of(name, facts.shape.rows, facts.shape.columns)
+    }
+    :number(numeral) => Outline.of(numeral, 1, 1)
+    :identity(size) => Outline.of("I({size})", size, size)
+    :transpose(inner) => outline(inner, declared).flipped()
+    :inverse(inner) => inverted(outline(inner, declared), formula)
+    :binary(operator, left, right) =>
+      combined(operator, outline(left, declared), outline(right, declared), formula)
+  }
+}
+
+fn combined(operator: Operator, left: Outline, right: Outline, within: Expression) -> Outline {
+  match operator {
+    :add | :subtract => {
+      expect_equal(left.rows, right.rows, within)
+      expect_equal(left.columns, right.columns, within)
+      left
+    }
+    :multiply if left.shape().is_scalar() => right
+    :multiply if right.shape().is_scalar() => left
+    :multiply => joined(left, right, within)
+    :solve_left if left.shape().is_scalar() => right
+    :solve_left => joined(inverted(left, within), right, within)
+    :solve_right if right.shape().is_scalar() => left
+    :solve_right => joined(left, inverted(right, within), within)
+  }
+}
+
+fn joined(left: Outline, right: Outline, within: Expression) -> Outline {
+  expect_equal(left.columns, right.rows, within)
+  Outline { rows: left.rows, columns: right.columns }
+}
+
+fn inverted(matrix: Outline, within: Expression) -> Outline {
+  expect_equal(matrix.rows, matrix.columns, within)
+  matrix.flipped()
+}
+
+fn expect_equal(left: Extent, right: Extent, within: Expression) fails Problem {
+  if left.size != right.size { fail :mismatch(Mismatch { left, right, within }) }
+}
+
+// The textbook's rules for shapes. It's none if they don't fit or an operand isn't declared.
+pub spec fn shape_of(formula: Expression, declared: Declared) -> Shape? {
+  match formula {
+    :operand(name) => declared.get(name)?.shape
+    :number(_) => Shape { rows: 1, columns: 1 }
+    :identity(size) => Shape { rows: size, columns: size }
+    :transpose(inner) => {
+      a = try shape_of(inner, declared)
+      Shape { rows: a.columns, columns: a.rows }
+    }
+    :inverse(inner) => {
+      a = try shape_of(inner, declared)
+      if a.rows == a.columns { a } else { none }
+    }
+    :binary(operator, left, right) => {
+      a = try shape_of(left, declared)
+      b = try shape_of(right, declared)
+      scalar = Shape { rows: 1, columns: 1 }
+      match operator {
+        :add | :subtract if a == b => a
+        :multiply if a.columns == b.rows => Shape { rows: a.rows, columns: b.columns }
+        :multiply | :solve_left if a == scalar => b
+        :multiply | :solve_right if b == scalar => a
+        :solve_left if a.rows == a.columns and a.rows == b.rows => b
+        :solve_right if b.rows == b.columns and b.columns == a.columns => a
+        else => none
+      }
+    }
+  }
+}
+
+pub spec fn is_real(found: Mismatch, formula: Expression, declared: Declared) -> Bool {
+  found.left.size != found.right.size
+    and occurs(found.left, formula, declared)
+    and occurs(found.right, formula, declared)
+}
+
+// Whether the formula has an operand with this name and this many rows or columns.
+spec fn occurs(extent: Extent, formula: Expression, declared: Declared) -> Bool {
+  match formula {
+    :operand(name) => name == extent.operand
+      and declared.get(name) is some(facts)
+      and extent.size == if extent.axis == :rows { facts.shape.rows } else { facts.shape.columns }
+    :number(numeral) => numeral == extent.operand and extent.size == 1
+    :identity(size) => extent.size == size
+    :transpose(inner) | :inverse(inner) => occurs(extent, inner, declared)
+    :binary(_, left, right) => occurs(extent, left, declared) or occurs(extent, right, declared)
+  }
+}
