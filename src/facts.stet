@@ -92,3 +92,11 @@ pub fn Facts.has(self, property: Property) -> Bool {
 }
 
 pub fn Facts.properties(self) -> List<Property> { Property.all.filter(property => @has(property)) }
+
+pub fn Facts.transposed(self) -> Facts {
+  shape = Shape { rows: @shape.columns, columns: @shape.rows }
+  Facts { ..self, shape, is_lower: @is_upper, is_upper: @is_lower }
+}
+
+// A semidefinite matrix that has an inverse is definite.
+pub fn Facts.inverted(self) -> Facts { Facts { ..self, is_definite: @is_semidefinite } }

@@ -1,0 +1,70 @@
+import ./exact { evaluate }
+import ./operands { Operand, declare }
+import ./parser { parse }
+import ./samples { Sample, sample }
+
+fn analyzed(text: Str) -> Analysis {
+  declared = declare([
+    Operand("A", 4, 4),
+    Operand("X", 9, 4),
+    Operand("Y", 9, 4),
+    Operand("D", 4, 4, [:diagonal]),
+    Operand("E", 4, 4, [:diagonal]),
+    Operand("L", 4, 4, [:lower_triangular]),
+    Operand("S", 4, 4, [:symmetric]),
+    Operand("P", 4, 4, [:positive_definite]),
+    Operand("Q", 4, 4, [:orthogonal]),
+  ])
+
+  analyze(parse(text), declared).0
+}
+
+fn inferred(text: Str) -> Text { analyzed(text).properties.map(p => copy p.name).join(" ") }
+
+test "a formula is followed as it's written" {
+  analysis = analyzed("(inv(X' * X) * Y')'")
+  expect analysis.steps.map(step => "{step}") == ["$1 = X' * X", "$2 = inv($1)", "$3 = $2 * Y'"]
+  expect analysis.steps.map(step => step.cost) == [10 * 17, 64, 36 * 7]
+  expect "{analysis.answer} {analysis.shape} {analysis.cost}" == "$3' 9×4 486"
+}
+
+test "zeros are followed through each operation" {
+  expect inferred("inv(L) * D * (L - E)") == "lower_triangular"
+  expect inferred("2 * L' / D") == "upper_triangular"
+  expect inferred("D * inv(E) - D") == "diagonal lower_triangular upper_triangular symmetric"
+  expect inferred(each("L + L' * 2", "L' * inv(L)", "D * A")) == ""
+}
+
+test "symmetry is found however a product is grouped" {
+  expect inferred(each("(X * S) * X'", "X * (S * X')", "X * D * E * X'", "-X' * X")) == "symmetric"
+  expect inferred(each("A + A'", "X' * Y + Y' * X", "P - P", "(A + L) * S * (A' + L')"))
+    == "symmetric"
+  expect inferred(each("S * P", "X' * Y", "A - A'", "X * A * X'", "A * S * A")) == ""
+}
+
+test "definiteness and orthogonality" {
+  expect inferred(each("X' * X", "A * P * A'", "S * S", "0 * P"))
+    == "symmetric positive_semidefinite"
+  expect inferred(each("inv(X' * X)", "X' * X + 0.1 * I(4)", "Q' * P * Q", "inv(L * L')"))
+    == "symmetric positive_semidefinite positive_definite"
+  expect inferred("-Q * Q") == "orthogonal"
+  expect inferred(each("2 * Q", "Q + Q")) == ""
+}
+
+test "the steps give the formula's value, and all that's said of each is true" (seed: Int) {
+  for offset in 0..10 {
+    Sample { formula, operands, values } = sample(seed *% 10 +% offset)
+    value = evaluate(formula, values) catch _ { continue }
+    analysis = analyze(formula, declare(operands)).0
+    var known = copy values
+    for step in analysis.steps {
+      found = evaluate(step.operation, known)
+      expect (step.shape.rows % 10, step.shape.columns % 10) == (found.rows, found.columns)
+      expect step.properties.filter(property => not found.has(property)).is_empty()
+      known[step.name] = found
+    }
+
+    expect evaluate(analysis.answer, known) == value
+    expect analysis.properties.all(property => value.has(property))
+  }
+}

@@ -1,0 +1,175 @@
+// A formula as a flat product of factors, with each transpose and inverse moved as far in as it
+// can go. A chain has no grouping, so what's inferred from it holds however it's grouped.
+//
+// Only these laws change the order of factors: (A * B)' = B' * A', and for square A and B,
+// inv(A * B) = inv(B) * inv(A).
+import ./expression { Dimension, Numeral, Operator }
+import ./facts { Facts, Shape }
+import ./inference
+
+// Leaving out the scalars, each factor has as many columns as the next has rows. If there's nothing
+// but scalars, they multiply the identity of this shape.
+pub data Chain { shape: Shape, factors: List<Factor> }
+
+pub data Factor {
+  base: Base,
+  facts: Facts,
+  is_inverted: Bool = false,
+  // The formula has no value unless this factor has an inverse, so a plan may invert it.
+  is_invertible: Bool = false,
+}
+
+pub type Base =
+  | operand(Use)
+  | number(Numeral)
+  | sum(Operator, Chain, Chain)
+  // A product that has to stay whole, since it has factors that aren't square. It's either
+  // inverted, as X' * X may be, or used as a scalar, as x' * y may be.
+  | product(Chain)
+
+pub data Use { name: Text, is_transposed: Bool }
+
+pub fn Chain.identity(size: Dimension) -> Chain {
+  Chain { shape: Shape { rows: size, columns: size }, factors: [] }
+}
+
+pub fn Chain.operand(name: Str, facts: Facts) -> Chain {
+  if facts.is_identity() { return Chain.identity(facts.shape.rows) }
+  Chain.of(Factor { base: :operand(Use { name, is_transposed: false }), facts })
+}
+
+pub fn Chain.number(numeral: Numeral) -> Chain {
+  facts = inference.of_number(numeral)
+  if facts.is_identity() { return Chain.identity(1) }
+  Chain.of(Factor { base: :number(numeral), facts })
+}
+
+fn Chain.of(take factor: Factor) -> Chain { Chain { shape: factor.facts.shape, factors: [factor] } }
+
+pub fn Chain.facts(self) -> Facts { inference.of_product(@factors, @shape) }
+
+// The shapes have to fit.
+pub fn Chain.combined(operator: Operator, take left: Chain, take right: Chain) -> Chain {
+  match operator {
+    :add | :subtract => {
+      facts = inference.of_sum(operator, left, right)
+      Chain.of(Factor { base: :sum(operator, left, right), facts })
+    }
+    :multiply => left.times(right)
+    :solve_left => left.inverted().times(right)
+    :solve_right => left.times(right.inverted())
+  }
+}
+
+fn Chain.times(take self, take other: Chain) -> Chain {
+  if @shape.columns == other.shape.rows {
+    shape = Shape { rows: @shape.rows, columns: other.shape.columns }
+    Chain { shape, factors: @factors + other.factors }
+  } else if @shape.is_scalar() {
+    Chain { shape: other.shape, factors: @into_scalars() + other.factors }
+  } else {
+    Chain { shape: @shape, factors: @factors + other.into_scalars() }
+  }
+}
+
+// Turns a 1×1 chain into factors that can stand next to a matrix of any shape.
+fn Chain.into_scalars(take self) -> List<Factor> {
+  require @shape.is_scalar()
+
+  if @factors.all(factor => factor.is_scalar()) { @factors } else { [@into_factor()] }
+}
+
+fn Chain.into_factor(take self) -> Factor {
+  facts = @facts()
+  Factor { base: :product(self), facts }
+}
+
+pub fn Chain.transposed(take self) -> Chain {
+  shape = Shape { rows: @shape.columns, columns: @shape.rows }
+  var factors = List<Factor>()
+  for factor in take @factors { factors.push(factor.transposed()) }
+  factors.reverse()
+  Chain { shape, factors }
+}
+
+pub fn Chain.inverted(take self) -> Chain {
+  require @shape.is_square()
+
+  if not @factors.all(factor => factor.facts.shape.is_square()) { return @into_factor().inverted() }
+
+  var inverse = Chain.identity(@shape.rows), factors = take @factors
+  while factors.pop() is some(factor) { inverse = inverse.times(factor.inverted()) }
+  inverse
+}
+
+pub fn Factor.is_scalar(self) -> Bool { @facts.shape.is_scalar() }
+
+pub fn Factor.transposed(take self) -> Factor {
+  if @facts.is_symmetric { return self }
+
+  Factor { base, facts, is_inverted, is_invertible } = take self
+  flipped: Base = match take base {
+    :operand(used) => :operand(Use { ..used, is_transposed: not used.is_transposed })
+    :number(numeral) => :number(numeral)
+    :sum(operator, left, right) => :sum(operator, left.transposed(), right.transposed())
+    :product(inner) => :product(inner.transposed())
+  }
+
+  Factor { base: flipped, facts: facts.transposed(), is_inverted, is_invertible }
+}
+
+fn Factor.inverted(take self) -> Chain {
+  if @facts.is_orthogonal {
+    return Chain.of(Factor { ..@transposed(), is_invertible: true })
+  }
+
+  Factor { base, facts, is_inverted, .. } = take self
+  match take base {
+    :product(inner) if is_inverted => inner
+    other => Chain.of(Factor {
+      base: other,
+      facts: facts.inverted(),
+      is_inverted: not is_inverted,
+      is_invertible: true,
+    })
+  }
+}
+
+// How two values are compared: as they stand, or one with the other's transpose.
+pub type Comparison = same | mirrored
+
+// True means that they're equal for all values of the operands. False only means that they aren't
+// written alike.
+pub fn Chain.matches(self, other: Chain, comparison: Comparison) -> Bool {
+  rows = if comparison == :same { other.shape.rows } else { other.shape.columns }
+  @shape.rows == rows and factors_match(@factors, other.factors, comparison)
+}
+
+pub fn factors_match(a: [Factor], b: [Factor], comparison: Comparison) -> Bool {
+  if a.size != b.size { return false }
+  for at, factor in a {
+    partner = b[if comparison == :same { at } else { b.size - 1 - at }]
+    if not factor.matches(partner, comparison) { return false }
+  }
+
+  true
+}
+
+pub fn Factor.matches(self, other: Factor, comparison: Comparison) -> Bool {
+  @is_inverted == other.is_inverted and @base_matches(other, comparison)
+}
+
+pub fn Factor.base_matches(self, other: Factor, asked: Comparison) -> Bool {
+  comparison = if @facts.is_symmetric { Comparison.same } else { asked }
+  match @base {
+    :operand(a) => other.base is :operand(b)
+      and a.name == b.name
+      and (a.is_transposed == b.is_transposed) == (comparison == :same)
+    :number(a) => other.base is :number(b) and a == b
+    :sum(operator, left, right) => other.base is :sum(other_operator, other_left, other_right)
+      and operator == other_operator
+      and left.matches(other_left, comparison)
+      and right.matches(other_right, comparison)
+    :product(a) => other.base is :product(b) and a.matches(b, comparison)
+  }
+}

@@ -1,0 +1,72 @@
+// Infers the properties of a result from those of its parts.
+import ./chain { Chain, Factor }
+import ./expression { Numeral, Operator }
+import ./facts { Facts, Shape }
+
+pub fn of_number(numeral: Numeral) -> Facts {
+  is_zero = not numeral.bytes.any(byte => byte is '1'..='9')
+  is_negative = numeral.starts_with("-") and not is_zero
+  Facts {
+    shape: Shape { rows: 1, columns: 1 },
+    is_semidefinite: not is_negative,
+    is_definite: not is_negative and not is_zero,
+    is_orthogonal: numeral == "1" or numeral == "-1",
+  }.completed()
+}
+
+pub fn of_sum(operator: Operator, left: Chain, right: Chain) -> Facts {
+  (a, b) = (left.facts(), right.facts())
+  is_semidefinite = operator == :add and a.is_semidefinite and b.is_semidefinite
+  Facts {
+    shape: a.shape,
+    is_lower: a.is_lower and b.is_lower,
+    is_upper: a.is_upper and b.is_upper,
+    is_symmetric: (a.is_symmetric and b.is_symmetric)
+      or (operator == :add and left.matches(right, :mirrored)),
+    is_semidefinite,
+    is_definite: is_semidefinite and (a.is_definite or b.is_definite),
+  }.completed()
+}
+
+// Reads the product as X' * M * X, which is symmetric or semidefinite if M is.
+pub fn of_product(factors: [Factor], shape: Shape) -> Facts {
+  middle = middle_of(factors)
+  is_symmetric = middle.all(factor => factor.facts.is_diagonal())
+    or (middle is [only] and only.facts.is_symmetric)
+  is_semidefinite = is_symmetric
+    and middle.all(factor => factor.facts.is_semidefinite)
+    and factors.all(factor => factor.facts.is_semidefinite or not factor.is_scalar())
+
+  Facts {
+    shape,
+    is_lower: factors.all(factor => factor.facts.is_lower),
+    is_upper: factors.all(factor => factor.facts.is_upper),
+    is_symmetric,
+    is_semidefinite,
+    is_definite: is_semidefinite and factors.all(has_inverse),
+    is_orthogonal: factors.all(factor => factor.facts.is_orthogonal),
+  }.completed()
+}
+
+// What's left when scalars, and factors that mirror each other, are taken off the two ends.
+fn middle_of(factors: [Factor]) -> [Factor] {
+  var start = 0, end = factors.size
+  while start < end {
+    if factors[start].is_scalar() {
+      start += 1
+    } else if factors[end - 1].is_scalar() {
+      end -= 1
+    } else if end - start >= 2 and factors[start].matches(factors[end - 1], :mirrored) {
+      start += 1
+      end -= 1
+    } else {
+      break
+    }
+  }
+
+  factors[start..end]
+}
+
+fn has_inverse(factor: Factor) -> Bool {
+  factor.is_invertible or factor.facts.is_definite or factor.facts.is_orthogonal
+}
