@@ -35,7 +35,7 @@ pub Problem is Shown {
   fn text(self) -> Text {
     match self {
       :syntax(error) => "{error}"
-      :too_deep => "the formula's operations are nested more than 2,000 deep"
+      :too_deep => "the formula or its plan is nested more than 2,000 deep"
       :invalid_name(name) => "\"{name}\" isn't a name that a formula could use"
       :duplicate_operand(name) => "{name} is declared twice"
       :invalid_dimensions(name) => "the dimensions of {name} must be from 1 to {max_dimension}"

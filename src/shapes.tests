@@ -51,5 +51,5 @@ expect checked("A * Z") == "Z isn't declared"
 test "the depth of a formula is limited" {
   expect checked("S" + " + S".repeat(1999)) == "3×3"
   expect checked("S" + " + S".repeat(2000))
-    == "the formula's operations are nested more than 2,000 deep"
+    == "the formula or its plan is nested more than 2,000 deep"
 }

@@ -1,0 +1,94 @@
+import ./src/exact { evaluate }
+import ./src/samples { Sample, sample }
+
+const operands: List<Operand> = [
+  Operand("A", 100, 100),
+  Operand("B", 100, 100),
+  Operand("C", 100, 100),
+  Operand("D", 100, 100, [:diagonal]),
+  Operand("I", 100, 100, [:identity]),
+  Operand("L", 100, 100, [:lower_triangular]),
+  Operand("Q", 100, 100, [:orthogonal]),
+  Operand("S", 100, 100, [:symmetric]),
+  Operand("X", 1000, 100),
+  Operand("y", 1000, 1),
+  Operand("u", 100, 1),
+  Operand("v", 100, 1),
+  Operand("s", 1, 1),
+]
+
+fn planned(formula: Str) -> Text { "{plan(formula, operands).after.expression}" }
+
+test "the chain in Introduction to Algorithms gets the book's grouping" {
+  sizes = [30, 35, 15, 5, 10, 20, 25]
+  matrices = List.filled_by(6, i => Operand("A{i + 1}", sizes[i], sizes[i + 1]))
+  after = plan("A1 * A2 * A3 * A4 * A5 * A6", matrices).after
+  expect "{after.expression}" == "(A1 * (A2 * A3)) * ((A4 * A5) * A6)"
+
+  // The book's 15,125 multiplications, and one addition fewer for each entry that's worked out.
+  expect after.cost == 2 * 15_125 - (35 * 5 + 30 * 5 + 5 * 20 + 5 * 25 + 30 * 25)
+}
+
+test "products are regrouped, and keep their order" {
+  expect planned("A * B * C * v") == "A * (B * (C * v))"
+  expect planned("u * v' * A") == "u * (v' * A)"
+  expect planned("A * (B * C)") == "(A * B) * C"
+  expect planned("X * D * A") == "X * (D * A)"
+  expect planned("s * A * v") == "s * (A * v)"
+  expect planned("(A * B * v + u) * (u' * A * v)") == "(A * (B * v) + u) * ((u' * A) * v)"
+}
+
+test "transposes move onto the operands" {
+  expect planned("(A * B)' * v") == "B' * (A' * v)"
+  expect planned("(A' + B * S)'") == "A + S * B'"
+  expect planned("A'' * S' * D'") == "(A * S) * D"
+}
+
+test "inverses become solves" {
+  expect planned("inv(A) * v") == `A \ v`
+  expect planned("X * inv(A)") == "X / A"
+  expect planned("inv(A)' * v") == `A' \ v`
+  expect planned("inv(X' * X) * X' * y") == `(X' * X) \ (X' * y)`
+  expect planned("inv(L * L') * v") == `L' \ (L \ v)`
+  expect planned("inv(Q) * v") == "Q' * v"
+}
+
+test "an inverse stays where it's the cheapest way" {
+  expect planned("inv(A)") == "inv(A)"
+  expect planned("inv(A) * inv(B)") == "inv(B * A)"
+  expect planned("inv(A) * D") == "inv(A) * D"
+  expect planned("inv(A) * s") == "inv(A) * s"
+}
+
+test "identities drop out of products" {
+  expect planned("I * A * I(100) * 1") == "A"
+  expect planned(`A \ I`) == "inv(A)"
+  expect planned("inv(I)' * I") == "I(100)"
+  expect planned("A + I * s * I") == "A + s * I(100)"
+}
+
+test "a refusal reaches the caller, with both operands of a mismatch" {
+  expect plan("A * B * X", operands) fails :mismatch(Mismatch {
+    left: Extent { operand: "B", axis: :columns, size: 100 },
+    right: Extent { operand: "X", axis: :rows, size: 1000 },
+    ..,
+  })
+
+  expect plan("A *", operands) fails :syntax(_)
+  expect plan("Z", operands) fails :unknown_operand("Z")
+  expect plan("(".repeat(3000), operands) fails :too_deep
+}
+
+test "a plan has the formula's exact value, and the search never makes it dearer" (seed: Int) {
+  for offset in 0..20 {
+    Sample { formula, operands: used, values } = sample(seed *% 20 +% offset)
+    Plan { before, after } = plan_expression(formula, used)
+    chain = analysis.analyze(formula, declarations.declare(used)).1
+    expect "{after.expression}" == "{grouping.cheapest(chain)}"
+    expect after.cost == analyze(after.expression, used).cost <= before.cost
+
+    value = evaluate(formula, values) catch _ { continue }
+    expect evaluate(after.expression, values) == value
+    expect after.properties.all(property => value.has(property))
+  }
+}
