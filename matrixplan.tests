@@ -67,6 +67,25 @@ test "identities drop out of products" {
   expect planned("A + I * s * I") == "A + s * I(100)"
 }
 
+test "a factor cancels with its inverse" {
+  expect planned("A * B * inv(A * B) * v") == "v"
+  expect planned("inv(A') * A' * S' / S") == "I(100)"
+  expect planned("Q' * Q * Q * Q' * v") == "v"
+  expect planned("inv(A + B)' * (A' + B') * v") == "v"
+  expect planned("inv(X' * X) * X' * X * v") == "v"
+  expect planned("X' * X / (X' * X)") == "I(100)"
+  expect planned("inv(s * A) * A * B * s") == "B"
+  expect planned("(u' * v) * A / (u' * v)") == "A"
+  expect planned("--A") == "A"
+}
+
+test "nothing cancels without a law" {
+  expect planned("A * B * inv(A)") == "(A * B) / A"
+  expect planned("A' * inv(A)") == "A' / A"
+  expect planned("Q * Q") == "Q * Q"
+  expect planned("X * inv(X' * X) * X' * y") == `X * ((X' * X) \ (X' * y))`
+}
+
 test "a refusal reaches the caller, with both operands of a mismatch" {
   expect plan("A * B * X", operands) fails :mismatch(Mismatch {
     left: Extent { operand: "B", axis: :columns, size: 100 },

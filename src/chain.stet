@@ -3,6 +3,7 @@
 //
 // Only these laws change the order of factors: (A * B)' = B' * A', and for square A and B,
 // inv(A * B) = inv(B) * inv(A).
+import ./cancel { cancel }
 import ./expression { Dimension, Numeral, Operator }
 import ./facts { Facts, Shape }
 import ./inference
@@ -62,7 +63,7 @@ pub fn Chain.combined(operator: Operator, take left: Chain, take right: Chain) -
 }
 
 fn Chain.times(take self, take other: Chain) -> Chain {
-  if @shape.columns == other.shape.rows {
+  var product = if @shape.columns == other.shape.rows {
     shape = Shape { rows: @shape.rows, columns: other.shape.columns }
     Chain { shape, factors: @factors + other.factors }
   } else if @shape.is_scalar() {
@@ -70,6 +71,9 @@ fn Chain.times(take self, take other: Chain) -> Chain {
   } else {
     Chain { shape: @shape, factors: @factors + other.into_scalars() }
   }
+
+  cancel(edit product.factors)
+  product
 }
 
 // Turns a 1×1 chain into factors that can stand next to a matrix of any shape.
