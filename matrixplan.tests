@@ -64,6 +64,7 @@ test "identities drop out of products" {
   expect planned("I * A * I(100) * 1") == "A"
   expect planned(`A \ I`) == "inv(A)"
   expect planned("inv(I)' * I") == "I(100)"
+  expect planned("I / s") == `s \ I(100)`
   expect planned("A + I * s * I") == "A + s * I(100)"
 }
 

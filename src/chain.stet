@@ -23,6 +23,7 @@ pub data Factor {
 pub type Base =
   | operand(Use)
   | number(Numeral)
+  | identity(Dimension)
   | sum(Operator, Chain, Chain)
   // A product that has to stay whole, since it has factors that aren't square. It's either
   // inverted, as X' * X may be, or used as a scalar, as x' * y may be.
@@ -115,6 +116,7 @@ pub fn Factor.transposed(take self) -> Factor {
   flipped: Base = match take base {
     :operand(used) => :operand(Use { ..used, is_transposed: not used.is_transposed })
     :number(numeral) => :number(numeral)
+    :identity(size) => :identity(size)
     :sum(operator, left, right) => :sum(operator, left.transposed(), right.transposed())
     :product(inner) => :product(inner.transposed())
   }
@@ -169,6 +171,7 @@ pub fn Factor.base_matches(self, other: Factor, asked: Comparison) -> Bool {
     :operand(a) => other.base is :operand(b)
       and a.name == b.name
       and (a.is_transposed == b.is_transposed) == (comparison == :same)
+    :identity(a) => other.base is :identity(b) and a == b
     :number(a) => other.base is :number(b) and a == b
     :sum(operator, left, right) => other.base is :sum(other_operator, other_left, other_right)
       and operator == other_operator

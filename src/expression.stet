@@ -3,6 +3,9 @@
 // An operation on matrices of this size counts about 2^97, which leaves room to add up in an i128.
 pub const max_dimension = 1 << 32
 
+// Every pass recurses over the tree, and this keeps them all within the stack.
+pub const max_formula_depth = 2000
+
 pub type Dimension = Int where 1 <= it <= max_dimension
 
 // A number is kept as it's written, such as "-0.5", so that nothing is ever rounded.

@@ -12,13 +12,19 @@ import ./inference
 
 pub fn cheapest(chain: Chain) -> Expression {
   size = chain.shape.rows
-  if chain.factors.is_empty() {
-    return if size == 1 { :number("1") } else { :identity(size) }
+  if size == 1 and chain.factors.is_empty() { return :number("1") }
+
+  // Scalars alone don't have the chain's shape, so they need the identity that they multiply.
+  if size > 1 and chain.factors.all(factor => factor.is_scalar()) {
+    identity = Factor { base: :identity(size), facts: Facts.of(chain.shape, [:identity]) }
+    return cheapest_product(chain.factors + [identity])
   }
 
-  product = Search.run(chain.factors).spell(0, chain.factors.size, :value)
-  lacks_shape = size > 1 and chain.factors.all(factor => factor.is_scalar())
-  if lacks_shape { :binary(:multiply, product, :identity(size)) } else { product }
+  cheapest_product(chain.factors)
+}
+
+fn cheapest_product(factors: [Factor]) -> Expression {
+  Search.run(factors).spell(0, factors.size, :value)
 }
 
 type Goal = value | inverse
@@ -161,6 +167,7 @@ fn spell_base(factor: Factor) -> Expression {
     :operand(used) if used.is_transposed => :transpose(:operand(used.name))
     :operand(used) => :operand(used.name)
     :number(numeral) => :number(numeral)
+    :identity(size) => :identity(size)
     :sum(operator, left, right) => :binary(operator, cheapest(left), cheapest(right))
     :product(inner) => cheapest(inner)
   }

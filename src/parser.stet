@@ -1,15 +1,34 @@
 // Reads a formula from text.
 import scan { Scanner }
-import ./expression { Dimension, Expression, Operator, is_numeral, max_dimension }
+import ./expression {
+  Dimension, Expression, Operator, is_numeral, max_dimension, max_formula_depth,
+}
 
 const digits = ascii_set("0123456789")
 const numeral_bytes = ascii_set("0123456789.")
+
+// A long run of operators makes a deep tree without any parentheses, so depth is counted as the
+// tree is built. A deeper one could overflow the stack when it's printed.
+data Tree { expression: Expression, depth: Int = 1 }
+
+fn Tree.over(take expression: Expression, deepest_part: Int) -> Tree {
+  if deepest_part >= max_formula_depth { fail TooDeep {} }
+  Tree { expression, depth: deepest_part + 1 }
+}
+
+fn Tree.transposed(take self) -> Tree { Tree.over(:transpose(take @expression), @depth) }
+
+fn Tree.inverted(take self) -> Tree { Tree.over(:inverse(take @expression), @depth) }
+
+fn Tree.joined(take self, operator: Operator, take right: Tree) -> Tree {
+  Tree.over(:binary(operator, take @expression, take right.expression), max(@depth, right.depth))
+}
 
 pub fn parse(text: Str) -> Expression {
   var input = scan.new(text)
   formula = parse_sum(edit input)
   if input.skip_to_token() is not none { fail input.error("expected an operator, such as *") }
-  formula
+  formula.expression
 }
 
 pub fn is_name(text: Str) -> Bool {
@@ -17,72 +36,78 @@ pub fn is_name(text: Str) -> Bool {
   not eat_name(edit input).is_empty() and input.is_at_end()
 }
 
-fn parse_sum(edit input: Scanner) -> Expression {
+fn parse_sum(edit input: Scanner) -> Tree {
   var sum = parse_product(edit input)
   while eat_operator(edit input, [:add, :subtract]) is some(operator) {
-    sum = :binary(operator, sum, parse_product(edit input))
+    sum = sum.joined(operator, parse_product(edit input))
   }
 
   sum
 }
 
-fn parse_product(edit input: Scanner) -> Expression {
+fn parse_product(edit input: Scanner) -> Tree {
   var product = parse_factor(edit input)
   while eat_operator(edit input, [:multiply, :solve_left, :solve_right]) is some(operator) {
-    product = :binary(operator, product, parse_factor(edit input))
+    product = product.joined(operator, parse_factor(edit input))
   }
 
   product
 }
 
 // allow(deep-input): a printed plan nests once for each factor, and has to be read back.
-fn parse_factor(edit input: Scanner) -> Expression {
-  max_depth 2000
+fn parse_factor(edit input: Scanner) -> Tree {
+  max_depth max_formula_depth + 1  // The sign of a number takes one more.
 
   if input.eat_token("-") { return negated(parse_factor(edit input)) }
 
   var factor = parse_atom(edit input)
   loop {
     if input.eat_token("'") {
-      factor = :transpose(factor)
+      factor = factor.transposed()
     } else if not input.eat_token("^") {
       return factor
     } else if input.eat_token("T") {
-      factor = :transpose(factor)
+      factor = factor.transposed()
     } else if input.eat_token("-T") {
-      factor = :transpose(:inverse(factor))
+      factor = factor.inverted().transposed()
     } else if input.eat_token("-1") {
-      factor = :inverse(factor)
+      factor = factor.inverted()
     } else {
       fail input.error("expected T, -1 or -T after ^")
     }
   }
 }
 
-fn negated(take factor: Expression) -> Expression {
-  if factor is :number(numeral) and not numeral.starts_with("-") { return :number("-{numeral}") }
-  :binary(:multiply, :number("-1"), factor)
+fn negated(take factor: Tree) -> Tree {
+  if factor.expression is :number(numeral) and not numeral.starts_with("-") {
+    return Tree { expression: :number("-{numeral}") }
+  }
+
+  Tree { expression: :number("-1") }.joined(:multiply, factor)
 }
 
-fn parse_atom(edit input: Scanner) -> Expression {
+fn parse_atom(edit input: Scanner) -> Tree {
   if input.eat_token("(") { return parse_to_close(edit input) }
 
   start = input.offset()
   numeral = input.eat_while(numeral_bytes)
-  if is_numeral(numeral) { return :number(numeral) }
+  if is_numeral(numeral) { return Tree { expression: :number(numeral) } }
   if not numeral.is_empty() {
     fail input.error_at(start, "expected a number, such as 2 or 0.5")
   }
 
   // Only the parenthesis makes these two special, so an operand can be named I.
   name = eat_name(edit input)
-  if name == "inv" and input.eat_token("(") { return :inverse(parse_to_close(edit input)) }
-  if name == "I" and input.eat_token("(") { return :identity(parse_size(edit input)) }
+  if name == "inv" and input.eat_token("(") { return parse_to_close(edit input).inverted() }
+  if name == "I" and input.eat_token("(") {
+    return Tree { expression: :identity(parse_size(edit input)) }
+  }
+
   if name.is_empty() { fail input.error("expected an operand") }
-  :operand(name)
+  Tree { expression: :operand(name) }
 }
 
-fn parse_to_close(edit input: Scanner) -> Expression {
+fn parse_to_close(edit input: Scanner) -> Tree {
   inner = parse_sum(edit input)
   input.expect_token(")")
   inner

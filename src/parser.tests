@@ -50,6 +50,12 @@ test "nesting is refused only past the limit" {
   expect parse("(".repeat(100_000)) fails TooDeep {}
 }
 
+test "a long run of operators is as deep as its tree" {
+  longest = parse("-9" + `\9`.repeat(1999))
+  expect parse("{longest}") == longest
+  expect parse("9" + each(`\9`, "+9", "'").repeat(each(2000, 1_000_000))) fails TooDeep {}
+}
+
 // Generated names are seldom valid, so they're replaced.
 fn with_valid_names(formula: Expression) -> Expression {
   match formula {

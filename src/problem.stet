@@ -1,6 +1,6 @@
 // The reasons for which a formula or its operands are refused.
 import scan
-import ./expression { Dimension, Expression, max_dimension }
+import ./expression { Dimension, Expression, max_dimension, max_formula_depth }
 import ./facts { Property }
 
 pub type Problem =
@@ -35,7 +35,8 @@ pub Problem is Shown {
   fn text(self) -> Text {
     match self {
       :syntax(error) => "{error}"
-      :too_deep => "the formula or its plan is nested more than 2,000 deep"
+      :too_deep =>
+        "the formula or its plan is nested more than {max_formula_depth.with_commas()} deep"
       :invalid_name(name) => "\"{name}\" isn't a name that a formula could use"
       :duplicate_operand(name) => "{name} is declared twice"
       :invalid_dimensions(name) => "the dimensions of {name} must be from 1 to {max_dimension}"

@@ -1,5 +1,5 @@
 // Checks that the shapes in a formula fit, and finds the two operands to blame if they don't.
-import ./expression { Dimension, Expression, Operator }
+import ./expression { Dimension, Expression, Operator, max_formula_depth }
 import ./facts { Shape }
 import ./operands { Declared }
 import ./problem { Extent, Mismatch, Problem }
@@ -27,8 +27,7 @@ pub fn check(formula: Expression, declared: Declared) -> Shape fails Problem {
 }
 
 fn outline(formula: Expression, declared: Declared) -> Outline fails Problem | TooDeep {
-  // The later passes recurse as deeply as this one, so this keeps them all within the stack.
-  max_depth 2000
+  max_depth max_formula_depth
 
   claim if succeeds { shape_of(formula, declared) == result.shape() }
   claim if succeeds {

@@ -49,7 +49,8 @@ test "only a square matrix is inverted or solved with" {
 expect checked("A * Z") == "Z isn't declared"
 
 test "the depth of a formula is limited" {
-  expect checked("S" + " + S".repeat(1999)) == "3×3"
-  expect checked("S" + " + S".repeat(2000))
-    == "the formula or its plan is nested more than 2,000 deep"
+  deepest = parse("1" + " + 1".repeat(1999))
+  expect check(deepest, Map()) == Shape { rows: 1, columns: 1 }
+  expect check(:transpose(deepest), Map()) fails :too_deep
+  expect "{Problem.too_deep}" == "the formula or its plan is nested more than 2,000 deep"
 }
