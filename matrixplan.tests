@@ -87,6 +87,27 @@ test "nothing cancels without a law" {
   expect planned("X * inv(X' * X) * X' * y") == `X * ((X' * X) \ (X' * y))`
 }
 
+test "an inverse isn't split where that would lose the formula's own way" {
+  expect planned("inv(L * inv(X' * X) * L')") == "inv((L * inv(X' * X)) * L')"
+  expect plan("inv(A * (u' * v) * B)", operands).after.steps
+      .count(step => step.operation is :inverse(_))
+    == 1
+}
+
+test "a 1×1 product is symmetric, wherever it stands" {
+  expect plan("u * v' * A * u * u'", operands).after.properties == [:symmetric]
+  expect plan("u * v' * A * v * u'", operands).after.properties == [:symmetric]
+  expect not plan("v' * (X' * X + I) * (A * A' + I) * v", operands).after.properties
+    .has(:positive_semidefinite)
+  expect planned("(u' * v) / (v' * u)") == "1"
+}
+
+// Dropping the identity leaves s * inv(L), which scales a whole triangle and not just a diagonal.
+test "a formula that's cheaper than its rewriting is kept" {
+  Plan { before, after } = plan("s * I / L", operands)
+  expect after == before
+}
+
 test "a refusal reaches the caller, with both operands of a mismatch" {
   expect plan("A * B * X", operands) fails :mismatch(Mismatch {
     left: Extent { operand: "B", axis: :columns, size: 100 },
@@ -99,16 +120,16 @@ test "a refusal reaches the caller, with both operands of a mismatch" {
   expect plan("(".repeat(3000), operands) fails :too_deep
 }
 
-test "a plan has the formula's exact value, and the search never makes it dearer" (seed: Int) {
+test "a plan has the formula's exact value, and the cheaper of the two costs" (seed: Int) {
   for offset in 0..20 {
     Sample { formula, operands: used, values } = sample(seed *% 20 +% offset)
     Plan { before, after } = plan_expression(formula, used)
     chain = analysis.analyze(formula, declarations.declare(used)).1
-    expect "{after.expression}" == "{grouping.cheapest(chain)}"
-    expect after.cost == analyze(after.expression, used).cost <= before.cost
+    rewritten = analyze(grouping.cheapest(chain), used)
+    expect after == if rewritten.cost <= before.cost { rewritten } else { before }
 
     value = evaluate(formula, values) catch _ { continue }
-    expect evaluate(after.expression, values) == value
-    expect after.properties.all(property => value.has(property))
+    expect evaluate(rewritten.expression, values) == value
+    expect rewritten.properties.all(property => value.has(property))
   }
 }

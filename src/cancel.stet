@@ -1,5 +1,5 @@
 // Removes the factors of a product that cancel out.
-import ./chain { Factor, factors_match }
+import ./chain { Chain, Factor, factors_match }
 
 pub fn cancel(edit factors: List<Factor>) {
   while cancel_once(edit factors) {}
@@ -45,14 +45,19 @@ fn undone_run(factors: [Factor], at: Size) -> (Size, Size)? {
   :product(inner) = factors[at].base else return none
 
   count = inner.factors.size
-  if count <= at and factors_match(factors[at - count..at], inner.factors, :same) {
+  if count <= at and is_spelled_by(factors[at], inner, factors[at - count..at]) {
     return (at - count, at + 1)
   }
 
   end = at + 1 + count
-  if end <= factors.size and factors_match(factors[at + 1..end], inner.factors, :same) {
+  if end <= factors.size and is_spelled_by(factors[at], inner, factors[at + 1..end]) {
     return (at, end)
   }
 
   none
+}
+
+fn is_spelled_by(whole: Factor, inner: Chain, run: [Factor]) -> Bool {
+  factors_match(run, inner.factors, :same)
+    or (whole.facts.is_symmetric and factors_match(run, inner.factors, :mirrored))
 }

@@ -25,8 +25,8 @@ pub type Base =
   | number(Numeral)
   | identity(Dimension)
   | sum(Operator, Chain, Chain)
-  // A product that has to stay whole, since it has factors that aren't square. It's either
-  // inverted, as X' * X may be, or used as a scalar, as x' * y may be.
+  // A product that stays whole. It's either inverted, as X' * X may be, or used as a scalar, as
+  // x' * y may be.
   | product(Chain)
 
 pub data Use { name: Text, is_transposed: Bool }
@@ -100,12 +100,23 @@ pub fn Chain.transposed(take self) -> Chain {
 pub fn Chain.inverted(take self) -> Chain {
   require @shape.is_square()
 
-  if not @factors.all(factor => factor.facts.shape.is_square()) { return @into_factor().inverted() }
+  if @stays_whole() { return @into_factor().inverted() }
 
   var inverse = Chain.identity(@shape.rows), factors = take @factors
   while factors.pop() is some(factor) { inverse = inverse.times(factor.inverted()) }
   inverse
 }
+
+// Whether the inverse is kept over the whole product. Factors that aren't square have no inverses
+// of their own. Nor is inv(A * inv(X' * X) * B) split, since X' and X would then be loose factors,
+// and the search couldn't find its way back to the formula as it was written.
+fn Chain.stays_whole(self) -> Bool {
+  if @factors.any(factor => not factor.facts.shape.is_square()) { return true }
+  @factors.count(factor => not factor.is_scalar()) > 1
+    and @factors.any(factor => factor.is_whole_matrix())
+}
+
+pub fn Factor.is_whole_matrix(self) -> Bool { @base is :product(_) and not @is_scalar() }
 
 pub fn Factor.is_scalar(self) -> Bool { @facts.shape.is_scalar() }
 
@@ -131,7 +142,7 @@ fn Factor.inverted(take self) -> Chain {
 
   Factor { base, facts, is_inverted, .. } = take self
   match take base {
-    :product(inner) if is_inverted => inner
+    :product(inner) if is_inverted and not facts.shape.is_scalar() => inner
     other => Chain.of(Factor {
       base: other,
       facts: facts.inverted(),

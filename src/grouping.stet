@@ -96,7 +96,7 @@ fn Search.several(self, start: Size, end: Size) -> Run {
 // A product that has to stay whole keeps its own inverse. Under a shared one it would merge with
 // its neighbors, and the plan would no longer have the factors that were priced here.
 fn can_share_inverse(factor: Factor) -> Bool {
-  factor.is_invertible and factor.base is not :product(_)
+  factor.is_invertible and not factor.is_whole_matrix()
 }
 
 fn shape_of(factors: [Factor]) -> Shape {

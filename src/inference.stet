@@ -30,10 +30,14 @@ pub fn of_sum(operator: Operator, left: Chain, right: Chain) -> Facts {
 
 // Reads the product as X' * M * X, which is symmetric or semidefinite if M is.
 pub fn of_product(factors: [Factor], shape: Shape) -> Facts {
-  middle = middle_of(factors)
-  is_symmetric = middle.all(factor => factor.facts.is_diagonal())
+  (start, end) = middle_of(factors)
+  middle = factors[start..end]
+  has_symmetric_middle = middle.all(factor => factor.facts.is_diagonal())
     or (middle is [only] and only.facts.is_symmetric)
-  is_semidefinite = is_symmetric
+
+  // With a vector in X, the product is also Y' * N * Y for a 1×1 matrix N, whatever M is.
+  is_symmetric = has_symmetric_middle or factors[..start].any(is_vector)
+  is_semidefinite = has_symmetric_middle
     and middle.all(factor => factor.facts.is_semidefinite)
     and factors.all(factor => factor.facts.is_semidefinite or not factor.is_scalar())
 
@@ -48,8 +52,9 @@ pub fn of_product(factors: [Factor], shape: Shape) -> Facts {
   }.completed()
 }
 
-// What's left when scalars, and factors that mirror each other, are taken off the two ends.
-fn middle_of(factors: [Factor]) -> [Factor] {
+// The range that's left when scalars, and factors that mirror each other, are taken off the two
+// ends.
+fn middle_of(factors: [Factor]) -> (Size, Size) {
   var start = 0, end = factors.size
   while start < end {
     if factors[start].is_scalar() {
@@ -64,7 +69,11 @@ fn middle_of(factors: [Factor]) -> [Factor] {
     }
   }
 
-  factors[start..end]
+  (start, end)
+}
+
+fn is_vector(factor: Factor) -> Bool {
+  (factor.facts.shape.rows == 1) != (factor.facts.shape.columns == 1)
 }
 
 fn has_inverse(factor: Factor) -> Bool {
