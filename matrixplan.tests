@@ -133,3 +133,21 @@ test "a plan has the formula's exact value, and the cheaper of the two costs" (s
     expect rewritten.properties.all(property => value.has(property))
   }
 }
+
+test "formulas at the depth limit are planned, with the largest dimensions" {
+  huge = [Operand("A", 1 << 32, 1 << 32), Operand("B", 1 << 32, 1 << 32)]
+  formula = each(
+    "A" + " + A * B".repeat(1998),
+    "A * (B + ".repeat(999) + "A" + ")".repeat(999),
+    "inv(B + ".repeat(999) + "A" + ")".repeat(999),
+  )
+
+  Plan { before, after } = plan(formula, huge)
+  expect after.cost == before.cost > i128(1) << 100
+  expect parse("{after.expression}") == after.expression
+}
+
+test "a long chain is planned" {
+  after = plan("A * ".repeat(199) + "v", operands).after
+  expect after.cost == 199 * 100 * 199
+}

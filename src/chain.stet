@@ -89,6 +89,7 @@ fn Chain.into_factor(take self) -> Factor {
   Factor { base: :product(self), facts }
 }
 
+// allow(may-not-terminate): it descends into nested chains, which are no deeper than the formula.
 pub fn Chain.transposed(take self) -> Chain {
   shape = Shape { rows: @shape.columns, columns: @shape.rows }
   var factors = List<Factor>()

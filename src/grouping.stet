@@ -10,6 +10,8 @@ import ./expression { Expression, Operator }
 import ./facts { Facts, Shape }
 import ./inference
 
+// allow(may-not-terminate): each call spells a shorter run or a chain inside a factor, or follows an
+// `invert` move. Inverting costs something, so a run's two goals never both use that move.
 pub fn cheapest(chain: Chain) -> Expression {
   size = chain.shape.rows
   if size == 1 and chain.factors.is_empty() { return :number("1") }
@@ -100,9 +102,15 @@ fn can_share_inverse(factor: Factor) -> Bool {
 }
 
 fn shape_of(factors: [Factor]) -> Shape {
-  first = factors.first_where(factor => not factor.is_scalar())
-  last = factors.last_where(factor => not factor.is_scalar())
-  Shape { rows: first?.facts.shape.rows else 1, columns: last?.facts.shape.columns else 1 }
+  if factors.find_where(factor => not factor.is_scalar()) is some(first)
+      and factors.find_last_where(factor => not factor.is_scalar()) is some(last) {
+    return Shape {
+      rows: factors[first].facts.shape.rows,
+      columns: factors[last].facts.shape.columns,
+    }
+  }
+
+  Shape { rows: 1, columns: 1 }
 }
 
 // Later cuts are tried first, so a tie is grouped from the left.
