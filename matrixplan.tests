@@ -151,3 +151,41 @@ test "a long chain is planned" {
   after = plan("A * ".repeat(199) + "v", operands).after
   expect after.cost == 199 * 100 * 199
 }
+
+const regression: List<Operand> = [
+  Operand("X", 1000, 100),
+  Operand("y", 1000, 1),
+  Operand("v", 100, 1),
+  Operand("s", 1, 1),
+  Operand("n", 1, 1),
+  Operand("D", 100, 100, [:diagonal]),
+  Operand("S", 1000, 1000, [:positive_definite]),
+]
+
+fn priced(formula: Str) -> (Text, Int) {
+  after = plan(formula, regression).after
+  ("{after.expression}", Int(after.cost))
+}
+
+test "the covariance of an estimate is planned as well with its variance in the middle" {
+  expect priced("inv(X'*X) * X' * (s*I(1000)) * X * inv(X'*X)") == ("s * inv(X' * X)", 11_100_000)
+  expect priced("inv(X'*inv(S)*X) * X' * inv(S) * (s*S) * inv(S) * X * inv(X'*inv(S)*X)")
+    == ("s * inv((X' / S) * X)", 544_832_500)
+  expect priced("inv(X'*X) * X' * ((y'*y)*I(1000)) * X * inv(X'*X)")
+    == ("(y' * y) * inv(X' * X)", 11_101_999)
+}
+
+test "a product cancels with its inverse, and leaves its scalars" {
+  expect priced("inv(X'*X) * s * (X'*X) * v") == ("s * v", 100)
+  expect priced("(X'*X) * s / (X'*X)") == ("s * I(100)", 100)
+  expect priced("inv(s*X'*X) * X'*X * v") == (`s \ v`, 100)
+  expect priced(`(X'*X*2) \ (X'*(n-1)*X) * v`) == (`(2 \ (n - 1)) * v`, 102)
+  expect planned("inv(L * inv(s*X'*X) * L') * L * inv(X'*X) * L' * v") == "s * v"
+}
+
+test "only scalars are passed over, and they stay where they were" {
+  expect priced("inv(X'*X) * s * D * (X'*X) * v")
+    == (`(X' * X) \ ((s * D) * (X' * (X * v)))`, 10_852_200)
+  expect priced("inv(X'*X/n) * X' * y") == (`((X' * X) / n) \ (X' * y)`, 10_658_050)
+  expect planned("s * B * inv(X'*X*s) * X'*X*s * v") == "s * (B * v)"
+}
