@@ -100,7 +100,7 @@ fn Maker.leaf(edit self, rows: Int, columns: Int) -> Expression {
 }
 
 // Tries one kind of matrix after another, from the most general, until one has the properties.
-fn value_with(edit rng: Rng, rows: Int, columns: Int, properties: [Property]) -> Matrix {
+pub fn value_with(edit rng: Rng, rows: Int, columns: Int, properties: [Property]) -> Matrix {
   full = matrix(rows, columns, (_, _) => fraction(rng.between(-9, 9)))
   if properties.is_empty() { return full }
 

@@ -1,0 +1,151 @@
+// Draws formulas in which much cancels, and puts scalars into them at random places.
+import random { Rng }
+import ./analysis { analyze }
+import ./exact { evaluate }
+import ./expression { Expression }
+import ./grouping { cheapest }
+import ./operands { Operand, declare }
+import ./parser { parse }
+import ./samples { value_with }
+
+// The operands of scalars have small letters, and all others have capitals.
+const pool: List<Operand> = [
+  Operand("A", 12, 12),
+  Operand("D", 12, 12, [:diagonal]),
+  Operand("E", 12, 12, [:diagonal]),
+  Operand("Q", 12, 12, [:orthogonal]),
+  Operand("S", 13, 13, [:symmetric]),
+  Operand("X", 13, 12),
+  Operand("Y", 13, 12),
+  Operand("V", 12, 1),
+  Operand("n", 1, 1),
+  Operand("s", 1, 1),
+  Operand("u", 12, 1),
+  Operand("w", 12, 1),
+]
+
+const scalars: List<Text> = ["s", "2", "-1", "n + 1", "u' * w"]
+
+// Each part is a list of factors with a square product. Parts are often used again.
+type Maker { rng: Rng, parts: List<List<Expression>> = [] }
+
+fn Maker.formula(edit self) -> Expression {
+  var factors = List<Expression>()
+  if @rng.chance(0.3) { factors.push(@one_of(["X", "V'"])) }
+  for _ in 0..@rng.between(2, 4) { factors.append(@square(2)) }
+  if @rng.chance(0.5) { factors.push(@one_of(["X'", "V"])) }
+  @grouped(factors)
+}
+
+fn Maker.square(edit self, depth: Int) -> List<Expression> {
+  is_new = @parts.is_empty() or @rng.chance(0.4)
+  part = if is_new { @new_part(depth) } else { @parts[@rng.below(@parts.size)] }
+  if is_new { @parts.push(part) }
+  match @rng.below(5) {
+    0 | 1 => [:inverse(@grouped(part))]
+    2 => part.reversed().map(factor => Expression.transpose(factor))
+    else => part
+  }
+}
+
+fn Maker.new_part(edit self, depth: Int) -> List<Expression> {
+  match @rng.below(if depth == 0 { 3 } else { 6 }) {
+    0 => [@one_of(["A", "D", "E", "Q"])]
+    1 => [@one_of(["X'", "Y'"]), :operand("X")]
+    2 => [@one_of(["X'"]), @one_of(["S", "inv(S)"]), :operand("X")]
+    3 => {
+      first = @square(depth - 1)
+      left = @grouped(first)
+      right = if @rng.chance(0.5) { :transpose(left) } else { @one_of(["A", "D"]) }
+      [:binary(:add, left, right)]
+    }
+    else => {
+      first = @square(depth - 1)
+      first + @square(depth - 1)
+    }
+  }
+}
+
+fn Maker.one_of(edit self, formulas: [Str]) -> Expression {
+  read_in(formulas[@rng.below(formulas.size)])
+}
+
+fn read_in(formula: Str) -> Expression {
+  parse(formula) catch _ { panic("{formula} is a formula") }
+}
+
+fn Maker.grouped(edit self, factors: [Expression]) -> Expression {
+  if factors is [only] { return only }
+  cut = @rng.between(1, factors.size - 1)
+  left = @grouped(factors[..cut])
+  right = @grouped(factors[cut..])
+  if left is :inverse(matrix) and @rng.chance(0.5) { return :binary(:solve_left, matrix, right) }
+  if right is :inverse(matrix) and @rng.chance(0.5) { return :binary(:solve_right, left, matrix) }
+  :binary(:multiply, left, right)
+}
+
+// Multiplies or divides the formula's value by a scalar, which goes anywhere but into a sum.
+fn Maker.scaled(edit self, formula: Expression, scalar: Expression, divides: Bool) -> Expression {
+  if @rng.chance(0.85) {
+    match formula {
+      :transpose(inner) => return :transpose(@scaled(inner, scalar, divides))
+      :inverse(inner) => return :inverse(@scaled(inner, scalar, not divides))
+      :binary(operator, left, right) if not operator.is_sum => {
+        if @rng.chance(0.5) {
+          return :binary(
+            operator,
+            @scaled(left, scalar, divides != (operator == :solve_left)),
+            right,
+          )
+        }
+
+        return :binary(
+          operator,
+          left,
+          @scaled(right, scalar, divides != (operator == :solve_right)),
+        )
+      }
+      else => {}
+    }
+  }
+
+  if @rng.chance(0.5) {
+    return :binary(if divides { :solve_left } else { :multiply }, scalar, formula)
+  }
+
+  :binary(if divides { :solve_right } else { :multiply }, formula, scalar)
+}
+
+fn rewritten(formula: Expression) -> Expression { cheapest(analyze(formula, declare(pool)).1) }
+
+// The matrices that a plan still works with, each as often as it's named.
+fn matrices_in(plan: Expression) -> List<Char> {
+  "{plan}".char_list().filter(letter => letter is 'A'..='Z' and letter != 'I').sorted()
+}
+
+fn expect_same_value(edit rng: Rng, formula: Expression, plan: Expression) {
+  values = Map.of(
+    pool,
+    it => (it.name, value_with(edit rng, it.rows % 10, it.columns % 10, it.properties)),
+  )
+  value = evaluate(formula, values) catch _ { return }
+  expect evaluate(plan, values) == value
+}
+
+test "the same matrices cancel with scalars as without, and the scalars keep their effect" (
+  seed: Int,
+) {
+  for offset in 0..5 {
+    var maker = Maker { rng: random.new(seed *% 5 +% offset) }
+    plain = maker.formula()
+    var formula = plain
+    for _ in 0..maker.rng.between(1, 4) {
+      scalar = maker.one_of(scalars)
+      formula = maker.scaled(formula, scalar, maker.rng.chance(0.5))
+    }
+
+    plan = rewritten(formula)
+    expect matrices_in(plan) == matrices_in(rewritten(plain))
+    expect_same_value(edit maker.rng, formula, plan)
+  }
+}
