@@ -14,12 +14,14 @@ SPEC.md is a short brief, so these were decided here.
 4. No other grouping of a chain of products is cheaper than the plan's.
 5. A property that's reported for a result is true of it.
 6. A formula is refused for its shapes only if they don't fit, and then I'm told the two operands that disagree.
+7. Where I put a scalar in a chain never decides whether a product cancels with its inverse.
 
 ## Other rules
 - Matrices change order only under a transpose or an inverse of their product. Scalars and diagonal matrices aren't moved to save work, and the terms of a sum keep their order and grouping.
 - The inverse of a product is split into its factors' inverses only if all of them are square. `inv(X' * X)` stays whole, and so does a longer product that holds such an inverse.
 - A 1×1 product that scales a matrix, as in `(x' * y) * A`, is grouped on its own.
-- A matrix cancels with its inverse if only scalars stand between them, and a scalar cancels with its inverse anywhere in the chain. `A - A` isn't simplified, and numbers aren't combined.
+- A matrix or a product cancels with its inverse if only scalars stand between them. Scalars among the product's factors or inside the inverse don't stop that, and they stay where they were. A product that has an inverse on each side cancels with the one that it would without scalars.
+- A scalar cancels with its inverse anywhere in the chain. `A - A` isn't simplified, and numbers aren't combined.
 - If the rewriting would count more than the formula, as with `s * I / L` for a triangular L, the plan is the whole formula unchanged. On a tie it's the rewriting.
 - Among groupings that cost the same, products group from the left.
 - An operand that's declared as the identity appears in a plan as `I(n)`, or as `1` if it's 1×1.

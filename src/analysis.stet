@@ -43,7 +43,7 @@ pub fn analyze(formula: Expression, declared: Declared) -> (Analysis, Chain) fai
   total = steps.sum(step => step.cost)
   (
     Analysis { expression: formula, shape, properties, steps, answer: reference, cost: total },
-    chain,
+    chain.finished(),
   )
 }
 

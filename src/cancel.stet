@@ -1,11 +1,13 @@
 // Removes the factors of a product that cancel out.
-import ./chain { Chain, Factor, factors_match }
+import ./chain { Chain, Comparison, Factor, factors_match }
+import ./scalars { split, without_scalars }
 
 pub fn cancel(edit factors: List<Factor>) {
   while cancel_once(edit factors) {}
 }
 
 fn cancel_once(edit factors: List<Factor>) -> Bool {
+  matrices = matrix_places(factors)
   for at in 0..factors.size {
     if partner_after(factors, at) is some(partner) {
       _ = factors.remove(partner)
@@ -15,6 +17,14 @@ fn cancel_once(edit factors: List<Factor>) -> Bool {
 
     if undone_run(factors, at) is some((start, end)) {
       factors.remove_range(start, end)
+      return true
+    }
+
+    if scaled_run(factors, matrices, at) is some((start, end)) {
+      left_over = split(copy factors[start..at]).scalars
+        + inverted_scalars(factors[at])
+        + split(copy factors[at + 1..end]).scalars
+      factors.replace_range(start, end, left_over)
       return true
     }
   }
@@ -60,4 +70,58 @@ fn undone_run(factors: [Factor], at: Size) -> (Size, Size)? {
 fn is_spelled_by(whole: Factor, inner: Chain, run: [Factor]) -> Bool {
   factors_match(run, inner.factors, :same)
     or (whole.facts.is_symmetric and factors_match(run, inner.factors, :mirrored))
+}
+
+// Finds an inverted product together with its own matrices, whatever the scalars are, as in
+// inv(s * X' * X) * X' * n * X. `matrices` has the places of the factors that aren't scalars.
+fn scaled_run(factors: [Factor], matrices: [Size], at: Size) -> (Size, Size)? {
+  if not factors[at].is_whole_matrix() { return none }
+  :product(inner) = factors[at].base else return none
+
+  own = matrix_places(inner.factors)
+  here = matrices.partition_point(place => place < at)
+  for first in [here - own.size, here + 1] {
+    run = matrices.slice(first, first + own.size) else continue
+    if are_runs_alike(factors, run, inner.factors, own, :same)
+        or (are_runs_alike(factors, run, inner.factors, own, :mirrored)
+          and without_scalars(factors[at]).facts.is_symmetric) {
+      return (min(at, run[0]), max(at, run[run.size - 1]) + 1)
+    }
+  }
+
+  none
+}
+
+fn matrix_places(factors: [Factor]) -> List<Size> {
+  var places = List<Size>()
+  for at, factor in factors {
+    if not factor.is_scalar() { places.push(at) }
+  }
+
+  places
+}
+
+fn are_runs_alike(
+  a: [Factor],
+  in_a: [Size],
+  b: [Factor],
+  in_b: [Size],
+  comparison: Comparison,
+) -> Bool {
+  for step, place in in_a {
+    partner = in_b[if comparison == :same { step } else { in_b.size - 1 - step }]
+    if not without_scalars(a[place]).matches(without_scalars(b[partner]), comparison) {
+      return false
+    }
+  }
+
+  true
+}
+
+// What's left of an inverted product without its matrices. It stays a product for now, so that
+// s * B * inv(X' * X * s) * X' * X * s loses its last s, and not its first.
+fn inverted_scalars(whole: Factor) -> List<Factor> {
+  :product(inner) = whole.base else panic("a whole matrix is a product")
+  found = split(inner.factors).scalars
+  if found.is_empty() { [] } else { [Factor.scalar_product(found).inverse()] }
 }

@@ -24,7 +24,7 @@ const pool: List<Operand> = [
   Operand("w", 12, 1),
 ]
 
-const scalars: List<Text> = ["s", "2", "-1", "n + 1", "u' * w"]
+const scalar_kinds: List<Text> = ["s", "2", "-1", "n + 1", "u' * w"]
 
 // Each part is a list of factors with a square product. Parts are often used again.
 type Maker { rng: Rng, parts: List<List<Expression>> = [] }
@@ -140,7 +140,7 @@ test "the same matrices cancel with scalars as without, and the scalars keep the
     plain = maker.formula()
     var formula = plain
     for _ in 0..maker.rng.between(1, 4) {
-      scalar = maker.one_of(scalars)
+      scalar = maker.one_of(scalar_kinds)
       formula = maker.scaled(formula, scalar, maker.rng.chance(0.5))
     }
 

@@ -7,6 +7,7 @@ import ./cancel { cancel }
 import ./expression { Dimension, Numeral, Operator }
 import ./facts { Facts, Shape }
 import ./inference
+import ./scalars { open_scalar_products }
 
 // Leaving out the scalars, each factor has as many columns as the next has rows. If there's nothing
 // but scalars, they multiply the identity of this shape.
@@ -26,7 +27,7 @@ pub type Base =
   | identity(Dimension)
   | sum(Operator, Chain, Chain)
   // A product that stays whole. It's either inverted, as X' * X may be, or used as a scalar, as
-  // x' * y may be.
+  // x' * y may be. Until its chain is finished, it may hold nothing but scalars.
   | product(Chain)
 
 pub data Use { name: Text, is_transposed: Bool }
@@ -55,7 +56,7 @@ pub fn Chain.combined(operator: Operator, take left: Chain, take right: Chain) -
   match operator {
     :add | :subtract => {
       facts = inference.of_sum(operator, left, right)
-      Chain.of(Factor { base: :sum(operator, left, right), facts })
+      Chain.of(Factor { base: :sum(operator, left.finished(), right.finished()), facts })
     }
     :multiply => left.times(right)
     :solve_left => left.inverted().times(right)
@@ -77,6 +78,13 @@ fn Chain.times(take self, take other: Chain) -> Chain {
   product
 }
 
+// For a chain that no more factors will join.
+pub fn Chain.finished(take self) -> Chain {
+  var chain = self
+  open_scalar_products(edit chain.factors)
+  chain
+}
+
 // Turns a 1×1 chain into factors that can stand next to a matrix of any shape.
 fn Chain.into_scalars(take self) -> List<Factor> {
   require @shape.is_scalar()
@@ -87,6 +95,17 @@ fn Chain.into_scalars(take self) -> List<Factor> {
 fn Chain.into_factor(take self) -> Factor {
   facts = @facts()
   Factor { base: :product(self), facts }
+}
+
+pub fn Factor.scalar_product(take factors: List<Factor>) -> Factor {
+  Chain { shape: Shape { rows: 1, columns: 1 }, factors }.into_factor()
+}
+
+// For a product whose factors have been changed.
+pub fn Factor.infer_again(edit self) {
+  :product(inner) = @base else return
+  facts = inner.facts()
+  @facts = if @is_inverted { facts.inverted() } else { facts }
 }
 
 // allow(may-not-terminate): it descends into nested chains, which are no deeper than the formula.
@@ -101,7 +120,7 @@ pub fn Chain.transposed(take self) -> Chain {
 pub fn Chain.inverted(take self) -> Chain {
   require @shape.is_square()
 
-  if @stays_whole() { return @into_factor().inverted() }
+  if @stays_whole() { return Chain.of(@into_factor().inverse()) }
 
   var inverse = Chain.identity(@shape.rows), factors = take @factors
   while factors.pop() is some(factor) { inverse = inverse.times(factor.inverted()) }
@@ -117,9 +136,14 @@ fn Chain.stays_whole(self) -> Bool {
     and @factors.any(factor => factor.is_whole_matrix())
 }
 
+// In a chain, such a factor is always inverted.
 pub fn Factor.is_whole_matrix(self) -> Bool { @base is :product(_) and not @is_scalar() }
 
 pub fn Factor.is_scalar(self) -> Bool { @facts.shape.is_scalar() }
+
+pub fn Factor.is_row(self) -> Bool { @facts.shape.rows == 1 and not @is_scalar() }
+
+pub fn Factor.is_column(self) -> Bool { @facts.shape.columns == 1 and not @is_scalar() }
 
 pub fn Factor.transposed(take self) -> Factor {
   if @facts.is_symmetric { return self }
@@ -137,20 +161,21 @@ pub fn Factor.transposed(take self) -> Factor {
 }
 
 fn Factor.inverted(take self) -> Chain {
-  if @facts.is_orthogonal {
-    return Chain.of(Factor { ..@transposed(), is_invertible: true })
-  }
+  if not @is_whole_matrix() { return Chain.of(@inverse()) }
+  :product(inner) = take @base else panic("a whole matrix is a product")
+  inner
+}
+
+// The inverse as one factor.
+pub fn Factor.inverse(take self) -> Factor {
+  if @facts.is_orthogonal { return Factor { ..@transposed(), is_invertible: true } }
 
   Factor { base, facts, is_inverted, .. } = take self
-  match take base {
-    :product(inner) if is_inverted and not facts.shape.is_scalar() => inner
-    other => Chain.of(Factor {
-      base: other,
-      facts: facts.inverted(),
-      is_inverted: not is_inverted,
-      is_invertible: true,
-    })
-  }
+  Factor { base, facts: facts.inverted(), is_inverted: not is_inverted, is_invertible: true }
+}
+
+pub fn Factor.inverse_if(take self, is_wanted: Bool) -> Factor {
+  if is_wanted { @inverse() } else { self }
 }
 
 // How two values are compared: as they stand, or one with the other's transpose.
