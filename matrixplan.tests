@@ -189,3 +189,17 @@ test "only scalars are passed over, and they stay where they were" {
   expect priced("inv(X'*X/n) * X' * y") == (`((X' * X) / n) \ (X' * y)`, 10_658_050)
   expect planned("s * B * inv(X'*X*s) * X'*X*s * v") == "s * (B * v)"
 }
+
+test "a sum is the same wherever its terms have their scalars" {
+  expect planned("inv(s*A + B) * (A*s + B) * v") == "v"
+  expect planned("inv(X'*X/s + D) * (X'*(X/s) + D) * v") == "v"
+  expect planned(`(X'*(2*X*s*A + X)) \ X' * (X*A*s*2 + X) * v`) == "v"
+  expect planned("inv(s*A + s*A')' * (s*A + s*A') * v") == "v"
+}
+
+test "sums with different scalars don't cancel" {
+  expect planned("inv(s*A + B) * (A + s*B)") == `(s * A + B) \ (A + s * B)`
+  expect planned("inv(s*A + B) * (A/s + B)") == `(s * A + B) \ (A / s + B)`
+  expect planned("inv(s*A + B) * (A + B)") == `(s * A + B) \ (A + B)`
+  expect planned("inv(s*A - s*A')' * (s*A - s*A')") == `(A' * s - A * s) \ (s * A - s * A')`
+}
