@@ -116,6 +116,20 @@ fn Maker.scaled(edit self, formula: Expression, scalar: Expression, divides: Boo
   :binary(if divides { :solve_right } else { :multiply }, formula, scalar)
 }
 
+// Multiplies every term of every sum by the scalar, each at a place of its own.
+fn Maker.with_scaled_terms(edit self, formula: Expression, scalar: Expression) -> Expression {
+  match formula {
+    :transpose(inner) => :transpose(@with_scaled_terms(inner, scalar))
+    :inverse(inner) => :inverse(@with_scaled_terms(inner, scalar))
+    :binary(operator, left, right) => {
+      (a, b) = (@with_scaled_terms(left, scalar), @with_scaled_terms(right, scalar))
+      if not operator.is_sum { return :binary(operator, a, b) }
+      :binary(operator, @scaled(a, scalar, false), @scaled(b, scalar, false))
+    }
+    else => formula
+  }
+}
+
 fn rewritten(formula: Expression) -> Expression { cheapest(analyze(formula, declare(pool)).1) }
 
 // The matrices that a plan still works with, each as often as it's named.
@@ -144,6 +158,18 @@ test "the same matrices cancel with scalars as without, and the scalars keep the
       formula = maker.scaled(formula, scalar, maker.rng.chance(0.5))
     }
 
+    plan = rewritten(formula)
+    expect matrices_in(plan) == matrices_in(rewritten(plain))
+    expect_same_value(edit maker.rng, formula, plan)
+  }
+}
+
+test "the same matrices cancel wherever the terms of sums have their scalars" (seed: Int) {
+  for offset in 0..5 {
+    var maker = Maker { rng: random.new(seed *% 5 +% offset) }
+    plain = maker.formula()
+    scalar = maker.one_of(["s", "s * 2", "inv(n + 1)", "u' * w", "(w' * u) / s"])
+    formula = maker.with_scaled_terms(plain, scalar)
     plan = rewritten(formula)
     expect matrices_in(plan) == matrices_in(rewritten(plain))
     expect_same_value(edit maker.rng, formula, plan)
