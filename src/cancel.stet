@@ -1,6 +1,7 @@
 // Removes the factors of a product that cancel out.
 import ./chain { Chain, Comparison, Factor, factors_match }
 import ./scalars { split, without_scalars }
+import ./spelling { are_alike, are_bases_alike }
 
 pub fn cancel(edit factors: List<Factor>) {
   while cancel_once(edit factors) {}
@@ -46,7 +47,8 @@ fn partner_after(factors: [Factor], at: Size) -> Size? {
 
 fn are_inverses(a: Factor, b: Factor) -> Bool {
   if a.facts.is_orthogonal { return a.matches(b, :mirrored) }
-  a.is_inverted != b.is_inverted and a.base_matches(b, :same)
+  if a.is_inverted == b.is_inverted { return false }
+  if a.is_scalar() or b.is_scalar() { a.base_matches(b, :same) } else { are_bases_alike(a, b) }
 }
 
 // Finds an inverted product together with its own factors, as in inv(X' * X) * X' * X.
@@ -110,9 +112,7 @@ fn are_runs_alike(
 ) -> Bool {
   for step, place in in_a {
     partner = in_b[if comparison == :same { step } else { in_b.size - 1 - step }]
-    if not without_scalars(a[place]).matches(without_scalars(b[partner]), comparison) {
-      return false
-    }
+    if not are_alike(a[place], b[partner], comparison) { return false }
   }
 
   true

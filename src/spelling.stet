@@ -1,0 +1,106 @@
+// Compares factors without regard to where their scalars stand. Each is spelled in one fixed way,
+// with the scalars of a term sorted and put first, and the two texts are compared.
+import ./chain { Chain, Comparison, Factor }
+import ./scalars { Split, split, without_scalars }
+
+// True means that the two are equal, apart from the scalars in a factor like inv(s * X' * X). A 1×1
+// product has to be one that `split` found.
+pub fn are_alike(a: Factor, b: Factor, comparison: Comparison = :same) -> Bool {
+  a.is_inverted == b.is_inverted and are_bases_alike(a, b, comparison)
+}
+
+pub fn are_bases_alike(a: Factor, b: Factor, comparison: Comparison = :same) -> Bool {
+  if a.base is :operand(_) | :number(_) or b.base is :operand(_) | :number(_) {
+    return a.base_matches(b, comparison)
+  }
+
+  if checksum(a, false) != checksum(b, false) { return false }
+  (left, right) = (spell_base(without_scalars(a)), spell_base(without_scalars(b)))
+  left.plain == if comparison == :same { right.plain } else { right.transposed }
+}
+
+// It's the same for factors that are alike, and much quicker than spelling deep ones.
+fn checksum(factor: Factor, is_in_sum: Bool) -> Int {
+  match factor.base {
+    :operand(used) => used.name.bytes.sum(byte => Int(byte))
+    :number(_) | :identity(_) => 1
+    :sum(_, left, right) => left.factors.sum(part => checksum(part, true))
+      + right.factors.sum(part => checksum(part, true))
+    :product(inner) => inner.factors.sum(part => if part.is_scalar() and not is_in_sum {
+      0
+    } else {
+      checksum(part, is_in_sum)
+    })
+  }
+}
+
+// The texts of a value and of its transpose.
+data Spelling { plain: Text, transposed: Text }
+
+// For a symmetric value that may be written either way round, as u' * v or v' * u.
+fn Spelling.either_way(take self) -> Spelling {
+  first = if @plain <= @transposed { @plain } else { @transposed }
+  Spelling { plain: first, transposed: first }
+}
+
+// allow(may-not-terminate): it descends into nested chains, which are no deeper than the formula.
+fn spell(take factor: Factor) -> Spelling {
+  if not factor.is_inverted { return spell_base(factor) }
+  Spelling { plain, transposed } = spell_base(factor)
+  Spelling { plain: "inv({plain})", transposed: "inv({transposed})" }
+}
+
+fn spell_base(take factor: Factor) -> Spelling {
+  Factor { base, facts, .. } = take factor
+  spelling = match take base {
+    :operand(used) => {
+      (name, flipped) = (used.name, "{used.name}'")
+      if used.is_transposed {
+        Spelling { plain: flipped, transposed: name }
+      } else {
+        Spelling { plain: name, transposed: flipped }
+      }
+    }
+    :number(numeral) => Spelling { plain: numeral, transposed: numeral }
+    :identity(size) => Spelling { plain: "I({size})", transposed: "I({size})" }
+    :sum(operator, left, right) => {
+      (a, b) = (spell_term(left), spell_term(right))
+      sum = Spelling {
+        plain: "({a.plain} {operator.symbol} {b.plain})",
+        transposed: "({a.transposed} {operator.symbol} {b.transposed})",
+      }
+
+      if operator == :add and a.plain == b.transposed { sum.either_way() } else { sum }
+    }
+    :product(inner) => {
+      product = spell_run(inner.factors)
+      if facts.is_symmetric { product.either_way() } else { product }
+    }
+  }
+
+  if facts.is_symmetric { Spelling { ..spelling, transposed: spelling.plain } } else { spelling }
+}
+
+// The identity gives a shape to a term that has only scalars.
+fn spell_term(take term: Chain) -> Spelling {
+  Split { scalars: found, matrices } = split(take term.factors)
+  var names = List<Text>()
+  for scalar in take found { names.push(spell(scalar).plain) }
+  (scale, run) = (names.sorted().join(" "), spell_run(matrices))
+  Spelling {
+    plain: "{scale} I({term.shape.rows}) {run.plain}",
+    transposed: "{scale} I({term.shape.columns}) {run.transposed}",
+  }
+}
+
+fn spell_run(take factors: List<Factor>) -> Spelling {
+  var plain = List<Text>(), transposed = List<Text>()
+  for factor in take factors {
+    spelling = spell(factor)
+    plain.push(take spelling.plain)
+    transposed.push(take spelling.transposed)
+  }
+
+  transposed.reverse()
+  Spelling { plain: "({plain.join(" ")})", transposed: "({transposed.join(" ")})" }
+}
