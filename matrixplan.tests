@@ -203,3 +203,25 @@ test "sums with different scalars don't cancel" {
   expect planned("inv(s*A + B) * (A + B)") == `(s * A + B) \ (A + B)`
   expect planned("inv(s*A - s*A')' * (s*A - s*A')") == `(A' * s - A * s) \ (s * A - s * A')`
 }
+
+test "a scalar cancels with its inverse, though one is inside an inverted product" {
+  expect priced("inv(X'*X/n) * (X'*y/n)") == (`(X' * X) \ (X' * y)`, 10_653_000)
+  expect priced("inv(X'*X/(n-1)) * (X'*y/(n-1))") == (`(X' * X) \ (X' * y)`, 10_653_000)
+  expect priced("inv(-X'*X) * -X'*y") == (`(X' * X) \ (X' * y)`, 10_653_000)
+  expect planned("inv(2*X'*X) * A * inv(X'*X/2) * v") == `(X' * X) \ (A * ((X' * X) \ v))`
+  expect planned("s * inv(s*X'*X) * v + u") == `(X' * X) \ v + u`
+  expect planned("(s*u'*v) * A / s") == "(u' * v) * A"
+}
+
+test "a 1×1 product cancels with its inverse, whatever scalars stand among them" {
+  expect planned("inv(u'*v) * s * (u'*v)") == "s"
+  expect planned("inv(u'*s*v) * A * (v'*u)") == `s \ A`
+  expect priced("inv(y'*y) * y' * (s*I(1000)) * y * inv(y'*y)") == (`s / (y' * y)`, 2000)
+}
+
+// If only one inverse lost its n, the last product would be worked out for both triangles.
+test "a sandwich stays symmetric when one of its inverses loses a scalar" {
+  after = plan("inv(X'*X/n) * (X'*S*X/n) * inv(X'*X/n)", regression).after
+  expect "{after.expression}" == `((X' * X) \ (((X' * S) * X) * n)) * inv(X' * X)`
+  expect after.properties == [:symmetric]
+}
