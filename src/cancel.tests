@@ -175,3 +175,26 @@ test "the same matrices cancel wherever the terms of sums have their scalars" (s
     expect_same_value(edit maker.rng, formula, plan)
   }
 }
+
+test "a plan keeps just the scalars that have no inverse anywhere in the chain" (seed: Int) {
+  // Each scalar has a mark that's nowhere else in a plan, apart from the n of inv.
+  marked = [("s", "s"), ("7", "7"), ("-1", "-"), ("n + 1", "n"), ("u' * w", "w")]
+  for offset in 0..5 {
+    var maker = Maker { rng: random.new(seed *% 5 +% offset) }
+    var formula = maker.formula(), powers = List.filled(marked.size, 0)
+    for _ in 0..maker.rng.between(2, 10) {
+      (kind, divides) = (maker.rng.below(marked.size), maker.rng.chance(0.5))
+      formula = maker.scaled(formula, read_in(marked[kind].0), divides)
+      powers[kind] += if divides { -1 } else { 1 }
+    }
+
+    plan = rewritten(formula)
+    text = "{plan}".replace("inv", "")
+    for kind, (scalar, mark) in marked {
+      expect text.count(mark)
+        == if scalar == "-1" { powers[kind].abs() % 2 } else { powers[kind].abs() }
+    }
+
+    expect_same_value(edit maker.rng, formula, plan)
+  }
+}
