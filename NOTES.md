@@ -22,7 +22,9 @@ SPEC.md is a short brief, so these were decided here.
 - A 1×1 product that scales a matrix, as in `(x' * y) * A`, is grouped on its own.
 - A matrix or a product cancels with its inverse if only scalars stand between them. Scalars among the product's factors or inside the inverse don't stop that, and they stay where they were. A product that has an inverse on each side cancels with the one that it would without scalars.
 - Two sums cancel as inverses if their terms differ only in where the scalars stand, as in `inv(s * A + B) * (A * s + B)`. For this, `A + A'` and `A' + A` are the same sum.
-- A scalar cancels with its inverse anywhere in the chain. `A - A` isn't simplified, and numbers aren't combined.
+- A scalar cancels with its inverse anywhere in the chain, also from inside an inverted product or a 1×1 product, but not from inside a sum. That goes for 1×1 sums and products too, such as `n - 1` and `y' * y`.
+- When a scalar cancels from inside an inverse, later transposes of that inverse move their copy of it outside. So `inv(X' * X / n) * (D / n) * inv(X' * X / n)` is still known to be symmetric.
+- `A - A` isn't simplified, and numbers aren't combined.
 - If the rewriting would count more than the formula, as with `s * I / L` for a triangular L, the plan is the whole formula unchanged. On a tie it's the rewriting.
 - Among groupings that cost the same, products group from the left.
 - An operand that's declared as the identity appears in a plan as `I(n)`, or as `1` if it's 1×1.

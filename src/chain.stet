@@ -7,6 +7,7 @@ import ./cancel { cancel }
 import ./expression { Dimension, Numeral, Operator }
 import ./facts { Facts, Shape }
 import ./inference
+import ./reciprocals { cancel_reciprocals }
 import ./scalars { open_scalar_products }
 
 // Leaving out the scalars, each factor has as many columns as the next has rows. If there's nothing
@@ -81,6 +82,7 @@ fn Chain.times(take self, take other: Chain) -> Chain {
 // For a chain that no more factors will join.
 pub fn Chain.finished(take self) -> Chain {
   var chain = self
+  cancel_reciprocals(edit chain.factors)
   open_scalar_products(edit chain.factors)
   chain
 }

@@ -51,7 +51,7 @@ pub fn without_scalars(take factor: Factor) -> Factor {
 }
 
 // If the factors end in a run from a row to a column, such as u' * A * v, finds where that starts.
-fn scalar_run_start(factors: [Factor]) -> Size? {
+pub fn scalar_run_start(factors: [Factor]) -> Size? {
   if not (try factors.last()).is_column() { return none }
   factors.find_last_where(factor => factor.is_row())
 }
