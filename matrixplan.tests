@@ -225,3 +225,13 @@ test "a sandwich stays symmetric when one of its inverses loses a scalar" {
   expect "{after.expression}" == `((X' * X) \ (((X' * S) * X) * n)) * inv(X' * X)`
   expect after.properties == [:symmetric]
 }
+
+test "scalars and products cancel at the depth limit" {
+  (first, second) = (" + s * A".repeat(1995), " + A * s".repeat(1995))
+  expect planned("inv(B{first}) * (B{second}) * v") == "v"
+
+  (open, close) = ("inv(X' * X * ".repeat(995), ")".repeat(995))
+  expect planned("{open}s * A{close} * inv({open}A{close}) * v") == `s \ v`
+  expect planned("s * {open}s * A{close} * v") == planned("{open}A{close} * v")
+  expect planned("inv(u' * ".repeat(664) + "s" + " * v)".repeat(664)) == "s"
+}
