@@ -1,11 +1,7 @@
 # Notes
 
 ## Open questions
-SPEC.md is a short brief, so these were decided here.
-- **What is an operation?** One addition, subtraction, multiplication or division of two numbers. A transpose is free.
-- **What if something that's inverted is singular?** The package sees no numbers, so it can't tell. The formula then has no value, and nothing is promised of the plan, which may have one: `inv(A) * A` becomes the identity.
-- **Is a 1×1 matrix a scalar?** Yes in a product or a solve, so `(x' * y) * A` is accepted. Not in a sum, so `A + 1` is a mismatch.
-- **Should products be multiplied out over sums, or repeated parts be shared?** The brief lists neither, so neither is done.
+None.
 
 ## Rules that must always hold
 1. The plan's result has the same shape as my formula's.
@@ -17,13 +13,18 @@ SPEC.md is a short brief, so these were decided here.
 7. Where I put a scalar in a chain never decides whether a product cancels with its inverse.
 
 ## Other rules
+- An operation is one addition, subtraction, multiplication or division of two numbers. A transpose is free.
+- If something that's inverted is singular, the formula has no value, and nothing is promised of the plan, which may have one: `inv(A) * A` becomes the identity.
+- A 1×1 matrix is a scalar in a product or a solve, so `(x' * y) * A` is accepted. It isn't one in a sum, so `A + 1` is a mismatch.
+- Products aren't multiplied out over sums, and repeated parts aren't shared.
+- A dimension is at most 2^32, and operations nest at most 2,000 deep.
 - Matrices change order only under a transpose or an inverse of their product. Scalars and diagonal matrices aren't moved to save work, and the terms of a sum keep their order and grouping.
 - The inverse of a product is split into its factors' inverses only if all of them are square. `inv(X' * X)` stays whole, and so does a longer product that holds such an inverse.
 - A 1×1 product that scales a matrix, as in `(x' * y) * A`, is grouped on its own.
-- A matrix or a product cancels with its inverse if only scalars stand between them. Scalars among the product's factors or inside the inverse don't stop that, and they stay where they were. A product that has an inverse on each side cancels with the one that it would without scalars.
+- A matrix or a product cancels with its inverse if only scalars stand between them, so a diagonal matrix stops it. Scalars among the product's factors or inside the inverse don't stop that, and they stay where they were. Where there's a choice of what cancels, it's made as if the scalars weren't there.
 - Two sums cancel as inverses if their terms differ only in where the scalars stand, as in `inv(s * A + B) * (A * s + B)`. For this, `A + A'` and `A' + A` are the same sum.
 - A scalar cancels with its inverse anywhere in the chain, also from inside an inverted product or a 1×1 product, but not from inside a sum. That goes for 1×1 sums and products too, such as `n - 1` and `y' * y`.
-- When a scalar cancels from inside an inverse, later transposes of that inverse move their copy of it outside. So `inv(X' * X / n) * (D / n) * inv(X' * X / n)` is still known to be symmetric.
+- When a scalar cancels from inside an inverse, each later factor that's the transpose of that inverse moves its copy of the scalar outside. So `inv(X' * X / n) * (D / n) * inv(X' * X / n)` is still known to be symmetric.
 - `A - A` isn't simplified, and numbers aren't combined.
 - If the rewriting would count more than the formula, as with `s * I / L` for a triangular L, the plan is the whole formula unchanged. On a tie it's the rewriting.
 - Among groupings that cost the same, products group from the left.
