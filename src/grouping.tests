@@ -1,6 +1,7 @@
 // Compares the search with trying every grouping, each counted as if the user had written it.
 import random { Rng }
 import ./analysis { analyze }
+import ./expression { Operator }
 import ./facts { Property }
 import ./operands { Declared, Operand, declare }
 

@@ -1,0 +1,158 @@
+// Finds the cheapest way to group a product.
+//
+// This is the usual dynamic program for a chain of products, with one addition. For each run of
+// factors it finds the cheapest way to the run's value and, where that's known to exist, to its
+// inverse. A run can then be applied by solving with its inverse: inv(A) * b is A \ b. The time is
+// cubic in the number of factors, and the memory is quadratic.
+import ./chain { Factor }
+import ./cost { Count }
+import ./expression { Expression, Operator }
+import ./facts { Facts }
+
+// A way to work out a product, which names each factor by its place.
+pub type Grouping =
+  // The factor without its inverse, if it has one.
+  | base(Size)
+  | transposed_base(Size)
+  | inverse(Grouping)
+  | join(Operator, Grouping, Grouping)
+
+pub fn Grouping.spell(self, base_at: fn(Size, Bool) -> Expression) -> Expression {
+  match self {
+    :base(at) => base_at(at, false)
+    :transposed_base(at) => base_at(at, true)
+    :inverse(inner) => :inverse(inner.spell(base_at))
+    :join(operator, left, right) => :binary(operator, left.spell(base_at), right.spell(base_at))
+  }
+}
+
+// `facts_of` says what's known of the product of the factors from a start to an end.
+pub fn cheapest_grouping(factors: [Factor], facts_of: fn(Size, Size) -> Facts) -> Grouping {
+  Search.run(factors, facts_of).grouping(0, factors.size, :value)
+}
+
+type Goal = value | inverse
+
+fn Goal.opposite(self) -> Goal {
+  if self == :value { :inverse } else { :value }
+}
+
+type Move =
+  // One factor, which is at hand in the form that's wanted.
+  | given
+  // Work out the opposite goal, and invert it.
+  | invert
+  // Cut the run before this factor, and join the two parts.
+  | join(Operator, Size)
+
+// The cost leaves out the work inside a factor, which is the same for every grouping.
+data Way { cost: Count, move: Move }
+
+// A matrix and its inverse have the same zeros and symmetry, so `facts` prices both goals.
+data Run { facts: Facts, value: Way, inverse: Way? }
+
+fn Run.way(self, goal: Goal) -> Way? {
+  if goal == :value { @value } else { @inverse }
+}
+
+// runs[start][n - 1] is the run of n factors from start.
+type Search { factors: [Factor], runs: List<List<Run>> }
+
+fn Search.run(factors: [Factor], facts_of: fn(Size, Size) -> Facts) -> Search {
+  var search = Search { factors, runs: List.filled(factors.size, List<Run>()) }
+  for start in reverse 0..factors.size {
+    search.runs[start].push(single(factors[start]))
+    for end in start + 2..=factors.size {
+      run = search.several(start, end, facts_of(start, end))
+      search.runs[start].push(run)
+    }
+  }
+
+  search
+}
+
+fn Search.at(self, start: Size, end: Size) -> read Run { @runs[start][end - start - 1] }
+
+fn single(factor: Factor) -> Run {
+  facts = factor.facts
+  given = Way { cost: 0, move: :given }
+  inverted = Way { cost: cost.of_inverse(facts), move: :invert }
+  if factor.is_inverted { return Run { facts, value: inverted, inverse: given } }
+  if not factor.is_invertible { return Run { facts, value: given, inverse: none } }
+  Run { facts, value: given, inverse: if facts.is_orthogonal { given } else { inverted } }
+}
+
+fn Search.several(self, start: Size, end: Size, facts: Facts) -> Run {
+  value = @best_join(start, end, :value, facts)
+  if not @factors[start..end].all(can_share_inverse) { return Run { facts, value, inverse: none } }
+
+  inverse = @best_join(start, end, :inverse, facts)
+  inversion = cost.of_inverse(facts)
+  Run {
+    facts,
+    value: cheaper(value, Way { cost: inverse.cost + inversion, move: :invert }),
+    inverse: cheaper(inverse, Way { cost: value.cost + inversion, move: :invert }),
+  }
+}
+
+// A product that has to stay whole keeps its own inverse. Under a shared one it would merge with
+// its neighbors, and the plan would no longer have the factors that were priced here.
+fn can_share_inverse(factor: Factor) -> Bool {
+  factor.is_invertible and not factor.is_whole_matrix()
+}
+
+// Later cuts are tried first, so a tie is grouped from the left.
+fn Search.best_join(self, start: Size, end: Size, goal: Goal, outcome: Facts) -> Way {
+  var best: Way? = none
+  for cut in reverse start + 1..end {
+    left = if goal == :value { @at(start, cut) } else { @at(cut, end) }
+    right = if goal == :value { @at(cut, end) } else { @at(start, cut) }
+    for operator in [Operator.multiply, :solve_left, :solve_right] {
+      total = cost_of_join(operator, left, right, goal, outcome) else continue
+      way = Way { cost: total, move: :join(operator, cut) }
+      best = if best is some(earlier) { cheaper(earlier, way) } else { way }
+    }
+  }
+
+  best else panic("two parts that each reach a goal can be multiplied")
+}
+
+fn cost_of_join(operator: Operator, left: Run, right: Run, goal: Goal, outcome: Facts) -> Count? {
+  (left_goal, right_goal) = goals_of_parts(operator, goal)
+  parts = (try left.way(left_goal)).cost + (try right.way(right_goal)).cost
+
+  // A scalar can multiply an inverse, but it isn't a system that a matrix can solve.
+  (is_left_scalar, is_right_scalar) = (left.facts.shape.is_scalar(), right.facts.shape.is_scalar())
+  if operator == :solve_left and is_right_scalar and not is_left_scalar { return none }
+  if operator == :solve_right and is_left_scalar and not is_right_scalar { return none }
+  parts + cost.of_binary(operator, left.facts, right.facts, outcome)
+}
+
+fn goals_of_parts(operator: Operator, goal: Goal) -> (Goal, Goal) {
+  left = if operator == :solve_left { goal.opposite() } else { goal }
+  right = if operator == :solve_right { goal.opposite() } else { goal }
+  (left, right)
+}
+
+fn cheaper(first: Way, second: Way) -> Way {
+  if second.cost < first.cost { second } else { first }
+}
+
+// allow(may-not-terminate): each call is for a shorter run, or follows an `invert` move. Inverting
+// costs something, so a run's two goals never both use that move.
+fn Search.grouping(self, start: Size, end: Size, goal: Goal) -> Grouping {
+  way = @at(start, end).way(goal) else panic("a move only uses goals that can be reached")
+  match way.move {
+    :given if goal == :inverse and not @factors[start].is_inverted => :transposed_base(start)
+    :given => :base(start)
+    :invert => :inverse(@grouping(start, end, goal.opposite()))
+    :join(operator, cut) => {
+      (left_goal, right_goal) = goals_of_parts(operator, goal)
+      if goal == :value {
+        :join(operator, @grouping(start, cut, left_goal), @grouping(cut, end, right_goal))
+      } else {
+        :join(operator, @grouping(cut, end, left_goal), @grouping(start, cut, right_goal))
+      }
+    }
+  }
+}
