@@ -19,14 +19,15 @@ None.
 - Products aren't multiplied out over sums, and repeated parts aren't shared.
 - A dimension is at most 2^32, and operations nest at most 2,000 deep.
 - Matrices change order only under a transpose or an inverse of their product. Scalars and diagonal matrices aren't moved to save work, and the terms of a sum keep their order and grouping.
-- The inverse of a product is split into its factors' inverses only if all of them are square. `inv(X' * X)` stays whole, and so does a longer product that holds such an inverse.
+- The inverse of a product is split into its factors' inverses only if all of them are square. `inv(X' * X)` stays whole, and so does a longer product that holds such an inverse. Nor is it merged with the inverse next to it.
 - A 1×1 product that scales a matrix, as in `(x' * y) * A`, is grouped on its own.
 - A matrix or a product cancels with its inverse if only scalars stand between them, so a diagonal matrix stops it. Scalars among the product's factors or inside the inverse don't stop that, and they stay where they were. Where there's a choice of what cancels, it's made as if the scalars weren't there.
 - Two sums cancel as inverses if their terms differ only in where the scalars stand, as in `inv(s * A + B) * (A * s + B)`. For this, `A + A'` and `A' + A` are the same sum.
 - A scalar cancels with its inverse anywhere in the chain, also from inside an inverted product or a 1×1 product, but not from inside a sum. That goes for 1×1 sums and products too, such as `n - 1` and `y' * y`.
 - When a scalar cancels from inside an inverse, each later factor that's the transpose of that inverse moves its copy of the scalar outside. So `inv(X' * X / n) * (D / n) * inv(X' * X / n)` is still known to be symmetric.
 - `A - A` isn't simplified, and numbers aren't combined.
-- If the rewriting would count more than the formula, as with `s * I / L` for a triangular L, the plan is the whole formula unchanged. On a tie it's the rewriting.
+- If the rewriting would count more than the formula, the plan is the whole formula unchanged. On a tie it's the rewriting.
+- A scalar is applied to an identity before a solve where that counts less. So for a triangular L, `s * I / L` and `s * inv(L)` are both planned as `(s * I(n)) / L`.
 - Among groupings that cost the same, products group from the left.
 - An operand that's declared as the identity appears in a plan as `I(n)`, or as `1` if it's 1×1.
 - `-A` is `-1 * A`, and counts one operation for each entry.

@@ -15,6 +15,7 @@ const operands: List<Operand> = [
   Operand("u", 100, 1),
   Operand("v", 100, 1),
   Operand("s", 1, 1),
+  Operand("t", 1, 1),
 ]
 
 fn planned(formula: Str) -> Text { "{plan(formula, operands).after.expression}" }
@@ -102,9 +103,23 @@ test "a 1×1 product is symmetric, wherever it stands" {
   expect planned("(u' * v) / (v' * u)") == "1"
 }
 
-// Dropping the identity leaves s * inv(L), which scales a whole triangle and not just a diagonal.
+test "a scalar scales a diagonal before a triangular solve, and not the triangle after it" {
+  after = plan(each("s * I / L", "s * (I / L)", "s * D / D / L", "s * inv(L)"), operands).after
+  expect ("{after.expression}", after.cost) == ("(s * I(100)) / L", 338_450)
+  expect planned(`L \ I / s`) == `L \ (s \ I(100))`
+}
+
+test "the terms beside a scaled identity get their cheapest grouping" {
+  scaled = plan("s*I(100)/L + t*(s*D)", operands).after
+  expect ("{scaled.expression}", scaled.cost) == ("(s * I(100)) / L + (t * s) * D", 338_651)
+  outer = plan("s*I(100)/L + u*v'*t", operands).after
+  expect ("{outer.expression}", outer.cost) == ("(s * I(100)) / L + u * (v' * t)", 353_600)
+}
+
+// Moving the transpose in hides that the two terms mirror each other, so that their sum is no
+// longer known to be symmetric.
 test "a formula that's cheaper than its rewriting is kept" {
-  Plan { before, after } = plan("s * I / L", operands)
+  Plan { before, after } = plan(`((u'*v) \ s) \ A + (((u'*v) \ s) \ A)'`, operands)
   expect after == before
 }
 

@@ -1,11 +1,16 @@
 // Compares the search with trying every grouping, each counted as if the user had written it.
 import random { Rng }
+import ../matrixplan
 import ./analysis { analyze }
+import ./cost { Count }
+import ./exact { evaluate }
 import ./expression { Operator }
 import ./facts { Property }
 import ./operands { Declared, Operand, declare }
+import ./samples { value_with }
 
-data Written { matrix: Expression, is_inverted: Bool }
+// `is_product` is for a factor that has factors of its own.
+data Written { matrix: Expression, is_inverted: Bool, is_product: Bool = false }
 
 fn every_way(factors: [Written]) -> List<Expression> {
   var ways = uninverted(factors).map(matrix => Expression.inverse(matrix))
@@ -20,9 +25,11 @@ fn every_way(factors: [Written]) -> List<Expression> {
   ways
 }
 
-// The groupings of C * B * A, if the factors are inv(A) * inv(B) * inv(C).
+// The groupings of C * B * A, if the factors are inv(A) * inv(B) * inv(C). An inverted product
+// keeps its own inverse, as NOTES.md says.
 fn uninverted(factors: [Written]) -> List<Expression> {
   if not factors.all(factor => factor.is_inverted) { return [] }
+  if factors.size > 1 and factors.any(factor => factor.is_product) { return [] }
   every_way(factors.reversed().map(factor => Written { ..factor, is_inverted: false }))
 }
 
@@ -73,4 +80,138 @@ test "no grouping is cheaper than the one that's found, whichever was written" (
   found = analyze(cheapest(chain), declared).0
   better = ways.filter(way => analyze(way, declared).0.cost < found.cost)
   expect better.map(way => "{way} beats {found.expression}") == []
+}
+
+// A chain of products, as a user might write it and as it's grouped best by trying every way.
+data Drawn { written: Expression, best: Expression }
+
+// Draws chains over a few operands, so that they repeat, cancel and mirror each other by chance.
+type Maker { rng: Rng, sizes: [Int; 3], operands: List<Operand> }
+
+fn Maker.new(seed: Int) -> Maker {
+  var rng = random.new(seed)
+  (n, m) = [(2, 3), (3, 2), (2, 43), (43, 12), (102, 103)][rng.below(5)]
+  var operands: List<Operand> = [
+    Operand("s", 1, 1),
+    Operand("t", 1, 1),
+    Operand("u", n, 1),
+    Operand("v", n, 1),
+    Operand("y", m, 1),
+    Operand("X", m, n),
+  ]
+
+  for (name, size) in [("A", n), ("B", n), ("C", n), ("W", m)] {
+    var operand = Operand(name, size, size)
+    if rng.chance(0.8) { operand.properties.push(kinds[rng.below(5)]) }
+    operands.push(operand)
+  }
+
+  Maker { rng, sizes: [1, n, m], operands }
+}
+
+fn Maker.size(edit self) -> Int { @sizes[[0, 1, 1, 1, 1, 2][@rng.below(6)]] }
+
+fn Maker.cost(self, formula: Expression) -> Count { matrixplan.analyze(formula, @operands).cost }
+
+fn Maker.chain(edit self, rows: Int, columns: Int, longest: Int) -> Drawn {
+  var written = List<Written>(), best = List<Written>(), reached = rows
+  count = @rng.between(1, longest)
+  last_matrix = if @rng.chance(0.7) { count - 1 } else { @rng.below(count) }
+  for at in 0..count {
+    is_scalar = at > last_matrix or (at < last_matrix and @rng.chance(0.25))
+    next = if is_scalar { reached } else if at == last_matrix { columns } else { @size() }
+    part = if is_scalar { @part(1, 1, longest - 2) } else { @part(reached, next, longest - 2) }
+    is_inverted = reached == next and @rng.chance(0.45)
+    is_product = part.written is :inverse(_)
+      or (part.written is :binary(operator, _, _) and not operator.is_sum)
+    written.push(Written { matrix: part.written, is_inverted, is_product })
+    best.push(Written { matrix: part.best, is_inverted, is_product })
+    reached = next
+  }
+
+  ways = fitting_ways(written, @operands)
+  Drawn {
+    written: ways[@rng.below(ways.size)].0,
+    best: (fitting_ways(best, @operands).min_by(way => way.1)
+      else panic("a chain has a grouping")).0,
+  }
+}
+
+// Each way with its count. A way such as A \ s is left out, since its shapes don't fit.
+fn fitting_ways(factors: [Written], operands: [Operand]) -> List<(Expression, Count)> {
+  var ways = List<(Expression, Count)>()
+  for way in every_way(factors) {
+    counted = matrixplan.analyze(way, operands) catch :mismatch(_) { continue }
+    ways.push((way, counted.cost))
+  }
+
+  ways
+}
+
+fn Maker.part(edit self, rows: Int, columns: Int, longest: Int) -> Drawn {
+  if longest >= 1 and @rng.chance(0.2) {
+    first = @chain(rows, columns, longest)
+    if @rng.chance(0.5) { return first }
+    second = @chain(rows, columns, longest)
+    operator = if @rng.chance(0.5) { Operator.add } else { :subtract }
+    return Drawn {
+      written: :binary(operator, first.written, second.written),
+      best: :binary(operator, first.best, second.best),
+    }
+  }
+
+  var leaves = List<Expression>()
+  if rows == columns {
+    leaves.push(if rows == 1 { :number("-1") } else { :identity(rows) })
+  }
+
+  for it in @operands {
+    if (it.rows, it.columns) == (rows, columns) { leaves.push(:operand(it.name)) }
+    if (it.columns, it.rows) == (rows, columns) { leaves.push(:transpose(:operand(it.name))) }
+  }
+
+  leaf = leaves[@rng.below(leaves.size)]
+  Drawn { written: leaf, best: leaf }
+}
+
+fn Maker.has_value(edit self, formula: Expression) -> Bool {
+  var values = Map<Text, exact.Matrix>()
+  for it in @operands {
+    values[it.name] = value_with(edit @rng, it.rows % 10, it.columns % 10, it.properties)
+  }
+
+  _ = evaluate(formula, values) catch _ { return false }
+  true
+}
+
+test "no grouping beats the plan of a formula with sums, scalars and repeats" (seed: Int) {
+  for offset in 0..10 {
+    var maker = Maker(seed *% 10 +% offset)
+    (rows, columns) = (maker.size(), maker.size())
+    Drawn { written, best } = maker.chain(rows, columns, 5)
+
+    // Nothing is promised for a formula that has no value, such as inv(u * v') * u * v'.
+    after = matrixplan.plan_expression(written, maker.operands).after
+    expect after.cost <= maker.cost(best) or not maker.has_value(written)
+  }
+}
+
+test "no grouping beats the plan of any three or four factors from a small set" {
+  operands = [
+    Operand("s", 1, 1),
+    Operand("A", 9, 9),
+    Operand("D", 9, 9, [:diagonal]),
+    Operand("I", 9, 9, [:identity]),
+    Operand("L", 9, 9, [:lower_triangular]),
+  ]
+
+  var factors = List<Written>()
+  for _ in 0..each(3, 4) {
+    name = operands[each(0..operands.size)].name
+    factors.push(Written { matrix: :operand(name), is_inverted: each(false, true) })
+  }
+
+  ways = fitting_ways(factors, operands)
+  after = matrixplan.plan_expression(ways[0].0, operands).after
+  expect ways.filter(way => way.1 < after.cost).map(way => "{way.0} beats {after.expression}") == []
 }

@@ -6,7 +6,7 @@
 // cubic in the number of factors, and the memory is quadratic.
 import ./chain { Factor }
 import ./cost { Count }
-import ./expression { Expression, Operator }
+import ./expression { Dimension, Expression, Operator }
 import ./facts { Facts }
 
 // A way to work out a product, which names each factor by its place.
@@ -14,6 +14,7 @@ pub type Grouping =
   // The factor without its inverse, if it has one.
   | base(Size)
   | transposed_base(Size)
+  | identity(Dimension)
   | inverse(Grouping)
   | join(Operator, Grouping, Grouping)
 
@@ -21,6 +22,7 @@ pub fn Grouping.spell(self, base_at: fn(Size, Bool) -> Expression) -> Expression
   match self {
     :base(at) => base_at(at, false)
     :transposed_base(at) => base_at(at, true)
+    :identity(size) => :identity(size)
     :inverse(inner) => :inverse(inner.spell(base_at))
     :join(operator, left, right) => :binary(operator, left.spell(base_at), right.spell(base_at))
   }
@@ -28,7 +30,7 @@ pub fn Grouping.spell(self, base_at: fn(Size, Bool) -> Expression) -> Expression
 
 // `facts_of` says what's known of the product of the factors from a start to an end.
 pub fn cheapest_grouping(factors: [Factor], facts_of: fn(Size, Size) -> Facts) -> Grouping {
-  Search.run(factors, facts_of).grouping(0, factors.size, :value)
+  Search.run(factors, facts_of).grouping(Span { start: 0, end: factors.size }, :value)
 }
 
 type Goal = value | inverse
@@ -119,13 +121,40 @@ fn Search.best_join(self, start: Size, end: Size, goal: Goal, outcome: Facts) ->
 
 fn cost_of_join(operator: Operator, left: Run, right: Run, goal: Goal, outcome: Facts) -> Count? {
   (left_goal, right_goal) = goals_of_parts(operator, goal)
-  parts = (try left.way(left_goal)).cost + (try right.way(right_goal)).cost
+  (left_way, right_way) = (try left.way(left_goal), try right.way(right_goal))
+  if operator == :solve_left and needs_identity(right, left) {
+    return left_way.cost + cost_of_scalar_solve(left.facts, right, goal, outcome)
+  }
 
-  // A scalar can multiply an inverse, but it isn't a system that a matrix can solve.
-  (is_left_scalar, is_right_scalar) = (left.facts.shape.is_scalar(), right.facts.shape.is_scalar())
-  if operator == :solve_left and is_right_scalar and not is_left_scalar { return none }
-  if operator == :solve_right and is_left_scalar and not is_right_scalar { return none }
-  parts + cost.of_binary(operator, left.facts, right.facts, outcome)
+  if operator == :solve_right and needs_identity(left, right) {
+    return right_way.cost + cost_of_scalar_solve(right.facts, left, goal, outcome)
+  }
+
+  left_way.cost + right_way.cost + cost.of_binary(operator, left.facts, right.facts, outcome)
+}
+
+// A scalar isn't a system that a matrix can solve, but its multiple of the identity is. That can
+// pay: (s * I) / L scales a diagonal, where s * inv(L) scales a whole triangle.
+fn needs_identity(known: Run, coefficients: Run) -> Bool {
+  known.facts.shape.is_scalar() and not coefficients.facts.shape.is_scalar()
+}
+
+fn cost_of_scalar_solve(coefficients: Facts, scalar: Run, goal: Goal, outcome: Facts) -> Count {
+  diagonal = Facts.of(coefficients.shape, [:diagonal])
+  (operator, way) = scalar.scaling(goal)
+  way.cost
+    + cost.of_binary(operator, scalar.facts, diagonal, diagonal)
+    + cost.of_binary(:solve_left, coefficients, diagonal, outcome)
+}
+
+// The cheaper way to scale by a run's goal: multiplying by it, or dividing by its opposite.
+fn Run.scaling(self, goal: Goal) -> (Operator, Way) {
+  direct = @way(goal) else panic("a move only uses goals that can be reached")
+  if @way(goal.opposite()) is some(opposite) and opposite.cost < direct.cost {
+    return (:solve_left, opposite)
+  }
+
+  (:multiply, direct)
 }
 
 fn goals_of_parts(operator: Operator, goal: Goal) -> (Goal, Goal) {
@@ -138,21 +167,39 @@ fn cheaper(first: Way, second: Way) -> Way {
   if second.cost < first.cost { second } else { first }
 }
 
+data Span { start: Size, end: Size }
+
 // allow(may-not-terminate): each call is for a shorter run, or follows an `invert` move. Inverting
 // costs something, so a run's two goals never both use that move.
-fn Search.grouping(self, start: Size, end: Size, goal: Goal) -> Grouping {
+fn Search.grouping(self, span: Span, goal: Goal) -> Grouping {
+  Span { start, end } = span
   way = @at(start, end).way(goal) else panic("a move only uses goals that can be reached")
   match way.move {
     :given if goal == :inverse and not @factors[start].is_inverted => :transposed_base(start)
     :given => :base(start)
-    :invert => :inverse(@grouping(start, end, goal.opposite()))
+    :invert => :inverse(@grouping(span, goal.opposite()))
     :join(operator, cut) => {
-      (left_goal, right_goal) = goals_of_parts(operator, goal)
-      if goal == :value {
-        :join(operator, @grouping(start, cut, left_goal), @grouping(cut, end, right_goal))
-      } else {
-        :join(operator, @grouping(cut, end, left_goal), @grouping(start, cut, right_goal))
+      first = Span { start, end: cut }
+      second = Span { start: cut, end }
+      (left, right) = if goal == :value { (first, second) } else { (second, first) }
+      match operator {
+        :solve_left =>
+          :join(operator, @grouping(left, goal.opposite()), @known_side(right, left, goal))
+        :solve_right =>
+          :join(operator, @known_side(left, right, goal), @grouping(right, goal.opposite()))
+        else => :join(operator, @grouping(left, goal), @grouping(right, goal))
       }
     }
   }
+}
+
+// The side of a solve that isn't inverted.
+fn Search.known_side(self, known: Span, coefficients: Span, goal: Goal) -> Grouping {
+  run = @at(known.start, known.end)
+  matrix = @at(coefficients.start, coefficients.end)
+  if not needs_identity(run, matrix) { return @grouping(known, goal) }
+
+  (operator, _) = run.scaling(goal)
+  scalar = @grouping(known, goals_of_parts(operator, goal).0)
+  :join(operator, scalar, :identity(matrix.facts.shape.rows))
 }
