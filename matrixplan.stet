@@ -7,9 +7,10 @@ import ./src/analysis
 import ./src/expression
 import ./src/facts
 import ./src/grouping
-import ./src/operands as declarations
+import ./src/operands as declarations { Declared }
 import ./src/parser
 import ./src/problem
+import ./src/regrouping
 import ./src/shapes
 
 pub type Operand = declarations.Operand
@@ -54,15 +55,22 @@ pub fn plan_expression(formula: Expression, operands: [Operand]) -> Plan fails P
 
   declared = declarations.declare(operands)
   (before, chain) = analysis.analyze(formula, declared)
+  rewritten = checked(grouping.cheapest(chain), before, declared)
+  if rewritten.cost <= before.cost { return Plan { before, after: rewritten } }
 
-  // The search only proposes. Its formula is checked and counted just as the caller's was.
-  (after, _) = analysis.analyze(grouping.cheapest(chain), declared) catch refusal {
+  regrouped = checked(regrouping.regrouped(formula, declared), before, declared)
+  Plan { before, after: if regrouped.cost < before.cost { regrouped } else { before } }
+}
+
+// A search only proposes. Its formula is checked and counted just as the caller's was.
+fn checked(proposal: Expression, before: Analysis, declared: Declared) -> Analysis fails Problem {
+  (after, _) = analysis.analyze(proposal, declared) catch refusal {
     if refusal is :too_deep { fail refusal }
     panic("the rewritten formula was refused: {refusal}")
   }
 
   if after.shape != before.shape { panic("rewriting changed the formula's shape") }
-  if after.cost <= before.cost { Plan { before, after } } else { Plan { before, after: before } }
+  after
 }
 
 // Checks and counts a formula just as it's written.

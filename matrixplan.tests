@@ -123,6 +123,19 @@ test "a formula that's cheaper than its rewriting is kept" {
   expect after == before
 }
 
+test "a formula that's cheaper than its rewriting still has its products regrouped" {
+  kept = `((u' * v) \ s) \ A + (((u' * v) \ s) \ A)'`
+  Plan { before, after } = plan("{kept} + t * (s * D)", operands)
+  expect "{after.expression}" == `(s \ (u' * v)) * A + ((s \ (u' * v)) * A)' + (t * s) * D`
+  expect after.cost == before.cost - 99
+}
+
+test "a formula at the depth limit is regrouped" {
+  kept = `((u' * v) \ s) \ A + (((u' * v) \ s) \ A)'` + " + A".repeat(1992)
+  Plan { before, after } = plan("{kept} + t * (s * D)", operands)
+  expect after.cost == before.cost - 99
+}
+
 test "a refusal reaches the caller, with both operands of a mismatch" {
   expect plan("A * B * X", operands) fails :mismatch(Mismatch {
     left: Extent { operand: "B", axis: :columns, size: 100 },
@@ -141,7 +154,9 @@ test "a plan has the formula's exact value, and the cheaper of the two costs" (s
     Plan { before, after } = plan_expression(formula, used)
     chain = analysis.analyze(formula, declarations.declare(used)).1
     rewritten = analyze(grouping.cheapest(chain), used)
-    expect after == if rewritten.cost <= before.cost { rewritten } else { before }
+    regrouped = analyze(regrouping.regrouped(formula, declarations.declare(used)), used)
+    kept = if regrouped.cost < before.cost { regrouped } else { before }
+    expect after == if rewritten.cost <= before.cost { rewritten } else { kept }
 
     value = evaluate(formula, values) catch _ { continue }
     expect evaluate(rewritten.expression, values) == value

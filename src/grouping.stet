@@ -3,7 +3,7 @@ import ./chain { Chain, Factor }
 import ./expression { Expression }
 import ./facts { Facts, Shape }
 import ./inference
-import ./search { cheapest_grouping }
+import ./search { Profile, cheapest_grouping }
 
 // allow(may-not-terminate): it descends into nested chains, which are no deeper than the formula.
 pub fn cheapest(chain: Chain) -> Expression {
@@ -20,13 +20,18 @@ pub fn cheapest(chain: Chain) -> Expression {
 }
 
 fn cheapest_product(factors: [Factor]) -> Expression {
-  grouping = cheapest_grouping(factors, (start, end) => {
+  grouping = cheapest_grouping(factors.map(profile), (start, end) => {
     inference.of_product(factors[start..end], shape_of(factors[start..end]))
   })
 
   grouping.spell((at, is_transposed) => {
     if is_transposed { spell_base(factors[at].transposed()) } else { spell_base(factors[at]) }
   })
+}
+
+fn profile(factor: Factor) -> Profile {
+  Factor { facts, is_inverted, is_invertible, .. } = factor
+  Profile { facts, is_inverted, is_invertible, stays_whole: factor.is_whole_matrix() }
 }
 
 fn shape_of(factors: [Factor]) -> Shape {

@@ -196,6 +196,22 @@ test "no grouping beats the plan of a formula with sums, scalars and repeats" (s
   }
 }
 
+test "no grouping beats the plan of a formula that's cheaper than its rewriting" (seed: Int) {
+  // Rewriting this sum loses its symmetry, and Z is so large that no saving makes up for it.
+  kept = matrixplan.parse(`z' * (((u'*v) \ s) \ Z + (((u'*v) \ s) \ Z)') * z + 1`)
+  for offset in 0..10 {
+    var maker = Maker(seed *% 10 +% offset)
+    (rows, columns) = (maker.size(), maker.size())
+    Drawn { written, best } = maker.chain(rows, columns, 5)
+    maker.operands.append([Operand("Z", 1 << 20, 1 << 20), Operand("z", 1 << 20, 1)])
+
+    plan = matrixplan.plan_expression(:binary(:multiply, kept, written), maker.operands)
+    chain = analyze(plan.before.expression, declare(maker.operands)).1
+    expect maker.cost(cheapest(chain)) > plan.before.cost
+    expect plan.after.cost <= maker.cost(:binary(:multiply, kept, best))
+  }
+}
+
 test "no grouping beats the plan of any three or four factors from a small set" {
   operands = [
     Operand("s", 1, 1),

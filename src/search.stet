@@ -4,10 +4,16 @@
 // factors it finds the cheapest way to the run's value and, where that's known to exist, to its
 // inverse. A run can then be applied by solving with its inverse: inv(A) * b is A \ b. The time is
 // cubic in the number of factors, and the memory is quadratic.
-import ./chain { Factor }
 import ./cost { Count }
 import ./expression { Dimension, Expression, Operator }
 import ./facts { Facts }
+
+// All that the search needs to know of a factor.
+pub data Profile { facts: Facts, is_inverted: Bool, is_invertible: Bool, stays_whole: Bool }
+
+// A product that has to stay whole keeps its own inverse. Under a shared one it would merge with
+// its neighbors, and the plan would no longer have the factors that were priced here.
+fn Profile.can_share_inverse(self) -> Bool { @is_invertible and not @stays_whole }
 
 // A way to work out a product, which names each factor by its place.
 pub type Grouping =
@@ -29,7 +35,7 @@ pub fn Grouping.spell(self, base_at: fn(Size, Bool) -> Expression) -> Expression
 }
 
 // `facts_of` says what's known of the product of the factors from a start to an end.
-pub fn cheapest_grouping(factors: [Factor], facts_of: fn(Size, Size) -> Facts) -> Grouping {
+pub fn cheapest_grouping(factors: [Profile], facts_of: fn(Size, Size) -> Facts) -> Grouping {
   Search.run(factors, facts_of).grouping(Span { start: 0, end: factors.size }, :value)
 }
 
@@ -58,9 +64,9 @@ fn Run.way(self, goal: Goal) -> Way? {
 }
 
 // runs[start][n - 1] is the run of n factors from start.
-type Search { factors: [Factor], runs: List<List<Run>> }
+type Search { factors: [Profile], runs: List<List<Run>> }
 
-fn Search.run(factors: [Factor], facts_of: fn(Size, Size) -> Facts) -> Search {
+fn Search.run(factors: [Profile], facts_of: fn(Size, Size) -> Facts) -> Search {
   var search = Search { factors, runs: List.filled(factors.size, List<Run>()) }
   for start in reverse 0..factors.size {
     search.runs[start].push(single(factors[start]))
@@ -75,7 +81,7 @@ fn Search.run(factors: [Factor], facts_of: fn(Size, Size) -> Facts) -> Search {
 
 fn Search.at(self, start: Size, end: Size) -> read Run { @runs[start][end - start - 1] }
 
-fn single(factor: Factor) -> Run {
+fn single(factor: Profile) -> Run {
   facts = factor.facts
   given = Way { cost: 0, move: :given }
   inverted = Way { cost: cost.of_inverse(facts), move: :invert }
@@ -86,7 +92,9 @@ fn single(factor: Factor) -> Run {
 
 fn Search.several(self, start: Size, end: Size, facts: Facts) -> Run {
   value = @best_join(start, end, :value, facts)
-  if not @factors[start..end].all(can_share_inverse) { return Run { facts, value, inverse: none } }
+  if not @factors[start..end].all(factor => factor.can_share_inverse()) {
+    return Run { facts, value, inverse: none }
+  }
 
   inverse = @best_join(start, end, :inverse, facts)
   inversion = cost.of_inverse(facts)
@@ -95,12 +103,6 @@ fn Search.several(self, start: Size, end: Size, facts: Facts) -> Run {
     value: cheaper(value, Way { cost: inverse.cost + inversion, move: :invert }),
     inverse: cheaper(inverse, Way { cost: value.cost + inversion, move: :invert }),
   }
-}
-
-// A product that has to stay whole keeps its own inverse. Under a shared one it would merge with
-// its neighbors, and the plan would no longer have the factors that were priced here.
-fn can_share_inverse(factor: Factor) -> Bool {
-  factor.is_invertible and not factor.is_whole_matrix()
 }
 
 // Later cuts are tried first, so a tie is grouped from the left.

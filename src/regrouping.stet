@@ -1,0 +1,115 @@
+// Regroups the products of a formula as it's written. Nothing cancels and no transpose moves, so
+// this is for the rare formula that's made dearer by doing that.
+import ./chain { Chain }
+import ./expression { Expression, Operator }
+import ./facts { Facts, Shape }
+import ./operands { Declared }
+import ./search { Profile, cheapest_grouping }
+
+// The shapes have to fit.
+pub fn regrouped(formula: Expression, declared: Declared) -> Expression {
+  as_one(parts_of(formula, declared)).expression
+}
+
+// A factor of a product. The expression and its chain leave out the inverse. The chain is the one
+// that the analysis would have, so that work is priced as it will be counted.
+data Part {
+  expression: Expression,
+  chain: Chain,
+  is_inverted: Bool = false,
+  is_invertible: Bool = false,
+  // It has parts of its own, so an inverse is neither split over it nor shared with it.
+  stays_whole: Bool = false,
+}
+
+fn Part.profile(self) -> Profile {
+  Part { is_inverted, is_invertible, stays_whole, .. } = self
+  Profile { facts: @chain.facts(), is_inverted, is_invertible, stays_whole }
+}
+
+fn Part.inverse(take self) -> Part {
+  is_inverted = not @is_inverted
+  Part { ..self, is_inverted, is_invertible: true }
+}
+
+fn Part.value(self) -> Chain {
+  if @is_inverted { @chain.inverted() } else { @chain }
+}
+
+fn parts_of(formula: Expression, declared: Declared) -> List<Part> {
+  match formula {
+    :operand(name) => [Part { expression: formula, chain: Chain.operand(name, declared[name]) }]
+    :number(numeral) => [Part { expression: formula, chain: Chain.number(numeral) }]
+    :identity(size) => [Part { expression: formula, chain: Chain.identity(size) }]
+    :transpose(inner) => {
+      Part { expression, chain, stays_whole, .. } = as_one(parts_of(inner, declared))
+      [Part { expression: :transpose(expression), chain: chain.transposed(), stays_whole }]
+    }
+    :inverse(inner) => inverted(parts_of(inner, declared))
+    :binary(operator, left, right) =>
+      combined(operator, parts_of(left, declared), parts_of(right, declared))
+  }
+}
+
+fn combined(operator: Operator, take left: List<Part>, take right: List<Part>) -> List<Part> {
+  match operator {
+    :add | :subtract => {
+      (a, b) = (as_one(left), as_one(right))
+      chain = Chain.combined(operator, take a.chain, take b.chain)
+      [Part { expression: :binary(operator, take a.expression, take b.expression), chain }]
+    }
+    :multiply => joined(left, right)
+    :solve_left => joined(inverted(left), right)
+    :solve_right => joined(left, inverted(right))
+  }
+}
+
+fn inverted(take parts: List<Part>) -> List<Part> {
+  if parts.all(part => part.chain.shape.is_square() and not part.stays_whole) {
+    return parts.reversed().map(part => part.inverse())
+  }
+
+  [as_one(parts).inverse()]
+}
+
+fn joined(take left: List<Part>, take right: List<Part>) -> List<Part> {
+  (a, b) = (matrix_shapes(left), matrix_shapes(right))
+  if a.last() is some(last) and b.first() is some(next) and last.columns != next.rows {
+    // One side is a 1×1 product such as u' * v, which has to be one part to scale the other.
+    is_left_scalar = a[0].rows == 1 and last.columns == 1
+    return if is_left_scalar { [as_one(left)] + right } else { left + [as_one(right)] }
+  }
+
+  left + right
+}
+
+fn matrix_shapes(parts: [Part]) -> List<Shape> {
+  parts.map(part => part.chain.shape).filter(shape => not shape.is_scalar())
+}
+
+// Joins the parts by their cheapest grouping.
+fn as_one(take parts: List<Part>) -> Part {
+  if parts.size == 1 and not parts[0].is_inverted { return parts.remove(0) }
+
+  runs = List.filled_by(parts.size, start => multiply_out(parts[start..]).1)
+  profiles = parts.map(part => part.profile())
+  grouping = cheapest_grouping(profiles, (start, end) => runs[start][end - start - 1])
+  expression = grouping.spell((at, is_transposed) => {
+    if is_transposed { :transpose(parts[at].expression) } else { parts[at].expression }
+  })
+
+  chain = multiply_out(parts).0
+  Part { expression, stays_whole: not chain.shape.is_scalar(), chain }
+}
+
+// Returns the product, and what's known of its first part, of its first two, and so on.
+fn multiply_out(parts: [Part]) -> (Chain, List<Facts>) {
+  var product = parts[0].value()
+  var found: List<Facts> = [product.facts()]
+  for part in parts[1..] {
+    product = Chain.combined(:multiply, product, part.value())
+    found.push(product.facts())
+  }
+
+  (product, found)
+}

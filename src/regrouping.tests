@@ -1,0 +1,31 @@
+import ./exact { evaluate }
+import ./operands { Operand, declare }
+import ./parser { parse }
+import ./samples { Sample, sample }
+import ./shapes
+
+fn spelled(text: Str) -> Text {
+  declared = declare([Operand("A", 9, 9), Operand("B", 9, 9), Operand("v", 9, 1)])
+  formula = parse(text)
+  _ = shapes.check(formula, declared)
+  "{regrouped(formula, declared)}"
+}
+
+test "every product is regrouped, and nothing cancels" {
+  expect spelled("A * B * v + inv(A) * v") == `A * (B * v) + A \ v`
+  expect spelled("(A * B * v)' * I(9)") == "(A * (B * v))' * I(9)"
+  expect spelled("inv(A * B) * v") == `B \ (A \ v)`
+  expect spelled("(v' * (A * B) * v) * A") == "(((v' * A) * B) * v) * A"
+}
+
+test "an inverse isn't split over transposed products" {
+  expect spelled(`((v * v')' * (v * v')') \ (v * v')'`) == `((v * v')' * (v * v')') \ (v * v')'`
+}
+
+test "a regrouped formula has the same exact value" (seed: Int) {
+  for offset in 0..10 {
+    Sample { formula, operands, values } = sample(seed *% 10 +% offset)
+    value = evaluate(formula, values) catch _ { continue }
+    expect evaluate(regrouped(formula, declare(operands)), values) == value
+  }
+}
