@@ -20,23 +20,25 @@ fn Outline.flipped(self) -> Outline { Outline { rows: @columns, columns: @rows }
 
 pub fn check(formula: Expression, declared: Declared) -> Shape fails Problem {
   claim if succeeds { shape_of(formula, declared) == result }
-  claim if shape_of(formula, declared) is not none { succeeds or fails :too_deep }
+  claim succeeds == is_acceptable(formula, declared)
+  claim if fails :too_deep { is_too_deep(formula) }
   claim if fails :mismatch(found) { is_real(found, formula, declared) }
 
-  (outline(formula, declared) catch TooDeep(_) { fail :too_deep }).shape()
+  outline(formula, declared, max_formula_depth).shape()
 }
 
-fn outline(formula: Expression, declared: Declared) -> Outline fails Problem | TooDeep {
-  max_depth max_formula_depth
-
+// `levels` is how deep the formula may be.
+fn outline(formula: Expression, declared: Declared, levels: Size) -> Outline fails Problem {
   claim if succeeds { shape_of(formula, declared) == result.shape() }
   claim if succeeds {
     occurs(result.rows, formula, declared) and occurs(result.columns, formula, declared)
   }
 
-  claim if fails Problem(_) { shape_of(formula, declared) is none }
-  claim if fails Problem(:mismatch(found)) { is_real(found, formula, declared) }
+  claim succeeds == (shape_of(formula, declared) is not none and depth_of(formula) <= levels)
+  claim if fails :too_deep { depth_of(formula) > levels }
+  claim if fails :mismatch(found) { is_real(found, formula, declared) }
 
+  below = Size.of(levels - 1) else fail :too_deep
   match formula {
     :operand(name) => {
       facts = declared.get(name) else fail Problem.unknown_operand(name)
@@ -44,10 +46,10 @@ fn outline(formula: Expression, declared: Declared) -> Outline fails Problem | T
     }
     :number(numeral) => Outline.of(numeral, 1, 1)
     :identity(size) => Outline.of("I({size})", size, size)
-    :transpose(inner) => outline(inner, declared).flipped()
-    :inverse(inner) => inverted(outline(inner, declared), formula)
+    :transpose(inner) => outline(inner, declared, below).flipped()
+    :inverse(inner) => inverted(outline(inner, declared, below), formula)
     :binary(operator, left, right) =>
-      combined(operator, outline(left, declared), outline(right, declared), formula)
+      combined(operator, outline(left, declared, below), outline(right, declared, below), formula)
   }
 }
 
@@ -80,6 +82,23 @@ fn inverted(matrix: Outline, within: Expression) -> Outline {
 
 fn expect_equal(left: Extent, right: Extent, within: Expression) fails Problem {
   if left.size != right.size { fail :mismatch(Mismatch { left, right, within }) }
+}
+
+pub spec fn is_acceptable(formula: Expression, declared: Declared) -> Bool {
+  shape_of(formula, declared) is not none and not is_too_deep(formula)
+}
+
+// The limit is the one in NOTES.md, so that the code's constant can't change unnoticed.
+pub spec fn is_too_deep(formula: Expression) -> Bool { depth_of(formula) > 2000 }
+
+spec fn depth_of(formula: Expression) -> Int {
+  claim result >= 1
+
+  match formula {
+    :operand(_) | :number(_) | :identity(_) => 1
+    :transpose(inner) | :inverse(inner) => 1 + depth_of(inner)
+    :binary(_, left, right) => 1 + max(depth_of(left), depth_of(right))
+  }
 }
 
 // The textbook's rules for shapes. It's none if they don't fit or an operand isn't declared.
