@@ -32,4 +32,5 @@ None.
 - An operand that's declared as the identity appears in a plan as `I(n)`, or as `1` if it's 1×1.
 - `-A` is `-1 * A`, and counts one operation for each entry.
 - A name has letters, digits, `_` and any characters outside ASCII, and doesn't start with a digit. A product needs its `*`.
+- A mismatch blames the operands that the two sizes come from. A sum gets its sizes from its first term, and a scalar gives none to what it scales.
 - Every declaration is checked, even of an operand that the formula doesn't use.

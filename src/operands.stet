@@ -14,13 +14,27 @@ pub fn Operand.new(name: Str, rows: Int, columns: Int, properties: [Property] = 
 pub type Declared = Map<Text, Facts>
 
 pub fn declare(operands: [Operand]) -> Declared fails Problem {
+  claim if succeeds { declares(result, operands) }
+  claim never fails :too_deep | :mismatch(_) | :unknown_operand(_)
+
   var declared = Map<Text, Facts>()
-  for operand in operands {
+  for at, operand in operands {
+    invariant declares(declared, operands[..at])
+
     if declared.has(operand.name) { fail :duplicate_operand(operand.name) }
     declared[operand.name] = facts_of(operand)
   }
 
   declared
+}
+
+// Each operand has the shape that it was given, and no other name has one.
+spec fn declares(declared: Declared, operands: [Operand]) -> Bool {
+  declared.size == operands.size and every operand in operands {
+    declared.get(operand.name) is some(facts)
+      and facts.shape.rows == operand.rows
+      and facts.shape.columns == operand.columns
+  }
 }
 
 fn facts_of(operand: Operand) -> Facts fails Problem {

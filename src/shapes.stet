@@ -2,7 +2,7 @@
 import ./expression { Dimension, Expression, Operator, max_formula_depth }
 import ./facts { Shape }
 import ./operands { Declared }
-import ./problem { Extent, Mismatch, Problem }
+import ./problem { Axis, Extent, Mismatch, Problem }
 
 // A shape that remembers which operand each of its sizes came from.
 data Outline { rows: Extent, columns: Extent }
@@ -22,7 +22,9 @@ pub fn check(formula: Expression, declared: Declared) -> Shape fails Problem {
   claim if succeeds { shape_of(formula, declared) == result }
   claim succeeds == is_acceptable(formula, declared)
   claim if fails :too_deep { is_too_deep(formula) }
-  claim if fails :mismatch(found) { is_real(found, formula, declared) }
+  claim if fails :mismatch(found) { is_to_blame(found, formula, declared) }
+  claim if fails :unknown_operand(name) { is_missing(name, formula, declared) }
+  claim if fails problem { problem is :too_deep | :mismatch(_) | :unknown_operand(_) }
 
   outline(formula, declared, max_formula_depth).shape()
 }
@@ -31,12 +33,15 @@ pub fn check(formula: Expression, declared: Declared) -> Shape fails Problem {
 fn outline(formula: Expression, declared: Declared, levels: Size) -> Outline fails Problem {
   claim if succeeds { shape_of(formula, declared) == result.shape() }
   claim if succeeds {
-    occurs(result.rows, formula, declared) and occurs(result.columns, formula, declared)
+    sets(result.rows, formula, :rows, declared)
+      and sets(result.columns, formula, :columns, declared)
   }
 
   claim succeeds == (shape_of(formula, declared) is not none and depth_of(formula) <= levels)
   claim if fails :too_deep { depth_of(formula) > levels }
-  claim if fails :mismatch(found) { is_real(found, formula, declared) }
+  claim if fails :mismatch(found) { is_to_blame(found, formula, declared) }
+  claim if fails :unknown_operand(name) { is_missing(name, formula, declared) }
+  claim if fails problem { problem is :too_deep | :mismatch(_) | :unknown_operand(_) }
 
   below = Size.of(levels - 1) else fail :too_deep
   match formula {
@@ -132,21 +137,70 @@ pub spec fn shape_of(formula: Expression, declared: Declared) -> Shape? {
   }
 }
 
-pub spec fn is_real(found: Mismatch, formula: Expression, declared: Declared) -> Bool {
-  found.left.size != found.right.size
-    and occurs(found.left, formula, declared)
-    and occurs(found.right, formula, declared)
+pub spec fn is_missing(name: Text, formula: Expression, declared: Declared) -> Bool {
+  contains(formula, :operand(name)) and not declared.has(name)
 }
 
-// Whether the formula has an operand with this name and this many rows or columns.
-spec fn occurs(extent: Extent, formula: Expression, declared: Declared) -> Bool {
-  match formula {
-    :operand(name) => name == extent.operand
-      and declared.get(name) is some(facts)
-      and extent.size == if extent.axis == :rows { facts.shape.rows } else { facts.shape.columns }
-    :number(numeral) => numeral == extent.operand and extent.size == 1
-    :identity(size) => extent.size == size
-    :transpose(inner) | :inverse(inner) => occurs(extent, inner, declared)
-    :binary(_, left, right) => occurs(extent, left, declared) or occurs(extent, right, declared)
+// Whether the mismatch is at an operation of the formula that doesn't fit, and
+// names the two operands whose sizes meet there and differ.
+pub spec fn is_to_blame(found: Mismatch, formula: Expression, declared: Declared) -> Bool {
+  contains(formula, found.within)
+    and shape_of(found.within, declared) is none
+    and found.left.size != found.right.size
+    and meet(found.left, found.right, found.within, declared)
+}
+
+spec fn contains(formula: Expression, part: Expression) -> Bool {
+  formula == part or match formula {
+    :operand(_) | :number(_) | :identity(_) => false
+    :transpose(inner) | :inverse(inner) => contains(inner, part)
+    :binary(_, left, right) => contains(left, part) or contains(right, part)
   }
+}
+
+// Whether these are two sizes that the outermost operation needs to be equal.
+spec fn meet(a: Extent, b: Extent, operation: Expression, declared: Declared) -> Bool {
+  if operation is :inverse(matrix) { return are_sides_of(a, b, matrix, declared) }
+  :binary(operator, left, right) = operation else return false
+
+  rows_meet = sets(a, left, :rows, declared) and sets(b, right, :rows, declared)
+  columns_meet = sets(a, left, :columns, declared) and sets(b, right, :columns, declared)
+  match operator {
+    :add | :subtract => rows_meet or columns_meet
+    :multiply => sets(a, left, :columns, declared) and sets(b, right, :rows, declared)
+    :solve_left => rows_meet or are_sides_of(a, b, left, declared)
+    :solve_right => columns_meet or are_sides_of(a, b, right, declared)
+  }
+}
+
+spec fn are_sides_of(a: Extent, b: Extent, matrix: Expression, declared: Declared) -> Bool {
+  sets(a, matrix, :rows, declared) and sets(b, matrix, :columns, declared)
+}
+
+// Whether the formula gets its number of rows, or of columns, from this size of this operand. A sum
+// gets both from its first term, and a scalar gives neither to what it scales.
+spec fn sets(extent: Extent, formula: Expression, axis: Axis, declared: Declared) -> Bool {
+  shape = shape_of(formula, declared) else return false
+  if extent.size != (if axis == :rows { shape.rows } else { shape.columns }) { return false }
+
+  other: Axis = if axis == :rows { :columns } else { :rows }
+  match formula {
+    :operand(name) => extent.operand == name and extent.axis == axis
+    :number(numeral) => extent.operand == numeral and extent.axis == axis
+    :identity(size) => extent.operand == "I({size})" and extent.axis == axis
+    :transpose(inner) | :inverse(inner) => sets(extent, inner, other, declared)
+    :binary(operator, left, right) => match operator {
+      :add | :subtract => sets(extent, left, axis, declared)
+      :multiply | :solve_left if is_scalar(left, declared) => sets(extent, right, axis, declared)
+      :multiply | :solve_right if is_scalar(right, declared) => sets(extent, left, axis, declared)
+      :solve_left if axis == :rows => sets(extent, left, :columns, declared)
+      :solve_right if axis == :columns => sets(extent, right, :rows, declared)
+      _ if axis == :rows => sets(extent, left, :rows, declared)
+      else => sets(extent, right, :columns, declared)
+    }
+  }
+}
+
+spec fn is_scalar(formula: Expression, declared: Declared) -> Bool {
+  shape_of(formula, declared) == Shape { rows: 1, columns: 1 }
 }

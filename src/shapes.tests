@@ -40,6 +40,14 @@ test "a mismatch names the two operands whose sizes meet" {
   expect checked("B / S") == "shape mismatch in B / S: B has 4 columns, but S has 3 columns"
 }
 
+test "blame is traced through transposes, inverses, solves and scalars" {
+  expect checked("inv(A * A') * B").ends_with("A has 2 rows, but B has 3 rows")
+  expect checked(`B * (S \ B)`).ends_with("B has 4 columns, but S has 3 columns")
+  expect checked("A / S * C").ends_with("S has 3 rows, but C has 5 rows")
+  expect checked("B * ((x' * x) * C)").ends_with("B has 4 columns, but C has 5 rows")
+  expect checked("(S + I(3)) * A").ends_with("S has 3 columns, but A has 2 rows")
+}
+
 test "only a square matrix is inverted or solved with" {
   expect checked("inv(A * B)") == "shape mismatch in inv(A * B): A has 2 rows, but B has 4 columns"
   expect checked(`B \ x`) == `shape mismatch in B \ x: B has 3 rows, but B has 4 columns`
