@@ -2,7 +2,8 @@
 import ./chain { Chain }
 import ./cost { Count }
 import ./expression { Expression }
-import ./facts { Property, Shape }
+import ./facts { Facts, Property, Shape, listed }
+import ./inference
 import ./operands { Declared }
 import ./problem { Problem }
 import ./shapes { shape_of }
@@ -33,13 +34,15 @@ pub Step is Shown {
 
 // Returns the formula's chain too, since that's built on the way.
 pub fn analyze(formula: Expression, declared: Declared) -> (Analysis, Chain) fails Problem {
-  claim if succeeds { result.0.expression == formula }
-  claim if succeeds { shape_of(formula, declared) == result.0.shape }
+  claim if succeeds { describes(result.0, formula, declared) }
+  claim if succeeds { result.0.cost >= operations_in(formula) }
+  claim succeeds == shapes.is_acceptable(formula, declared)
 
   shape = shapes.check(formula, declared)
   var steps = List<Step>()
-  Value { reference, chain } = follow(formula, declared, edit steps)
-  properties = chain.facts().properties()
+  (value, chain) = follow(formula, declared, edit steps)
+  Value { reference, facts } = take value
+  properties = facts.properties()
   total = steps.sum(step => step.cost)
   (
     Analysis { expression: formula, shape, properties, steps, answer: reference, cost: total },
@@ -48,29 +51,47 @@ pub fn analyze(formula: Expression, declared: Declared) -> (Analysis, Chain) fai
 }
 
 // `reference` is how a later step refers to the value.
-data Value { reference: Expression, chain: Chain }
+data Value { reference: Expression, facts: Facts }
 
-fn follow(formula: Expression, declared: Declared, edit steps: List<Step>) -> Value {
+fn Value.transposed(take self) -> Value {
+  Value { facts: @facts.transposed(), reference: :transpose(take @reference) }
+}
+
+fn follow(formula: Expression, declared: Declared, edit steps: List<Step>) -> (Value, Chain) {
+  proved require shape_of(formula, declared) is not none and are_numbered(steps)
+
+  claim (old steps).is_prefix_of(steps) and are_numbered(steps)
+  claim steps.size == old steps.size + operations_in(formula)
+  claim every step in steps[old steps.size..] { step.cost >= 1 }
+  claim replay(steps[old steps.size..], formula, declared) == result.0
+  claim shape_of(formula, declared) == result.1.shape
+
   match formula {
-    :operand(name) => Value { reference: formula, chain: Chain.operand(name, declared[name]) }
-    :number(numeral) => Value { reference: formula, chain: Chain.number(numeral) }
-    :identity(size) => Value { reference: formula, chain: Chain.identity(size) }
+    :operand(name) => {
+      facts = declared[name]
+      (Value { reference: formula, facts }, Chain.operand(name, facts))
+    }
+    :number(numeral) =>
+      (Value { reference: formula, facts: inference.of_number(numeral) }, Chain.number(numeral))
+    :identity(size) =>
+      (Value { reference: formula, facts: Facts.of_identity(size) }, Chain.identity(size))
     :transpose(inner) => {
-      Value { reference, chain } = follow(inner, declared, edit steps)
-      Value { reference: :transpose(reference), chain: chain.transposed() }
+      (value, chain) = follow(inner, declared, edit steps)
+      (value.transposed(), chain.transposed())
     }
     :inverse(inner) => {
-      Value { reference, chain } = follow(inner, declared, edit steps)
-      count = cost.of_inverse(chain.facts())
-      add_step(edit steps, :inverse(reference), chain.inverted(), count)
+      (value, chain) = follow(inner, declared, edit steps)
+      inverse = chain.inverted()
+      count = cost.of_inverse(value.facts)
+      (add_step(edit steps, :inverse(value.reference), inverse.facts(), count), inverse)
     }
     :binary(operator, left, right) => {
-      a = follow(left, declared, edit steps)
-      b = follow(right, declared, edit steps)
-      (left_facts, right_facts) = (a.chain.facts(), b.chain.facts())
-      chain = Chain.combined(operator, take a.chain, take b.chain)
-      count = cost.of_binary(operator, left_facts, right_facts, chain.facts())
-      add_step(edit steps, :binary(operator, a.reference, b.reference), chain, count)
+      (a, left_chain) = follow(left, declared, edit steps)
+      (b, right_chain) = follow(right, declared, edit steps)
+      chain = Chain.combined(operator, left_chain, right_chain)
+      facts = chain.facts()
+      count = cost.of_binary(operator, a.facts, b.facts, facts)
+      (add_step(edit steps, :binary(operator, a.reference, b.reference), facts, count), chain)
     }
   }
 }
@@ -78,11 +99,71 @@ fn follow(formula: Expression, declared: Declared, edit steps: List<Step>) -> Va
 fn add_step(
   edit steps: List<Step>,
   take operation: Expression,
-  take chain: Chain,
+  facts: Facts,
   count: Count,
 ) -> Value {
   name = "${steps.size + 1}"
-  properties = chain.facts().properties()
-  steps.push(Step { name, operation, shape: chain.shape, properties, cost: count })
-  Value { reference: :operand(name), chain }
+  properties = facts.properties()
+  steps.push(Step { name, operation, shape: facts.shape, properties, cost: count })
+  Value { reference: :operand(name), facts }
+}
+
+// Whether the analysis is of this formula. It has the formula's shape, its steps work the formula
+// out, and its count is the total of theirs.
+pub spec fn describes(analysis: Analysis, formula: Expression, declared: Declared) -> Bool {
+  analysis.expression == formula
+    and shape_of(formula, declared) == analysis.shape
+    and are_numbered(analysis.steps)
+    and replay(analysis.steps, formula, declared)?.reference == analysis.answer
+    and analysis.cost == analysis.steps.sum(step => step.cost)
+}
+
+spec fn are_numbered(steps: [Step]) -> Bool {
+  every at, step in steps { step.name == "${at + 1}" }
+}
+
+// The value that the steps end with. It's none unless they're the formula's operations, each done
+// once and after its parts, with the right shape, and counted from what's reported of those parts.
+spec fn replay(steps: [Step], formula: Expression, declared: Declared) -> Value? {
+  match formula {
+    :transpose(inner) => (try replay(steps, inner, declared)).transposed()
+    :inverse(inner) => {
+      step = try steps.last()
+      a = try replay(steps[..steps.size - 1], inner, declared)
+      is_right = step.operation == :inverse(a.reference)
+        and shape_of(formula, declared) == step.shape
+        and step.cost == cost.of_inverse(a.facts)
+      if is_right { value_of(step) } else { none }
+    }
+    :binary(operator, left, right) => {
+      cut = operations_in(left)
+      if cut >= steps.size { return none }
+      step = steps[steps.size - 1]
+      a = try replay(steps[..cut], left, declared)
+      b = try replay(steps[cut..steps.size - 1], right, declared)
+      is_right = step.operation == :binary(operator, a.reference, b.reference)
+        and shape_of(formula, declared) == step.shape
+        and step.cost == cost.of_binary(operator, a.facts, b.facts, value_of(step).facts)
+      if is_right { value_of(step) } else { none }
+    }
+    _ if not steps.is_empty() => none
+    :operand(name) => Value { reference: formula, facts: try declared.get(name) }
+    :number(numeral) => Value { reference: formula, facts: inference.of_number(numeral) }
+    :identity(size) => Value { reference: formula, facts: Facts.of_identity(size) }
+  }
+}
+
+spec fn value_of(step: Step) -> Value {
+  Value { reference: :operand(step.name), facts: listed(step.shape, step.properties) }
+}
+
+pub spec fn operations_in(formula: Expression) -> Int {
+  claim result >= 0
+
+  match formula {
+    :operand(_) | :number(_) | :identity(_) => 0
+    :transpose(inner) => operations_in(inner)
+    :inverse(inner) => 1 + operations_in(inner)
+    :binary(_, left, right) => 1 + operations_in(left) + operations_in(right)
+  }
 }

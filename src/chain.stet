@@ -38,7 +38,7 @@ pub fn Chain.identity(size: Dimension) -> Chain {
 }
 
 pub fn Chain.operand(name: Str, facts: Facts) -> Chain {
-  if facts.is_identity() { return Chain.identity(facts.shape.rows) }
+  if facts.is_identity() { return Chain { shape: facts.shape, factors: [] } }
   Chain.of(Factor { base: :operand(Use { name, is_transposed: false }), facts })
 }
 
@@ -112,6 +112,8 @@ pub fn Factor.infer_again(edit self) {
 
 // allow(may-not-terminate): it descends into nested chains, which are no deeper than the formula.
 pub fn Chain.transposed(take self) -> Chain {
+  claim result.shape == Shape { rows: @shape.columns, columns: @shape.rows }
+
   shape = Shape { rows: @shape.columns, columns: @shape.rows }
   var factors = List<Factor>()
   for factor in take @factors { factors.push(factor.transposed()) }
@@ -121,12 +123,13 @@ pub fn Chain.transposed(take self) -> Chain {
 
 pub fn Chain.inverted(take self) -> Chain {
   require @shape.is_square()
+  claim result.shape == @shape
 
   if @stays_whole() { return Chain.of(@into_factor().inverse()) }
 
   var inverse = Chain.identity(@shape.rows), factors = take @factors
   while factors.pop() is some(factor) { inverse = inverse.times(factor.inverted()) }
-  inverse
+  Chain { shape: @shape, factors: take inverse.factors }
 }
 
 // Whether the inverse is kept over the whole product. Factors that aren't square have no inverses
@@ -148,6 +151,8 @@ pub fn Factor.is_row(self) -> Bool { @facts.shape.rows == 1 and not @is_scalar()
 pub fn Factor.is_column(self) -> Bool { @facts.shape.columns == 1 and not @is_scalar() }
 
 pub fn Factor.transposed(take self) -> Factor {
+  claim result.facts == if @facts.is_symmetric { @facts } else { @facts.transposed() }
+
   if @facts.is_symmetric { return self }
 
   Factor { base, facts, is_inverted, is_invertible } = take self

@@ -3,13 +3,16 @@
 // An entry that's known to be zero takes no work, and a symmetric product or sum is worked out for
 // one triangle only. Transposes, copies and the choice of pivots are free.
 import ./expression { Dimension, Operator }
-import ./facts { Facts }
+import ./facts { Facts, Shape }
 
 pub type Count = i128
 
 // `outcome` is what's known of the operation's result.
 pub fn of_binary(operator: Operator, left: Facts, right: Facts, outcome: Facts) -> Count {
-  claim result >= 0
+  claim result >= 1
+  claim if is_general(left) and is_general(right) and not outcome.is_symmetric {
+    result == in_textbook(operator, left.shape, right.shape)
+  }
 
   match operator {
     :add => entries(overlap(left, right), outcome.is_symmetric)
@@ -23,6 +26,7 @@ pub fn of_binary(operator: Operator, left: Facts, right: Facts, outcome: Facts) 
 
 pub fn of_inverse(matrix: Facts) -> Count {
   claim result >= 1
+  claim if is_general(matrix) { result == gauss_jordan(matrix.shape.rows) }
 
   n = i128(matrix.shape.rows)
   if matrix.is_diagonal() { return n }
@@ -86,3 +90,33 @@ fn entries(matrix: Facts, one_triangle: Bool) -> Count {
 fn triangle(n: Count) -> Count { n * (n + 1) / 2 }
 
 fn sum_of_squares(n: Count) -> Count { n * (n + 1) * (2 * n + 1) / 6 }
+
+spec fn is_general(matrix: Facts) -> Bool {
+  not (matrix.shape.is_scalar() or matrix.is_lower or matrix.is_upper or matrix.is_symmetric)
+}
+
+// The count for general matrices, as the textbook's loops go.
+spec fn in_textbook(operator: Operator, left: Shape, right: Shape) -> Int {
+  match operator {
+    :add => left.rows * left.columns
+    :subtract => right.rows * right.columns
+    :multiply => left.rows * right.columns * (2 * left.columns - 1)
+    :solve_left => elimination(left.rows, right.columns)
+    :solve_right => elimination(right.rows, left.rows)
+  }
+}
+
+// Each row below the pivot gets a multiplier, and has its other entries updated. Once the smaller
+// system is solved, each right side has its first unknown found by substitution.
+spec fn elimination(n: Int, systems: Int) -> Int {
+  claim if n >= 0 {
+    6 * result == n * (n - 1) * (4 * n + 1) + 6 * n * (2 * n - 1) * systems
+  }
+
+  if n <= 0 { return 0 }
+  below = n - 1
+  below * (1 + 2 * (below + systems)) + elimination(below, systems) + systems * (2 * below + 1)
+}
+
+// Each pivot divides its row and its column, and updates all the other entries.
+spec fn gauss_jordan(n: Int) -> Int { n * ((2 * n - 1) + 2 * (n - 1) * (n - 1)) }

@@ -50,6 +50,10 @@ pub fn Facts.of(shape: Shape, properties: [Property]) -> Facts {
   }.completed()
 }
 
+pub fn Facts.of_identity(size: Dimension) -> Facts {
+  Facts.of(Shape { rows: size, columns: size }, [:identity])
+}
+
 // Adds all that follows from these facts.
 pub fn Facts.completed(self) -> Facts {
   is_semidefinite = @is_semidefinite or @is_definite
@@ -91,9 +95,29 @@ pub fn Facts.has(self, property: Property) -> Bool {
   }
 }
 
-pub fn Facts.properties(self) -> List<Property> { Property.all.filter(property => @has(property)) }
+pub fn Facts.properties(self) -> List<Property> {
+  claim listed(@shape, result) == self
+
+  Property.all.filter(property => @has(property))
+}
+
+// Just the facts that a list states, with none that follow from them.
+pub spec fn listed(shape: Shape, properties: [Property]) -> Facts {
+  Facts {
+    shape,
+    is_lower: properties.has(:lower_triangular),
+    is_upper: properties.has(:upper_triangular),
+    is_symmetric: properties.has(:symmetric),
+    is_semidefinite: properties.has(:positive_semidefinite),
+    is_definite: properties.has(:positive_definite),
+    is_orthogonal: properties.has(:orthogonal),
+  }
+}
 
 pub fn Facts.transposed(self) -> Facts {
+  claim result.shape.rows == @shape.columns and result.shape.columns == @shape.rows
+  claim result.is_lower == @is_upper and result.is_upper == @is_lower
+
   shape = Shape { rows: @shape.columns, columns: @shape.rows }
   Facts { ..self, shape, is_lower: @is_upper, is_upper: @is_lower }
 }

@@ -12,7 +12,7 @@ pub fn cheapest(chain: Chain) -> Expression {
 
   // Scalars alone don't have the chain's shape, so they need the identity that they multiply.
   if size > 1 and chain.factors.all(factor => factor.is_scalar()) {
-    identity = Factor { base: :identity(size), facts: Facts.of(chain.shape, [:identity]) }
+    identity = Factor { base: :identity(size), facts: Facts.of_identity(size) }
     return cheapest_product(chain.factors + [identity])
   }
 

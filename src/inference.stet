@@ -30,6 +30,8 @@ pub fn of_sum(operator: Operator, left: Chain, right: Chain) -> Facts {
 
 // Reads the product as X' * M * X, which is symmetric or semidefinite if M is.
 pub fn of_product(factors: [Factor], shape: Shape) -> Facts {
+  claim result.shape == shape
+
   (start, end) = middle_of(factors)
   middle = factors[start..end]
   has_symmetric_middle = middle.all(factor => factor.facts.is_diagonal())
