@@ -17,7 +17,7 @@ None.
 - If something that's inverted is singular, the formula has no value, and nothing is promised of the plan, which may have one: `inv(A) * A` becomes the identity.
 - A 1×1 matrix is a scalar in a product or a solve, so `(x' * y) * A` is accepted. It isn't one in a sum, so `A + 1` is a mismatch.
 - Products aren't multiplied out over sums, and repeated parts aren't shared.
-- A dimension is at most 2^32, and operations nest at most 2,000 deep.
+- A dimension is at most 2^32, and operations nest at most 2,000 deep. That goes for the plan too, so a formula is refused if its plan would be deeper.
 - Matrices change order only under a transpose or an inverse of their product. Scalars and diagonal matrices aren't moved to save work, and the terms of a sum keep their order and grouping.
 - The inverse of a product is split into its factors' inverses only if all of them are square. `inv(X' * X)` stays whole, and so does a longer product that holds such an inverse. Nor is it merged with the inverse next to it.
 - A 1×1 product that scales a matrix, as in `(x' * y) * A`, is grouped on its own.

@@ -3,11 +3,11 @@
 pub module
 
 import scan
-import ./src/analysis
+import ./src/analysis { describes }
 import ./src/expression
 import ./src/facts
 import ./src/grouping
-import ./src/operands as declarations { Declared }
+import ./src/operands as declarations { Declared, declare }
 import ./src/parser
 import ./src/problem
 import ./src/regrouping
@@ -35,25 +35,24 @@ pub data Plan { before: Analysis, after: Analysis }
 
 // Plans a formula such as "inv(X' * X) * X' * y".
 pub fn plan(formula: Str, operands: [Operand]) -> Plan fails Problem {
-  claim if succeeds { result.after.cost <= result.before.cost }
-  claim if succeeds { result.after.shape == result.before.shape }
+  claim if succeeds { is_plan_for(result, parse(formula), declare(operands)) }
+  claim if fails refusal and parse(formula) returns tree {
+    is_justified(refusal, tree, operands) or (refusal is :too_deep and checked failed _)
+  }
 
   plan_expression(parse(formula), operands)
 }
 
 // Plans a formula that's already a tree.
 pub fn plan_expression(formula: Expression, operands: [Operand]) -> Plan fails Problem {
-  spec known = declarations.declare(operands)
+  claim if succeeds { is_plan_for(result, formula, declare(operands)) }
 
-  claim if succeeds { result.before.expression == formula }
-  claim if succeeds { result.after.cost <= result.before.cost }
-  claim if succeeds { result.after.shape == result.before.shape }
-  claim if succeeds { shapes.shape_of(formula, known) == result.before.shape }
-  claim if succeeds {
-    shapes.shape_of(result.after.expression, known) == result.before.shape
+  // The last case is a plan that's nested more deeply than its formula.
+  claim if fails refusal {
+    is_justified(refusal, formula, operands) or (refusal is :too_deep and checked failed _)
   }
 
-  declared = declarations.declare(operands)
+  declared = declare(operands)
   (before, chain) = analysis.analyze(formula, declared)
   rewritten = checked(grouping.cheapest(chain), before, declared)
   if rewritten.cost <= before.cost { return Plan { before, after: rewritten } }
@@ -64,6 +63,8 @@ pub fn plan_expression(formula: Expression, operands: [Operand]) -> Plan fails P
 
 // A search only proposes. Its formula is checked and counted just as the caller's was.
 fn checked(proposal: Expression, before: Analysis, declared: Declared) -> Analysis fails Problem {
+  claim if fails { fails :too_deep and shapes.is_too_deep(proposal) }
+
   (after, _) = analysis.analyze(proposal, declared) catch refusal {
     if refusal is :too_deep { fail refusal }
     panic("the rewritten formula was refused: {refusal}")
@@ -75,7 +76,11 @@ fn checked(proposal: Expression, before: Analysis, declared: Declared) -> Analys
 
 // Checks and counts a formula just as it's written.
 pub fn analyze(formula: Expression, operands: [Operand]) -> Analysis fails Problem {
-  analysis.analyze(formula, declarations.declare(operands)).0
+  claim if succeeds { describes(result, formula, declare(operands)) }
+  claim if succeeds { not shapes.is_too_deep(formula) }
+  claim if fails refusal { is_justified(refusal, formula, operands) }
+
+  analysis.analyze(formula, declare(operands)).0
 }
 
 pub fn parse(formula: Str) -> Expression fails Problem {
@@ -84,5 +89,23 @@ pub fn parse(formula: Str) -> Expression fails Problem {
       scan.ParseError(error) => fail :syntax(error)
       TooDeep(_) => fail :too_deep
     }
+  }
+}
+
+spec fn is_plan_for(found: Plan, formula: Expression, declared: Declared) -> Bool {
+  Plan { before, after } = found
+  describes(before, formula, declared)
+    and describes(after, after.expression, declared)
+    and after.shape == before.shape
+    and after.cost <= before.cost
+}
+
+spec fn is_justified(refusal: Problem, formula: Expression, operands: [Operand]) -> Bool {
+  declared = declare(operands) catch bad_declaration { return refusal == bad_declaration }
+  match refusal {
+    :too_deep => shapes.is_too_deep(formula)
+    :unknown_operand(name) => shapes.is_missing(name, formula, declared)
+    :mismatch(found) => shapes.is_to_blame(found, formula, declared)
+    else => false
   }
 }

@@ -152,9 +152,9 @@ test "a plan has the formula's exact value, and the cheaper of the two costs" (s
   for offset in 0..20 {
     Sample { formula, operands: used, values } = sample(seed *% 20 +% offset)
     Plan { before, after } = plan_expression(formula, used)
-    chain = analysis.analyze(formula, declarations.declare(used)).1
+    chain = analysis.analyze(formula, declare(used)).1
     rewritten = analyze(grouping.cheapest(chain), used)
-    regrouped = analyze(regrouping.regrouped(formula, declarations.declare(used)), used)
+    regrouped = analyze(regrouping.regrouped(formula, declare(used)), used)
     kept = if regrouped.cost < before.cost { regrouped } else { before }
     expect after == if rewritten.cost <= before.cost { rewritten } else { kept }
 
@@ -175,6 +175,12 @@ test "formulas at the depth limit are planned, with the largest dimensions" {
   Plan { before, after } = plan(formula, huge)
   expect after.cost == before.cost > i128(1) << 100
   expect parse("{after.expression}") == after.expression
+}
+
+test "a formula is refused if only its plan is past the depth limit" {
+  formula = parse("(A * B) * (C * v)" + " + v".repeat(1997))
+  expect analyze(formula, operands) succeeds
+  expect plan_expression(formula, operands) fails :too_deep
 }
 
 test "a long chain is planned" {

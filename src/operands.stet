@@ -15,17 +15,31 @@ pub type Declared = Map<Text, Facts>
 
 pub fn declare(operands: [Operand]) -> Declared fails Problem {
   claim if succeeds { declares(result, operands) }
+  claim succeeds == are_valid(operands)
   claim never fails :too_deep | :mismatch(_) | :unknown_operand(_)
 
   var declared = Map<Text, Facts>()
   for at, operand in operands {
-    invariant declares(declared, operands[..at])
+    invariant declares(declared, operands[..at]) and are_valid(operands[..at])
+    invariant every name, _ in declared {
+      any earlier in operands[..at] { earlier.name == name }
+    }
 
     if declared.has(operand.name) { fail :duplicate_operand(operand.name) }
     declared[operand.name] = facts_of(operand)
   }
 
   declared
+}
+
+spec fn are_valid(operands: [Operand]) -> Bool {
+  every at, operand in operands {
+    is_name(operand.name)
+      and 1 <= operand.rows <= (1 << 32)
+      and 1 <= operand.columns <= (1 << 32)
+      and (operand.rows == operand.columns or operand.properties.is_empty())
+      and every earlier in 0..at { operands[earlier].name != operand.name }
+  }
 }
 
 // Each operand has the shape that it was given, and no other name has one.

@@ -25,6 +25,13 @@ test "a bad declaration is refused by name" {
   expect declare([Operand("A", 2, 2), Operand("A", 2, 2)]) fails :duplicate_operand("A")
 }
 
+test "a refusal's message names the operand" {
+  expect "{Problem.invalid_name("2x")}" == `"2x" isn't a name that a formula could use`
+  expect "{Problem.duplicate_operand("A")}" == "A is declared twice"
+  expect "{Problem.invalid_dimensions("A")}" == "the dimensions of A must be from 1 to 4294967296"
+  expect "{Problem.needs_square("A", :symmetric)}" == "A isn't square, so it can't be symmetric"
+}
+
 test "a name has to be one that a formula could use" {
   expect declare([Operand(each("", "2x", "a b", "A'", "$1"), 2, 2)]) fails :invalid_name(_)
   expect declare([Operand("Σ_1", 2, 2), Operand("I", 2, 2)]).size == 2
