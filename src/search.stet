@@ -8,6 +8,8 @@ import ./cost { Count }
 import ./expression { Dimension, Expression, Operator }
 import ./facts { Facts }
 
+part proofs/search
+
 // All that the search needs to know of a factor.
 pub data Profile { facts: Facts, is_inverted: Bool, is_invertible: Bool, stays_whole: Bool }
 
@@ -36,6 +38,10 @@ pub fn Grouping.spell(self, base_at: fn(Size, Bool) -> Expression) -> Expression
 
 // `facts_of` says what's known of the product of the factors from a start to an end.
 pub fn cheapest_grouping(factors: [Profile], facts_of: fn(Size, Size) -> Facts) -> Grouping {
+  // It has every factor once and in order, and inverts nothing that might be singular.
+  claim multiplied_out(result, false) == powers(factors)
+  claim is_lawful(result, factors)
+
   Search.run(factors, facts_of).grouping(Span { start: 0, end: factors.size }, :value)
 }
 
@@ -65,12 +71,24 @@ fn Run.way(self, goal: Goal) -> Way? {
 
 // runs[start][n - 1] is the run of n factors from start.
 type Search { factors: [Profile], runs: List<List<Run>> }
+  claim every start, row in @runs {
+    every extra, run in row { is_sound(run, @factors, start, start + extra + 1) }
+  }
 
 fn Search.run(factors: [Profile], facts_of: fn(Size, Size) -> Facts) -> Search {
+  claim result.factors == factors
+
   var search = Search { factors, runs: List.filled(factors.size, List<Run>()) }
   for start in reverse 0..factors.size {
+    invariant search.factors == factors and search.runs.size == factors.size
+    invariant every row in 0..start { search.runs[row].is_empty() }
+
     search.runs[start].push(single(factors[start]))
     for end in start + 2..=factors.size {
+      invariant search.factors == factors and search.runs.size == factors.size
+      invariant every row in 0..start { search.runs[row].is_empty() }
+      invariant search.runs[start].size == end - start - 1
+
       run = search.several(start, end, facts_of(start, end))
       search.runs[start].push(run)
     }
@@ -91,6 +109,8 @@ fn single(factor: Profile) -> Run {
 }
 
 fn Search.several(self, start: Size, end: Size, facts: Facts) -> Run {
+  claim is_sound(result, @factors, start, end)
+
   value = @best_join(start, end, :value, facts)
   if not @factors[start..end].all(factor => factor.can_share_inverse()) {
     return Run { facts, value, inverse: none }
@@ -107,11 +127,17 @@ fn Search.several(self, start: Size, end: Size, facts: Facts) -> Run {
 
 // Later cuts are tried first, so a tie is grouped from the left.
 fn Search.best_join(self, start: Size, end: Size, goal: Goal, outcome: Facts) -> Way {
+  claim is_join(result.move, start, end)
+
   var best: Way? = none
   for cut in reverse start + 1..end {
+    invariant if best is some(found) { is_join(found.move, start, end) }
+
     left = if goal == :value { @at(start, cut) } else { @at(cut, end) }
     right = if goal == :value { @at(cut, end) } else { @at(start, cut) }
     for operator in [Operator.multiply, :solve_left, :solve_right] {
+      invariant if best is some(found) { is_join(found.move, start, end) }
+
       total = cost_of_join(operator, left, right, goal, outcome) else continue
       way = Way { cost: total, move: :join(operator, cut) }
       best = if best is some(earlier) { cheaper(earlier, way) } else { way }
@@ -174,6 +200,8 @@ data Span { start: Size, end: Size }
 // allow(may-not-terminate): each call is for a shorter run, or follows an `invert` move. Inverting
 // costs something, so a run's two goals never both use that move.
 fn Search.grouping(self, span: Span, goal: Goal) -> Grouping {
+  claim reaches(result, @factors, span, goal)
+
   Span { start, end } = span
   way = @at(start, end).way(goal) else panic("a move only uses goals that can be reached")
   match way.move {
@@ -197,6 +225,8 @@ fn Search.grouping(self, span: Span, goal: Goal) -> Grouping {
 
 // The side of a solve that isn't inverted.
 fn Search.known_side(self, known: Span, coefficients: Span, goal: Goal) -> Grouping {
+  claim reaches(result, @factors, known, goal)
+
   run = @at(known.start, known.end)
   matrix = @at(coefficients.start, coefficients.end)
   if not needs_identity(run, matrix) { return @grouping(known, goal) }
@@ -205,3 +235,54 @@ fn Search.known_side(self, known: Span, coefficients: Span, goal: Goal) -> Group
   scalar = @grouping(known, goals_of_parts(operator, goal).0)
   :join(operator, scalar, :identity(matrix.facts.shape.rows))
 }
+
+// The base of the factor at this place, or that base's inverse.
+spec data Power { at: Int, is_inverted: Bool }
+
+spec fn powers(factors: [Profile]) -> [Power] {
+  range_list(0, factors.size).map(at => Power { at, is_inverted: factors[at].is_inverted })
+}
+
+// A grouping or its inverse as a flat product. This uses only what a solve means, that products are
+// associative, that inv(A * B) = inv(B) * inv(A), and that an orthogonal Q has Q' = inv(Q).
+spec fn multiplied_out(grouping: Grouping, is_inverted: Bool) -> [Power] {
+  match grouping {
+    :base(at) => [Power { at, is_inverted }]
+    :transposed_base(at) => [Power { at, is_inverted: not is_inverted }]
+    :identity(_) => []
+    :inverse(inner) => multiplied_out(inner, not is_inverted)
+    :join(operator, left, right) => {
+      a = multiplied_out(left, is_inverted != (operator == :solve_left))
+      b = multiplied_out(right, is_inverted != (operator == :solve_right))
+      if is_inverted { b + a } else { a + b }
+    }
+  }
+}
+
+// Whether those laws apply.
+spec fn is_lawful(grouping: Grouping, factors: [Profile]) -> Bool {
+  match grouping {
+    :base(_) | :identity(_) => true
+    :transposed_base(at) => at < factors.size and factors[at].facts.is_orthogonal
+    :inverse(inner) => is_lawful(inner, factors) and may_invert(inner, factors)
+    :join(operator, left, right) => is_lawful(left, factors)
+      and is_lawful(right, factors)
+      and match operator {
+        :add | :subtract => false
+        :multiply => true
+        :solve_left => may_invert(left, factors)
+        :solve_right => may_invert(right, factors)
+      }
+  }
+}
+
+spec fn may_invert(grouping: Grouping, factors: [Profile]) -> Bool {
+  match grouping {
+    :base(at) | :transposed_base(at) => at < factors.size and has_inverse(factors[at])
+    :identity(_) => true
+    :inverse(inner) => may_invert(inner, factors)
+    :join(_, left, right) => may_invert(left, factors) and may_invert(right, factors)
+  }
+}
+
+spec fn has_inverse(factor: Profile) -> Bool { factor.is_inverted or factor.is_invertible }
