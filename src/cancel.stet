@@ -1,22 +1,41 @@
 // Removes the factors of a product that cancel out.
 import ./chain { Chain, Comparison, Factor, factors_match }
+import ./laws { keeps_order, matrices_of }
 import ./scalars { split, without_scalars }
 import ./spelling { are_alike, are_bases_alike }
 
 pub fn cancel(edit factors: List<Factor>) {
-  while cancel_once(edit factors) {}
+  claim keeps_order(factors, old factors)
+
+  loop {
+    invariant keeps_order(factors, old factors)
+
+    spec before = factors
+    has_changed = cancel_once(edit factors)
+    proof laws.order_is_kept_twice(factors, before, old factors)
+    if not has_changed { break }
+  }
 }
 
 fn cancel_once(edit factors: List<Factor>) -> Bool {
+  claim keeps_order(factors, old factors)
+
   matrices = matrix_places(factors)
   for at in 0..factors.size {
+    invariant factors == old factors
+
     if partner_after(factors, at) is some(partner) {
+      proof laws.removing_keeps_order(factors, partner, partner + 1, [])
       _ = factors.remove(partner)
+      spec between = factors
+      proof laws.removing_keeps_order(factors, at, at + 1, [])
       _ = factors.remove(at)
+      proof laws.order_is_kept_twice(factors, between, old factors)
       return true
     }
 
     if undone_run(factors, at) is some((start, end)) {
+      proof laws.removing_keeps_order(factors, start, end, [])
       factors.remove_range(start, end)
       return true
     }
@@ -25,6 +44,7 @@ fn cancel_once(edit factors: List<Factor>) -> Bool {
       left_over = split(copy factors[start..at]).scalars
         + inverted_scalars(factors[at])
         + split(copy factors[at + 1..end]).scalars
+      proof laws.removing_keeps_order(factors, start, end, left_over)
       factors.replace_range(start, end, left_over)
       return true
     }
@@ -36,6 +56,13 @@ fn cancel_once(edit factors: List<Factor>) -> Bool {
 // Scalars commute with everything. So a scalar may cancel with any other, and a matrix with the
 // next matrix.
 fn partner_after(factors: [Factor], at: Size) -> Size? {
+  claim if result is some(partner) {
+    at < partner < factors.size
+      and are_inverses(factors[at], factors[partner])
+      and (factors[at].is_scalar()
+        or every between in at + 1..partner { factors[between].is_scalar() })
+  }
+
   factor = factors[at]
   for other in at + 1..factors.size {
     if are_inverses(factor, factors[other]) { return other }
@@ -46,6 +73,19 @@ fn partner_after(factors: [Factor], at: Size) -> Size? {
 }
 
 fn are_inverses(a: Factor, b: Factor) -> Bool {
+  // An operand only cancels with its own inverse, which is its transpose if it's orthogonal.
+  claim if result and a.base is :operand(first) {
+    b.base is :operand(second)
+      and first.name == second.name
+      and if a.facts.is_orthogonal {
+        a.is_inverted == b.is_inverted
+          and (a.facts.is_symmetric or first.is_transposed != second.is_transposed)
+      } else {
+        a.is_inverted != b.is_inverted
+          and (a.facts.is_symmetric or first.is_transposed == second.is_transposed)
+      }
+  }
+
   if a.facts.is_orthogonal { return a.matches(b, :mirrored) }
   if a.is_inverted == b.is_inverted { return false }
   if a.is_scalar() or b.is_scalar() { a.base_matches(b, :same) } else { are_bases_alike(a, b) }
@@ -121,6 +161,8 @@ fn are_runs_alike(
 // What's left of an inverted product without its matrices. It stays a product for now, so that
 // s * B * inv(X' * X * s) * X' * X * s loses its last s, and not its first.
 fn inverted_scalars(whole: Factor) -> List<Factor> {
+  claim matrices_of(result).is_empty()
+
   :product(inner) = whole.base else panic("a whole matrix is a product")
   found = split(inner.factors).scalars
   if found.is_empty() { [] } else { [Factor.scalar_product(found).inverse()] }

@@ -7,8 +7,10 @@ import ./cancel { cancel }
 import ./expression { Dimension, Numeral, Operator }
 import ./facts { Facts, Shape }
 import ./inference
+import ./laws { is_transpose_of, keeps_order, transposes }
 import ./reciprocals { cancel_reciprocals }
 import ./scalars { open_scalar_products }
+import ./shapes { shape_of_binary }
 
 // Leaving out the scalars, each factor has as many columns as the next has rows. If there's nothing
 // but scalars, they multiply the identity of this shape.
@@ -54,6 +56,18 @@ pub fn Chain.facts(self) -> Facts { inference.of_product(@factors, @shape) }
 
 // The shapes have to fit.
 pub fn Chain.combined(operator: Operator, take left: Chain, take right: Chain) -> Chain {
+  claim if shape_of_binary(operator, left.shape, right.shape) is some(shape) {
+    result.shape == shape
+  }
+
+  claim match operator {
+    :add | :subtract =>
+      result.factors is [sum] and sum.base is :sum(kept, _, _) and kept == operator
+    :multiply => keeps_order(result.factors, left.factors + right.factors)
+    :solve_left => keeps_order(result.factors, left.inverted().factors + right.factors)
+    :solve_right => keeps_order(result.factors, left.factors + right.inverted().factors)
+  }
+
   match operator {
     :add | :subtract => {
       facts = inference.of_sum(operator, left, right)
@@ -66,6 +80,11 @@ pub fn Chain.combined(operator: Operator, take left: Chain, take right: Chain) -
 }
 
 fn Chain.times(take self, take other: Chain) -> Chain {
+  spec left = old @factors
+  spec right = old other.factors
+
+  claim keeps_order(result.factors, left + right)
+
   var product = if @shape.columns == other.shape.rows {
     shape = Shape { rows: @shape.rows, columns: other.shape.columns }
     Chain { shape, factors: @factors + other.factors }
@@ -75,7 +94,14 @@ fn Chain.times(take self, take other: Chain) -> Chain {
     Chain { shape: @shape, factors: @factors + other.into_scalars() }
   }
 
+  spec joined = product.factors
+  prove keeps_order(joined, left + right) by {
+    laws.joining_keeps_order([], left, right, right)
+    laws.joining_keeps_order(left, left, [], right)
+  }
+
   cancel(edit product.factors)
+  proof laws.order_is_kept_twice(product.factors, joined, left + right)
   product
 }
 
@@ -113,22 +139,53 @@ pub fn Factor.infer_again(edit self) {
 // allow(may-not-terminate): it descends into nested chains, which are no deeper than the formula.
 pub fn Chain.transposed(take self) -> Chain {
   claim result.shape == Shape { rows: @shape.columns, columns: @shape.rows }
+  claim is_transpose_of(result, self)
 
   shape = Shape { rows: @shape.columns, columns: @shape.rows }
   var factors = List<Factor>()
-  for factor in take @factors { factors.push(factor.transposed()) }
+  for at, factor in take @factors {
+    invariant factors.size == at and every i in 0..at { transposes(factors[i], (old @factors)[i]) }
+
+    factors.push(factor.transposed())
+  }
+
   factors.reverse()
   Chain { shape, factors }
 }
 
 pub fn Chain.inverted(take self) -> Chain {
+  spec inverses = (old @factors).reversed().map(factor => factor.inverse())
+  spec splits = (old @factors).all(it => it.facts.shape.is_square() and not it.is_whole_matrix())
+
   require @shape.is_square()
+
   claim result.shape == @shape
+  claim if splits { keeps_order(result.factors, inverses) }
+  claim if @factors.any(factor => not factor.facts.shape.is_square()) {
+    result.factors is [whole] and whole.base is :product(_)
+  }
 
   if @stays_whole() { return Chain.of(@into_factor().inverse()) }
 
   var inverse = Chain.identity(@shape.rows), factors = take @factors
-  while factors.pop() is some(factor) { inverse = inverse.times(factor.inverted()) }
+  while factors.pop() is some(factor) {
+    invariant factors.is_prefix_of(old @factors)
+    invariant if splits {
+      keeps_order(inverse.factors, inverses[..inverses.size - factors.size])
+    }
+
+    spec earlier = inverse.factors
+    spec done = inverses.size - factors.size
+    next = factor.inverted()
+    spec added = next.factors
+    inverse = inverse.times(next)
+    proof if splits {
+      prove inverses[..done] == inverses[..done - 1] + added
+      laws.joining_keeps_order(earlier, inverses[..done - 1], added, added)
+      laws.order_is_kept_twice(inverse.factors, earlier + added, inverses[..done])
+    }
+  }
+
   Chain { shape: @shape, factors: take inverse.factors }
 }
 
@@ -151,7 +208,7 @@ pub fn Factor.is_row(self) -> Bool { @facts.shape.rows == 1 and not @is_scalar()
 pub fn Factor.is_column(self) -> Bool { @facts.shape.columns == 1 and not @is_scalar() }
 
 pub fn Factor.transposed(take self) -> Factor {
-  claim result.facts == if @facts.is_symmetric { @facts } else { @facts.transposed() }
+  claim transposes(result, self)
 
   if @facts.is_symmetric { return self }
 
@@ -175,6 +232,12 @@ fn Factor.inverted(take self) -> Chain {
 
 // The inverse as one factor.
 pub fn Factor.inverse(take self) -> Factor {
+  claim if @facts.is_orthogonal {
+    transposes(result, Factor { ..self, is_invertible: true })
+  } else {
+    result.base == @base and result.is_inverted != @is_inverted
+  }
+
   if @facts.is_orthogonal { return Factor { ..@transposed(), is_invertible: true } }
 
   Factor { base, facts, is_inverted, .. } = take self

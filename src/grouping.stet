@@ -5,7 +5,6 @@ import ./facts { Facts, Shape }
 import ./inference
 import ./search { Profile, cheapest_grouping }
 
-// allow(may-not-terminate): it descends into nested chains, which are no deeper than the formula.
 pub fn cheapest(chain: Chain) -> Expression {
   size = chain.shape.rows
   if size == 1 and chain.factors.is_empty() { return :number("1") }
@@ -19,6 +18,7 @@ pub fn cheapest(chain: Chain) -> Expression {
   cheapest_product(chain.factors)
 }
 
+// allow(may-not-terminate): it descends into nested chains, which are no deeper than the formula.
 fn cheapest_product(factors: [Factor]) -> Expression {
   grouping = cheapest_grouping(factors.map(profile), (start, end) => {
     inference.of_product(factors[start..end], shape_of(factors[start..end]))

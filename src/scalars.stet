@@ -8,6 +8,9 @@ pub data Split { scalars: List<Factor>, matrices: List<Factor> }
 
 // allow(may-not-terminate): it descends into nested chains, which are no deeper than the formula.
 pub fn split(take factors: List<Factor>) -> Split {
+  // Only these are moved past other factors.
+  claim every scalar in result.scalars { scalar.is_scalar() }
+
   var scalars = List<Factor>(), matrices = List<Factor>()
   for factor in take factors {
     if factor.base is :product(_) {
@@ -29,6 +32,8 @@ pub fn split(take factors: List<Factor>) -> Split {
 
 // Empties a product of its scalars, and returns them as they would stand outside it.
 fn take_scalars(edit product: Factor) -> List<Factor> {
+  claim every scalar in result { scalar.is_scalar() }
+
   var outside = List<Factor>()
   if edit product.base is :product(inner) {
     Split { scalars, matrices } = split(inner.factors.take())

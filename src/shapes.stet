@@ -120,20 +120,21 @@ pub spec fn shape_of(formula: Expression, declared: Declared) -> Shape? {
       a = try shape_of(inner, declared)
       if a.rows == a.columns { a } else { none }
     }
-    :binary(operator, left, right) => {
-      a = try shape_of(left, declared)
-      b = try shape_of(right, declared)
-      scalar = Shape { rows: 1, columns: 1 }
-      match operator {
-        :add | :subtract if a == b => a
-        :multiply if a.columns == b.rows => Shape { rows: a.rows, columns: b.columns }
-        :multiply | :solve_left if a == scalar => b
-        :multiply | :solve_right if b == scalar => a
-        :solve_left if a.rows == a.columns and a.rows == b.rows => b
-        :solve_right if b.rows == b.columns and b.columns == a.columns => a
-        else => none
-      }
-    }
+    :binary(operator, left, right) =>
+      shape_of_binary(operator, try shape_of(left, declared), try shape_of(right, declared))
+  }
+}
+
+pub spec fn shape_of_binary(operator: Operator, a: Shape, b: Shape) -> Shape? {
+  scalar = Shape { rows: 1, columns: 1 }
+  match operator {
+    :add | :subtract if a == b => a
+    :multiply if a.columns == b.rows => Shape { rows: a.rows, columns: b.columns }
+    :multiply | :solve_left if a == scalar => b
+    :multiply | :solve_right if b == scalar => a
+    :solve_left if a.rows == a.columns and a.rows == b.rows => b
+    :solve_right if b.rows == b.columns and b.columns == a.columns => a
+    else => none
   }
 }
 
