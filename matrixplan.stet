@@ -12,6 +12,7 @@ import ./src/parser
 import ./src/problem
 import ./src/regrouping
 import ./src/shapes
+import ./src/spot_check { agrees }
 
 pub type Operand = declarations.Operand
 pub type Property = facts.Property
@@ -46,6 +47,9 @@ pub fn plan(formula: Str, operands: [Operand]) -> Plan fails Problem {
 // Plans a formula that's already a tree.
 pub fn plan_expression(formula: Expression, operands: [Operand]) -> Plan fails Problem {
   claim if succeeds { is_plan_for(result, formula, declare(operands)) }
+  claim if succeeds {
+    result.after == result.before or agrees(result.after.expression, formula, declare(operands))
+  }
 
   // The last case is a plan that's nested more deeply than its formula.
   claim if fails refusal {
@@ -71,6 +75,10 @@ fn checked(proposal: Expression, before: Analysis, declared: Declared) -> Analys
   }
 
   if after.shape != before.shape { panic("rewriting changed the formula's shape") }
+  if not agrees(proposal, before.expression, declared) {
+    panic("rewriting changed the formula's value")
+  }
+
   after
 }
 

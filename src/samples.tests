@@ -99,6 +99,26 @@ fn Maker.leaf(edit self, rows: Int, columns: Int) -> Expression {
   :operand(name)
 }
 
+// Makes one small change somewhere in the formula, after which its shapes may not fit.
+pub fn misspelled(edit rng: Rng, formula: Expression) -> Expression {
+  goes_deeper = rng.chance(0.7)
+  match formula {
+    :transpose(inner) if goes_deeper => :transpose(misspelled(edit rng, inner))
+    :inverse(inner) if goes_deeper => :inverse(misspelled(edit rng, inner))
+    :transpose(inner) | :inverse(inner) => inner
+    :binary(operator, left, right) => match rng.below(if goes_deeper { 2 } else { 6 }) {
+      0 => :binary(operator, misspelled(edit rng, left), right)
+      1 => :binary(operator, left, misspelled(edit rng, right))
+      2 => :binary(operator, right, left)
+      3 => :binary(Operator.all[rng.below(Operator.all.size)], left, right)
+      4 => :transpose(formula)
+      else => right
+    }
+    _ if goes_deeper => :transpose(formula)
+    else => :inverse(formula)
+  }
+}
+
 // Tries one kind of matrix after another, from the most general, until one has the properties.
 pub fn value_with(edit rng: Rng, rows: Int, columns: Int, properties: [Property]) -> Matrix {
   full = matrix(rows, columns, (_, _) => fraction(rng.between(-9, 9)))
