@@ -1,5 +1,5 @@
 import ./src/exact { evaluate }
-import ./src/samples { Sample, sample }
+import ./src/samples { Sample, large_sample, sample }
 
 const operands: List<Operand> = [
   Operand("A", 100, 100),
@@ -162,6 +162,21 @@ test "a plan has the formula's exact value, and the cheaper of the two costs" (s
     expect evaluate(rewritten.expression, values) == value
     expect rewritten.properties.all(property => value.has(property))
   }
+}
+
+test "a plan's steps give the formula's exact value on larger matrices" (seed: Int) {
+  set_time_limit(120s)
+  Sample { formula, operands: used, values } = large_sample(seed)
+  value = evaluate(formula, values) catch _ { return }
+  after = plan("{formula}", used).after
+  var known = copy values
+  for step in after.steps {
+    found = evaluate(step.operation, known)
+    expect step.properties.filter(property => not found.has(property)) == []
+    known[step.name] = found
+  }
+
+  expect evaluate(after.answer, known) == value
 }
 
 test "formulas at the depth limit are planned, with the largest dimensions" {

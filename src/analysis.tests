@@ -1,7 +1,8 @@
+import random
 import ./exact { evaluate }
 import ./operands { Operand, declare }
 import ./parser { parse }
-import ./samples { Sample, sample }
+import ./samples { Sample, sample, value_with }
 
 fn analyzed(text: Str) -> Analysis {
   declared = declare([
@@ -66,5 +67,46 @@ test "the steps give the formula's value, and all that's said of each is true" (
 
     expect evaluate(analysis.answer, known) == value
     expect analysis.properties.all(property => value.has(property))
+  }
+}
+
+// Inference has few rules, so this tries each on every pair of properties, with a scalar too.
+test "all that's inferred from two operands is true, whatever their properties" {
+  var rng = random.new(0)
+  (first, second) = (each(Property.all), each(Property.all))
+  operands = [
+    Operand("A", 4, 4, [first]),
+    Operand("B", 4, 4, [second]),
+    Operand("C", 4, 4, [first, second]),
+    Operand("s", 1, 1, [second]),
+  ]
+
+  formulas: List<Text> = [
+    "C",
+    "inv(C)'",
+    "A + B",
+    "A - B",
+    "A * B",
+    `A \ B'`,
+    "A / s",
+    "-A",
+    "0 * A",
+    "A' * B * A",
+    "A * B * A",
+    `A \ B * A`,
+    "inv(A' * B * A)",
+    "A * B + B' * A'",
+    "A * B + A' * B'",
+    "A - A'",
+  ]
+
+  for _ in 0..3 {
+    values =
+      Map.of(operands, it => (it.name, value_with(edit rng, it.rows, it.rows, it.properties)))
+    for text in formulas {
+      value = evaluate(parse(text), values) catch exact.Singular(_) { continue }
+      reported = analyze(parse(text), declare(operands)).0.properties
+      expect reported.filter(it => not value.has(it)).map(it => "{text} isn't {it}") == []
+    }
   }
 }

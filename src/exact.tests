@@ -72,29 +72,40 @@ pub fn Matrix.times(self, other: Matrix) -> Matrix {
   })
 }
 
-// Expands along the first row of the part that has these rows and columns.
-fn Matrix.determinant(self, rows: [Int], columns: [Int]) -> Fraction {
-  [row, ..] = rows else return fraction(1)
-  var sum = fraction(0)
-  for place, column in columns {
-    term = @at(row, column).times(@determinant(rows[1..], columns.filter(j => j != column)))
-    sum = sum.plus(if place % 2 == 0 { term } else { term.negated() })
+// Gauss-Jordan elimination, which turns the leading square into the identity. Returns that square's
+// determinant, and stops early if it's zero.
+fn Matrix.eliminate(edit self) -> Fraction {
+  var determinant = fraction(1)
+  for k in 0..@rows {
+    var row = k
+    while row < @rows and @at(row, k).top.is_zero() { row += 1 }
+    if row == @rows { return fraction(0) }
+    if row != k { @add_to_row(k, row, fraction(1)) }
+
+    pivot = @at(k, k)
+    determinant = determinant.times(pivot)
+    for j in 0..@columns { @cells[k * @columns + j] = @at(k, j).over(pivot) }
+    for i in 0..@rows {
+      if i != k { @add_to_row(i, k, @at(i, k).negated()) }
+    }
   }
 
-  sum
+  determinant
+}
+
+fn Matrix.add_to_row(edit self, row: Int, other: Int, multiple: Fraction) {
+  for j in 0..@columns {
+    @cells[row * @columns + j] = @at(row, j).plus(@at(other, j).times(multiple))
+  }
 }
 
 pub fn Matrix.inverse(self) -> Matrix fails Singular {
   require @rows == @columns
 
-  all = List.filled_by(@rows, i => i)
-  determinant = @determinant(all, all)
-  if determinant.top.is_zero() { fail Singular {} }
-
-  matrix(@rows, @rows, (i, j) => {
-    minor = @determinant(all.filter(k => k != j), all.filter(k => k != i))
-    (if (i + j) % 2 == 0 { minor } else { minor.negated() }).over(determinant)
-  })
+  (n, unit) = (@rows, identity(@rows))
+  var both = matrix(n, 2 * n, (i, j) => if j < n { @at(i, j) } else { unit.at(i, j - n) })
+  if both.eliminate().top.is_zero() { fail Singular {} }
+  matrix(n, n, (i, j) => both.at(i, n + j))
 }
 
 // The lowest sign of any principal minor, which decides definiteness by Sylvester's criterion.
@@ -102,7 +113,8 @@ fn Matrix.lowest_minor_sign(self) -> Int {
   var lowest = 1
   for subset in 1..(1 << @rows) {
     chosen = List.filled_by(@rows, i => i).filter(i => ((subset >> i) & 1) == 1)
-    lowest = min(lowest, @determinant(chosen, chosen).top.sign())
+    var minor = matrix(chosen.size, chosen.size, (i, j) => @at(chosen[i], chosen[j]))
+    lowest = min(lowest, minor.eliminate().top.sign())
   }
 
   lowest
@@ -158,4 +170,11 @@ test "the exact arithmetic agrees with sums done by hand" {
     == [:symmetric, :positive_semidefinite]
   expect Property.all.filter(p => square([0, 1, 1, 0]).has(p)) == [:symmetric, :orthogonal]
   expect Property.all.filter(p => square([1, 0, 2, 4]).has(p)) == [:lower_triangular]
+}
+
+test "the 6×6 Hilbert matrix has its known inverse" {
+  hilbert = matrix(6, 6, (i, j) => fraction(1, i + j + 1))
+  expect hilbert.inverse().cells[..6] == [36, -630, 3360, -7560, 7560, -2772].map(n => fraction(n))
+  expect hilbert.inverse().times(hilbert) == identity(6)
+  expect hilbert.has(:positive_definite) and not hilbert.negated().has(:positive_semidefinite)
 }

@@ -10,9 +10,15 @@ pub data Sample { formula: Expression, operands: List<Operand>, values: Map<Text
 
 // The values have only as many rows and columns as the last digit of each size.
 const size_sets: [[Int; 3]; 4] = [[1, 2, 3], [1, 12, 13], [1, 1002, 23], [1, 52, 403]]
+const large_size_sets: [[Int; 3]; 3] = [[1, 4, 5], [1, 26, 1004], [1, 7, 302]]
 
-pub fn sample(seed: Int) -> Sample {
-  var maker = Maker { rng: random.new(seed), sizes: size_sets[seed.floor_mod(4)] }
+pub fn sample(seed: Int) -> Sample { sample_with(seed, size_sets[seed.floor_mod(4)]) }
+
+// Its values are up to 7×7, and take much longer to work out.
+pub fn large_sample(seed: Int) -> Sample { sample_with(seed, large_size_sets[seed.floor_mod(3)]) }
+
+fn sample_with(seed: Int, sizes: [Int; 3]) -> Sample {
+  var maker = Maker { rng: random.new(seed), sizes }
   (rows, columns) = (maker.size(), maker.size())
   formula = maker.formula(rows, if maker.rng.chance(0.5) { rows } else { columns }, 4)
   Sample { formula, operands: maker.operands, values: maker.values }
