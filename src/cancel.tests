@@ -6,7 +6,7 @@ import ./expression { Expression }
 import ./grouping { cheapest }
 import ./operands { Operand, declare }
 import ./parser { parse }
-import ./samples { value_with }
+import ./samples { misspelled, value_with }
 
 // The operands of scalars have small letters, and all others have capitals.
 const pool: List<Operand> = [
@@ -195,6 +195,28 @@ test "a plan keeps just the scalars that have no inverse anywhere in the chain" 
         == if scalar == "-1" { powers[kind].abs() % 2 } else { powers[kind].abs() }
     }
 
+    expect_same_value(edit maker.rng, formula, plan)
+  }
+}
+
+test "the value is kept when a product meets something that's nearly its inverse" (seed: Int) {
+  for offset in 0..10 {
+    var maker = Maker { rng: random.new(seed *% 10 +% offset) }
+    factors = maker.square(2)
+    var part = maker.grouped(factors)
+    scalar = maker.one_of(scalar_kinds)
+    if maker.rng.chance(0.5) { part = maker.with_scaled_terms(part, scalar) }
+    if maker.rng.chance(0.5) { part = maker.scaled(part, scalar, maker.rng.chance(0.5)) }
+
+    near = misspelled(edit maker.rng, part)
+    formula: Expression = match maker.rng.below(3) {
+      0 => :binary(:solve_left, part, near)
+      1 => :binary(:solve_right, near, part)
+      // If this were taken to be symmetric, its transpose would be dropped.
+      else => :transpose(:binary(:add, part, :transpose(near)))
+    }
+
+    plan = rewritten(formula) catch :mismatch(_) { continue }
     expect_same_value(edit maker.rng, formula, plan)
   }
 }
