@@ -109,6 +109,8 @@ test "a scalar scales a diagonal before a triangular solve, and not the triangle
   expect planned(`L \ I / s`) == `L \ (s \ I(100))`
 }
 
+test "no identity is brought in on a tie" { expect planned("inv(t * D)") == "inv(D) / t" }
+
 test "the terms beside a scaled identity get their cheapest grouping" {
   scaled = plan("s*I(100)/L + t*(s*D)", operands).after
   expect ("{scaled.expression}", scaled.cost) == ("(s * I(100)) / L + (t * s) * D", 338_651)

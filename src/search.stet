@@ -60,7 +60,11 @@ type Move =
   | join(Operator, Size)
 
 // The cost leaves out the work inside a factor, which is the same for every grouping.
-data Way { cost: Count, move: Move }
+data Way { cost: Count, move: Move, identities: Int = 0 }
+
+fn Way.inverted(self, inversion: Count) -> Way {
+  Way { cost: @cost + inversion, move: :invert, identities: @identities }
+}
 
 // A matrix and its inverse have the same zeros and symmetry, so `facts` prices both goals.
 data Run { facts: Facts, value: Way, inverse: Way? }
@@ -120,8 +124,8 @@ fn Search.several(self, start: Size, end: Size, facts: Facts) -> Run {
   inversion = cost.of_inverse(facts)
   Run {
     facts,
-    value: cheaper(value, Way { cost: inverse.cost + inversion, move: :invert }),
-    inverse: cheaper(inverse, Way { cost: value.cost + inversion, move: :invert }),
+    value: cheaper(value, inverse.inverted(inversion)),
+    inverse: cheaper(inverse, value.inverted(inversion)),
   }
 }
 
@@ -138,8 +142,8 @@ fn Search.best_join(self, start: Size, end: Size, goal: Goal, outcome: Facts) ->
     for operator in [Operator.multiply, :solve_left, :solve_right] {
       invariant if best is some(found) { is_join(found.move, start, end) }
 
-      total = cost_of_join(operator, left, right, goal, outcome) else continue
-      way = Way { cost: total, move: :join(operator, cut) }
+      (total, identities) = cost_of_join(operator, left, right, goal, outcome) else continue
+      way = Way { cost: total, move: :join(operator, cut), identities }
       best = if best is some(earlier) { cheaper(earlier, way) } else { way }
     }
   }
@@ -147,18 +151,28 @@ fn Search.best_join(self, start: Size, end: Size, goal: Goal, outcome: Facts) ->
   best else panic("two parts that each reach a goal can be multiplied")
 }
 
-fn cost_of_join(operator: Operator, left: Run, right: Run, goal: Goal, outcome: Facts) -> Count? {
+// Returns the count, and the number of identities that are scaled on the way.
+fn cost_of_join(
+  operator: Operator,
+  left: Run,
+  right: Run,
+  goal: Goal,
+  outcome: Facts,
+) -> (Count, Int)? {
   (left_goal, right_goal) = goals_of_parts(operator, goal)
   (left_way, right_way) = (try left.way(left_goal), try right.way(right_goal))
   if operator == :solve_left and needs_identity(right, left) {
-    return left_way.cost + cost_of_scalar_solve(left.facts, right, goal, outcome)
+    solve = cost_of_scalar_solve(left.facts, right, goal, outcome)
+    return (left_way.cost + solve, left_way.identities + 1)
   }
 
   if operator == :solve_right and needs_identity(left, right) {
-    return right_way.cost + cost_of_scalar_solve(right.facts, left, goal, outcome)
+    solve = cost_of_scalar_solve(right.facts, left, goal, outcome)
+    return (right_way.cost + solve, right_way.identities + 1)
   }
 
-  left_way.cost + right_way.cost + cost.of_binary(operator, left.facts, right.facts, outcome)
+  join = cost.of_binary(operator, left.facts, right.facts, outcome)
+  (left_way.cost + right_way.cost + join, left_way.identities + right_way.identities)
 }
 
 // A scalar isn't a system that a matrix can solve, but its multiple of the identity is. That can
@@ -191,8 +205,9 @@ fn goals_of_parts(operator: Operator, goal: Goal) -> (Goal, Goal) {
   (left, right)
 }
 
+// An identity is only brought in if it saves something.
 fn cheaper(first: Way, second: Way) -> Way {
-  if second.cost < first.cost { second } else { first }
+  if (second.cost, second.identities) < (first.cost, first.identities) { second } else { first }
 }
 
 data Span { start: Size, end: Size }
