@@ -85,6 +85,8 @@ test "nothing cancels without a law" {
   expect planned("A * B * inv(A)") == "(A * B) / A"
   expect planned("A' * inv(A)") == "A' / A"
   expect planned("Q * Q") == "Q * Q"
+  expect planned("(s + t) / (s - t)") == "(s + t) / (s - t)"
+  expect planned("(I + I) / (1 + 1)") == "(I(100) + I(100)) / (1 + 1)"
   expect planned("X * inv(X' * X) * X' * y") == `X * ((X' * X) \ (X' * y))`
 }
 
@@ -234,6 +236,12 @@ test "a product cancels with its inverse, and leaves its scalars" {
   expect priced("inv(s*X'*X) * X'*X * v") == (`s \ v`, 100)
   expect priced(`(X'*X*2) \ (X'*(n-1)*X) * v`) == (`(2 \ (n - 1)) * v`, 102)
   expect planned("inv(L * inv(s*X'*X) * L') * L * inv(X'*X) * L' * v") == "s * v"
+}
+
+test "a scalar that's left by cancelling might be zero, so it's never inverted" {
+  expect plan("inv(X'*X) * (v'*v) * (X'*X)", operands).before.properties.last()
+    == :positive_semidefinite
+  expect planned(`inv(A) * (inv(X'*X) * (v'*v) * (X'*X)) / B`) == `(inv(A) * (v' * v)) / B`
 }
 
 test "only scalars are passed over, and they stay where they were" {

@@ -41,6 +41,7 @@ test "symmetry is found however a product is grouped" {
   expect inferred(each("A + A'", "X' * Y + Y' * X", "P - P", "(A + L) * S * (A' + L')"))
     == "symmetric"
   expect inferred(each("S * P", "X' * Y", "A - A'", "X * A * X'", "A * S * A")) == ""
+  expect inferred("(A + L) * (A - L)'") == ""
 }
 
 test "definiteness and orthogonality" {

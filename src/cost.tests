@@ -64,6 +64,13 @@ test "a symmetric product is worked out for its cheaper triangle" {
     == min(counted_product(a, b, n, :lower), counted_product(a, b, n, :upper))
 }
 
+test "a symmetric sum or multiple is worked out for one triangle" {
+  (symmetric, scalar) = (matrix(4, 4, [:symmetric]), matrix(1, 1))
+  expect of_binary(each(Operator.add, :subtract), symmetric, symmetric, symmetric) == 10
+  expect of_binary(each(Operator.multiply, :solve_left), scalar, symmetric, symmetric) == 10
+  expect of_binary(each(Operator.multiply, :solve_right), symmetric, scalar, symmetric) == 10
+}
+
 test "products and sums that aren't square" {
   wide = matrix(3, 5)
   tall = matrix(5, 3)

@@ -5,7 +5,12 @@ import ./samples { Sample, sample }
 import ./shapes
 
 fn spelled(text: Str) -> Text {
-  declared = declare([Operand("A", 9, 9), Operand("B", 9, 9), Operand("v", 9, 1)])
+  declared = declare([
+    Operand("A", 9, 9),
+    Operand("B", 9, 9),
+    Operand("Q", 9, 9, [:orthogonal]),
+    Operand("v", 9, 1),
+  ])
   formula = parse(text)
   _ = shapes.check(formula, declared)
   "{regrouped(formula, declared)}"
@@ -14,6 +19,8 @@ fn spelled(text: Str) -> Text {
 test "every product is regrouped, and nothing cancels" {
   expect spelled("A * B * v + inv(A) * v") == `A * (B * v) + A \ v`
   expect spelled("(A * B * v)' * I(9)") == "(A * (B * v))' * I(9)"
+  expect spelled("inv(Q) * Q * v") == `Q \ (Q * v)`
+  expect spelled("inv(A / Q * B / Q * A / Q * B)") == `((B * (Q' * (A * (Q' * B)))) \ Q) / A`
   expect spelled("inv(A * B) * v") == `B \ (A \ v)`
   expect spelled("(v' * (A * B) * v) * A") == "(((v' * A) * B) * v) * A"
 }
