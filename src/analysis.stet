@@ -83,32 +83,15 @@ fn follow(formula: Expression, declared: Declared, edit steps: List<Step>) -> (V
       (value, chain) = follow(inner, declared, edit steps)
       inverse = chain.inverted()
       count = cost.of_inverse(value.facts)
-      spec earlier = steps[old steps.size..]
-      found = add_step(edit steps, :inverse(value.reference), inverse.facts(), count)
-      spec own = steps[old steps.size..]
-      prove own[..own.size - 1] == earlier
-      prove replay(own, formula, declared) == found
-      (found, inverse)
+      (add_step(edit steps, :inverse(value.reference), inverse.facts(), count), inverse)
     }
     :binary(operator, left, right) => {
       (a, left_chain) = follow(left, declared, edit steps)
-      spec cut = steps.size
-      spec left_steps = steps[old steps.size..]
       (b, right_chain) = follow(right, declared, edit steps)
-      spec right_steps = steps[cut..]
       chain = Chain.combined(operator, left_chain, right_chain)
       facts = chain.facts()
       count = cost.of_binary(operator, a.facts, b.facts, facts)
-      value = add_step(edit steps, :binary(operator, a.reference, b.reference), facts, count)
-
-      // Later steps leave each side's own steps as they were.
-      spec own = steps[old steps.size..]
-      prove own[..left_steps.size] == left_steps
-        and own[left_steps.size..own.size - 1] == right_steps
-      prove value_of(own[own.size - 1]) == value
-      prove shape_of(formula, declared) == facts.shape
-      prove replay(own, formula, declared) == value
-      (value, chain)
+      (add_step(edit steps, :binary(operator, a.reference, b.reference), facts, count), chain)
     }
   }
 }

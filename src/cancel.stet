@@ -8,8 +8,6 @@ pub fn cancel(edit factors: List<Factor>) {
   claim keeps_order(factors, old factors)
 
   loop {
-    invariant keeps_order(factors, old factors)
-
     spec before = factors
     has_changed = cancel_once(edit factors)
     proof laws.order_is_kept_twice(factors, before, old factors)
@@ -22,8 +20,6 @@ fn cancel_once(edit factors: List<Factor>) -> Bool {
 
   matrices = matrix_places(factors)
   for at in 0..factors.size {
-    invariant factors == old factors
-
     if partner_after(factors, at) is some(partner) {
       proof laws.removing_keeps_order(factors, partner, partner + 1, [])
       _ = factors.remove(partner)

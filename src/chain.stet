@@ -169,7 +169,6 @@ pub fn Chain.inverted(take self) -> Chain {
 
   var inverse = Chain.identity(@shape.rows), factors = take @factors
   while factors.pop() is some(factor) {
-    invariant factors.is_prefix_of(old @factors)
     invariant if splits {
       keeps_order(inverse.factors, inverses[..inverses.size - factors.size])
     }

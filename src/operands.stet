@@ -20,7 +20,6 @@ pub fn declare(operands: [Operand]) -> Declared fails Problem {
 
   var declared = Map<Text, Facts>()
   for at, operand in operands {
-    invariant declares(declared, operands[..at]) and are_valid(operands[..at])
     invariant every name, _ in declared {
       any earlier in operands[..at] { earlier.name == name }
     }

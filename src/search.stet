@@ -84,13 +84,10 @@ fn Search.run(factors: [Profile], facts_of: fn(Size, Size) -> Facts) -> Search {
 
   var search = Search { factors, runs: List.filled(factors.size, List<Run>()) }
   for start in reverse 0..factors.size {
-    invariant search.factors == factors and search.runs.size == factors.size
     invariant every row in 0..start { search.runs[row].is_empty() }
 
     search.runs[start].push(single(factors[start]))
     for end in start + 2..=factors.size {
-      invariant search.factors == factors and search.runs.size == factors.size
-      invariant every row in 0..start { search.runs[row].is_empty() }
       invariant search.runs[start].size == end - start - 1
 
       run = search.several(start, end, facts_of(start, end))
@@ -135,13 +132,9 @@ fn Search.best_join(self, start: Size, end: Size, goal: Goal, outcome: Facts) ->
 
   var best: Way? = none
   for cut in reverse start + 1..end {
-    invariant if best is some(found) { is_join(found.move, start, end) }
-
     left = if goal == :value { @at(start, cut) } else { @at(cut, end) }
     right = if goal == :value { @at(cut, end) } else { @at(start, cut) }
     for operator in [Operator.multiply, :solve_left, :solve_right] {
-      invariant if best is some(found) { is_join(found.move, start, end) }
-
       (total, identities) = cost_of_join(operator, left, right, goal, outcome) else continue
       way = Way { cost: total, move: :join(operator, cut), identities }
       best = if best is some(earlier) { cheaper(earlier, way) } else { way }

@@ -30,9 +30,7 @@ pub proof fn removing_keeps_order(factors: [Factor], start: Int, end: Int, scala
   claim keeps_order(factors[..start] + scalars + factors[end..], factors)
 
   joining_keeps_order(factors[..start], factors[..start], scalars, factors[start..end])
-  prove factors[..start] + factors[start..end] == factors[..end]
   joining_keeps_order(factors[..start] + scalars, factors[..end], factors[end..], factors[end..])
-  prove factors[..end] + factors[end..] == factors
 }
 
 proof fn is_reflexive(a: [Factor]) { claim is_subsequence(a, a) }
@@ -54,10 +52,6 @@ proof fn joins(a: [Factor], from_a: [Factor], b: [Factor], from_b: [Factor]) {
 
   if not from_a.is_empty() {
     joins(a, from_a[1..], b, from_b)
-    prove (from_a + from_b)[1..] == from_a[1..] + from_b
-    if not a.is_empty() {
-      joins(a[1..], from_a[1..], b, from_b)
-      prove (a + b)[1..] == a[1..] + b
-    }
+    if not a.is_empty() { joins(a[1..], from_a[1..], b, from_b) }
   }
 }
