@@ -1,7 +1,8 @@
 # Notes
 
 ## Open questions
-None.
+- **Which wins if rules 3 and 7 conflict?** Very rarely the rewriting counts more than the formula, and then nothing in it cancels. A scalar's place changes the formula's count, so it can tip that choice. Rule 3 wins here, since it's in the brief.
+- **Does rule 4 cover groupings of the factors that cancelled?** It's taken to, for a formula that can have a value. For one that can't, such as `inv(u * v') * u * v' * A / B`, a grouping that doesn't cancel may count less than the plan.
 
 ## Rules that must always hold
 1. The plan's result has the same shape as my formula's.
