@@ -207,6 +207,11 @@ test "a long chain is planned" {
   expect after.cost == 199 * 100 * 199
 }
 
+test "a long run of solves with scalars is analyzed in cubic time" {
+  scalars = List.filled_by(500, at => Operand("s{at}", 1, 1))
+  expect analyze(parse(scalars.map(it => it.name).join(`\`)), scalars).cost == 499
+}
+
 const regression: List<Operand> = [
   Operand("X", 1000, 100),
   Operand("y", 1000, 1),
