@@ -220,3 +220,11 @@ test "the value is kept when a product meets something that's nearly its inverse
     expect_same_value(edit maker.rng, formula, plan)
   }
 }
+
+// A formula may invert its chain once for each factor, so this is what keeps planning cubic. If it
+// took cubic time, the test would run past the limit on its steps.
+test "a chain of any kind of factor is inverted in quadratic time" {
+  factor = each(scalar_kinds + ["A", "inv(s)", "inv(u' * w)", "A + D", "inv(X' * X)"])
+  formula = "inv(".repeat(12) + "s" + " * ({factor})".repeat(1000) + ")".repeat(12)
+  expect analyze(parse(formula), declare(pool)) succeeds
+}
