@@ -4,23 +4,27 @@ import ./laws { keeps_order, matrices_of }
 import ./scalars { split, without_scalars }
 import ./spelling { are_alike, are_bases_alike }
 
-pub fn cancel(edit factors: List<Factor>) {
+// The factors before `seam` are a product that has already been through this.
+pub fn cancel(edit factors: List<Factor>, seam: Size) {
   claim keeps_order(factors, old factors)
 
+  var settled = seam
   loop {
     spec before = factors
-    has_changed = cancel_once(edit factors)
+    has_changed = cancel_once(edit factors, edit settled)
     proof laws.order_is_kept_twice(factors, before, old factors)
     if not has_changed { break }
   }
 }
 
-fn cancel_once(edit factors: List<Factor>) -> Bool {
+// No two scalars among the first `settled` factors cancel, so they aren't compared again.
+fn cancel_once(edit factors: List<Factor>, edit settled: Size) -> Bool {
   claim keeps_order(factors, old factors)
 
   matrices = matrix_places(factors)
   for at in 0..factors.size {
-    if partner_after(factors, at) is some(partner) {
+    if partner_after(factors, at, settled) is some(partner) {
+      settled -= [at, partner].count(place => place < settled)
       proof laws.removing_keeps_order(factors, partner, partner + 1, [])
       _ = factors.remove(partner)
       spec between = factors
@@ -33,6 +37,7 @@ fn cancel_once(edit factors: List<Factor>) -> Bool {
     if undone_run(factors, at) is some((start, end)) {
       proof laws.removing_keeps_order(factors, start, end, [])
       factors.remove_range(start, end)
+      settled = min(settled, start)
       return true
     }
 
@@ -42,6 +47,7 @@ fn cancel_once(edit factors: List<Factor>) -> Bool {
         + split(copy factors[at + 1..end]).scalars
       proof laws.removing_keeps_order(factors, start, end, left_over)
       factors.replace_range(start, end, left_over)
+      settled = min(settled, start)
       return true
     }
   }
@@ -51,7 +57,7 @@ fn cancel_once(edit factors: List<Factor>) -> Bool {
 
 // Scalars commute with everything. So a scalar may cancel with any other, and a matrix with the
 // next matrix.
-fn partner_after(factors: [Factor], at: Size) -> Size? {
+fn partner_after(factors: [Factor], at: Size, settled: Size) -> Size? {
   claim if result is some(partner) {
     at < partner < factors.size
       and are_inverses(factors[at], factors[partner])
@@ -60,7 +66,8 @@ fn partner_after(factors: [Factor], at: Size) -> Size? {
   }
 
   factor = factors[at]
-  for other in at + 1..factors.size {
+  first = if factor.is_scalar() { max(at + 1, settled) } else { at + 1 }
+  for other in first..factors.size {
     if are_inverses(factor, factors[other]) { return other }
     if not factor.is_scalar() and not factors[other].is_scalar() { break }
   }

@@ -85,22 +85,23 @@ fn Chain.times(take self, take other: Chain) -> Chain {
 
   claim keeps_order(result.factors, left + right)
 
-  var product = if @shape.columns == other.shape.rows {
-    shape = Shape { rows: @shape.rows, columns: other.shape.columns }
-    Chain { shape, factors: @factors + other.factors }
+  (shape, first, second) = if @shape.columns == other.shape.rows {
+    (Shape { rows: @shape.rows, columns: other.shape.columns }, @factors, other.factors)
   } else if @shape.is_scalar() {
-    Chain { shape: other.shape, factors: @into_scalars() + other.factors }
+    (other.shape, @into_scalars(), other.factors)
   } else {
-    Chain { shape: @shape, factors: @factors + other.into_scalars() }
+    (@shape, @factors, other.into_scalars())
   }
 
+  seam = first.size
+  var product = Chain { shape, factors: first + second }
   spec joined = product.factors
   prove keeps_order(joined, left + right) by {
     laws.joining_keeps_order([], left, right, right)
     laws.joining_keeps_order(left, left, [], right)
   }
 
-  cancel(edit product.factors)
+  cancel(edit product.factors, seam)
   proof laws.order_is_kept_twice(product.factors, joined, left + right)
   product
 }
