@@ -105,6 +105,14 @@ test "a 1×1 product is symmetric, wherever it stands" {
   expect planned("(u' * v) / (v' * u)") == "1"
 }
 
+test "regrouping the scalars around a 1×1 product doesn't hide a symmetry" {
+  sum = plan("A/s/(u'*v) + (A/s/(u'*v))'", operands).after
+  expect (sum.properties, sum.cost) == ([:symmetric], 25_450)
+
+  square = plan("(L + (u'*u)*(I/2))' * (L + (u'*u)*(I/2)) + A*B*u*v'", operands).after
+  expect square.cost == 398_950
+}
+
 test "a scalar scales a diagonal before a triangular solve, and not the triangle after it" {
   after = plan(each("s * I / L", "s * (I / L)", "s * D / D / L", "s * inv(L)"), operands).after
   expect ("{after.expression}", after.cost) == ("(s * I(100)) / L", 338_450)
