@@ -199,6 +199,27 @@ test "a plan keeps just the scalars that have no inverse anywhere in the chain" 
   }
 }
 
+test "a formula and its rewriting are known to be symmetric, wherever the scalars stand" (
+  seed: Int,
+) {
+  for offset in 0..5 {
+    var maker = Maker { rng: random.new(seed *% 5 +% offset) }
+    factors = maker.square(2)
+    var left = maker.grouped(factors), right = copy left
+    for _ in 0..maker.rng.between(1, 3) {
+      (scalar, divides) = (maker.one_of(scalar_kinds), maker.rng.chance(0.5))
+      left = maker.scaled(left, scalar, divides)
+      right = maker.scaled(right, scalar, divides)
+    }
+
+    formula = maker.one_of(["({left}) + ({right})'", "({left} - A)' * ({right} - A)"])
+    missed = [formula, rewritten(formula)].filter(
+      it => not analyze(it, declare(pool)).0.properties.has(:symmetric)
+    )
+    expect missed.map(it => "{it}") == []
+  }
+}
+
 test "the value is kept when a product meets something that's nearly its inverse" (seed: Int) {
   for offset in 0..10 {
     var maker = Maker { rng: random.new(seed *% 10 +% offset) }
