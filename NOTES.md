@@ -24,6 +24,7 @@
 - A 1×1 product that scales a matrix, as in `(x' * y) * A`, is grouped on its own.
 - A matrix or a product cancels with its inverse if only scalars stand between them, so a diagonal matrix stops it. Scalars among the product's factors or inside the inverse don't stop that, and they stay where they were. Where there's a choice of what cancels, it's made as if the scalars weren't there.
 - Two sums cancel as inverses if their terms differ only in where the scalars stand, as in `inv(s * A + B) * (A * s + B)`. For this, `A + A'` and `A' + A` are the same sum.
+- Terms and factors mirror each other wherever their scalars stand, so `s * A + s * A'` is known to be symmetric.
 - A scalar cancels with its inverse anywhere in the chain, also from inside an inverted product or a 1×1 product, but not from inside a sum. That goes for 1×1 sums and products too, such as `n - 1` and `y' * y`.
 - When a scalar cancels from inside an inverse, each later factor that's the transpose of that inverse moves its copy of the scalar outside. So `inv(X' * X / n) * (D / n) * inv(X' * X / n)` is still known to be symmetric.
 - `A - A` isn't simplified, and numbers aren't combined.

@@ -11,6 +11,7 @@ const operands: List<Operand> = [
   Operand("Q", 100, 100, [:orthogonal]),
   Operand("S", 100, 100, [:symmetric]),
   Operand("X", 1000, 100),
+  Operand("W", 100, 10),
   Operand("y", 1000, 1),
   Operand("u", 100, 1),
   Operand("v", 100, 1),
@@ -106,7 +107,8 @@ test "a 1×1 product is symmetric, wherever it stands" {
 }
 
 test "regrouping the scalars around a 1×1 product doesn't hide a symmetry" {
-  sum = plan("A/s/(u'*v) + (A/s/(u'*v))'", operands).after
+  term = each("A/s/(u'*v)", `((u'*v) \ s) \ A`)
+  sum = plan("{term} + ({term})'", operands).after
   expect (sum.properties, sum.cost) == ([:symmetric], 25_450)
 
   square = plan("(L + (u'*u)*(I/2))' * (L + (u'*u)*(I/2)) + A*B*u*v'", operands).after
@@ -128,23 +130,22 @@ test "the terms beside a scaled identity get their cheapest grouping" {
   expect ("{outer.expression}", outer.cost) == ("(s * I(100)) / L + u * (v' * t)", 353_600)
 }
 
-// Moving the transpose in hides that the two terms mirror each other, so that their sum is no
-// longer known to be symmetric.
+// Cancelling a D leaves D * W * W' / D, in which only W * W' is symmetric.
+const sandwich = "((D * W) * (W' * D)) / (D * D)"
+
 test "a formula that's cheaper than its rewriting is kept" {
-  Plan { before, after } = plan(`((u'*v) \ s) \ A + (((u'*v) \ s) \ A)'`, operands)
+  Plan { before, after } = plan(sandwich, operands)
   expect after == before
 }
 
 test "a formula that's cheaper than its rewriting still has its products regrouped" {
-  kept = `((u' * v) \ s) \ A + (((u' * v) \ s) \ A)'`
-  Plan { before, after } = plan("{kept} + t * (s * D)", operands)
-  expect "{after.expression}" == `(s \ (u' * v)) * A + ((s \ (u' * v)) * A)' + (t * s) * D`
+  Plan { before, after } = plan("{sandwich} + t * (s * D)", operands)
+  expect "{after.expression}" == "{sandwich} + (t * s) * D"
   expect after.cost == before.cost - 99
 }
 
 test "a formula at the depth limit is regrouped" {
-  kept = `((u' * v) \ s) \ A + (((u' * v) \ s) \ A)'` + " + A".repeat(1992)
-  Plan { before, after } = plan("{kept} + t * (s * D)", operands)
+  Plan { before, after } = plan("{sandwich}{" + A".repeat(1994)} + t * (s * D)", operands)
   expect after.cost == before.cost - 99
 }
 

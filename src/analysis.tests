@@ -44,6 +44,13 @@ test "symmetry is found however a product is grouped" {
   expect inferred("(A + L) * (A - L)'") == ""
 }
 
+test "mirror images need the same scalars, but not in the same places" {
+  expect inferred("0.5 * A + 0.5 * A'") == "symmetric"
+  expect inferred(each("0.5 * A + A'", "2 * A + A' / 2", "inv(2 * X' * Y) + inv(Y' * X)")) == ""
+  expect inferred("inv(-X' * Y) * inv(-Y' * X)").ends_with("positive_definite")
+  expect not inferred("inv(-X' * Y) * inv(Y' * X)").contains("positive")
+}
+
 test "definiteness and orthogonality" {
   expect inferred(each("X' * X", "A * P * A'", "S * S", "0 * P"))
     == "symmetric positive_semidefinite"

@@ -70,8 +70,9 @@ pub fn Chain.combined(operator: Operator, take left: Chain, take right: Chain) -
 
   match operator {
     :add | :subtract => {
-      facts = inference.of_sum(operator, left, right)
-      Chain.of(Factor { base: :sum(operator, left.finished(), right.finished()), facts })
+      (first, second) = (left.finished(), right.finished())
+      facts = inference.of_sum(operator, first, second)
+      Chain.of(Factor { base: :sum(operator, first, second), facts })
     }
     :multiply => left.times(right)
     :solve_left => left.inverted().times(right)

@@ -197,13 +197,17 @@ test "no grouping beats the plan of a formula with sums, scalars and repeats" (s
 }
 
 test "no grouping beats the plan of a formula that's cheaper than its rewriting" (seed: Int) {
-  // Rewriting this sum loses its symmetry, and Z is so large that no saving makes up for it.
-  kept = matrixplan.parse(`z' * (((u'*v) \ s) \ Z + (((u'*v) \ s) \ Z)') * z + 1`)
+  // Cancelling a D loses a symmetry, and D is so large that no saving makes up for it.
+  kept = matrixplan.parse("z' * (((D * Z) * (Z' * D)) / (D * D) + D) * z + 1")
   for offset in 0..10 {
     var maker = Maker(seed *% 10 +% offset)
     (rows, columns) = (maker.size(), maker.size())
     Drawn { written, best } = maker.chain(rows, columns, 5)
-    maker.operands.append([Operand("Z", 1 << 20, 1 << 20), Operand("z", 1 << 20, 1)])
+    maker.operands.append([
+      Operand("D", 1 << 20, 1 << 20, [:diagonal]),
+      Operand("Z", 1 << 20, 2),
+      Operand("z", 1 << 20, 1),
+    ])
 
     plan = matrixplan.plan_expression(:binary(:multiply, kept, written), maker.operands)
     chain = analyze(plan.before.expression, declare(maker.operands)).1

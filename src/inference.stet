@@ -2,6 +2,7 @@
 import ./chain { Chain, Factor }
 import ./expression { Numeral, Operator }
 import ./facts { Facts, Shape }
+import ./spelling { are_transposes }
 
 pub fn of_number(numeral: Numeral) -> Facts {
   is_zero = not numeral.bytes.any(byte => byte is '1'..='9')
@@ -22,7 +23,7 @@ pub fn of_sum(operator: Operator, left: Chain, right: Chain) -> Facts {
     is_lower: a.is_lower and b.is_lower,
     is_upper: a.is_upper and b.is_upper,
     is_symmetric: (a.is_symmetric and b.is_symmetric)
-      or (operator == :add and left.matches(right, :mirrored)),
+      or (operator == :add and are_transposes(left.factors, right.factors)),
     is_semidefinite,
     is_definite: is_semidefinite and (a.is_definite or b.is_definite),
   }.completed()
@@ -63,7 +64,8 @@ fn middle_of(factors: [Factor]) -> (Size, Size) {
       start += 1
     } else if factors[end - 1].is_scalar() {
       end -= 1
-    } else if end - start >= 2 and factors[start].matches(factors[end - 1], :mirrored) {
+    } else if end - start >= 2
+        and are_transposes(factors[start..start + 1], factors[end - 1..end]) {
       start += 1
       end -= 1
     } else {

@@ -1,6 +1,6 @@
 // Compares factors without regard to where their scalars stand. Each is spelled in one fixed way,
 // with the scalars of a term sorted and put first, and the two texts are compared.
-import ./chain { Chain, Comparison, Factor }
+import ./chain { Chain, Comparison, Factor, factors_match }
 import ./scalars { Split, split, without_scalars }
 
 // True means that the two are equal, apart from the scalars in a factor like inv(s * X' * X). A 1×1
@@ -19,13 +19,21 @@ pub fn are_bases_alike(a: Factor, b: Factor, comparison: Comparison = :same) -> 
   left.plain == if comparison == :same { right.plain } else { right.transposed }
 }
 
+// True means that one product is the other's transpose, scalars and all. Products that have nothing
+// but scalars need to be of one shape.
+pub fn are_transposes(a: [Factor], b: [Factor]) -> Bool {
+  if factors_match(a, b, :mirrored) { return true }
+  if a is [only] and only.base is :operand(_) { return false }
+  checksum_of_term(a) == checksum_of_term(b)
+    and spell_product(a).plain == spell_product(b).transposed
+}
+
 // It's the same for factors that are alike, and much quicker than spelling deep ones.
 fn checksum(factor: Factor, is_in_sum: Bool) -> Int {
   match factor.base {
     :operand(used) => used.name.bytes.sum(byte => Int(byte))
     :number(_) | :identity(_) => 1
-    :sum(_, left, right) => left.factors.sum(part => checksum(part, true))
-      + right.factors.sum(part => checksum(part, true))
+    :sum(_, left, right) => checksum_of_term(left.factors) + checksum_of_term(right.factors)
     :product(inner) => inner.factors.sum(part => if part.is_scalar() and not is_in_sum {
       0
     } else {
@@ -33,6 +41,8 @@ fn checksum(factor: Factor, is_in_sum: Bool) -> Int {
     })
   }
 }
+
+fn checksum_of_term(factors: [Factor]) -> Int { factors.sum(part => checksum(part, true)) }
 
 // The texts of a value and of its transpose.
 data Spelling { plain: Text, transposed: Text }
@@ -83,14 +93,19 @@ fn spell_base(take factor: Factor) -> Spelling {
 
 // The identity gives a shape to a term that has only scalars.
 fn spell_term(take term: Chain) -> Spelling {
-  Split { scalars: found, matrices } = split(take term.factors)
+  Spelling { plain, transposed } = spell_product(take term.factors)
+  Spelling {
+    plain: "I({term.shape.rows}) {plain}",
+    transposed: "I({term.shape.columns}) {transposed}",
+  }
+}
+
+fn spell_product(take factors: List<Factor>) -> Spelling {
+  Split { scalars: found, matrices } = split(factors)
   var names = List<Text>()
   for scalar in take found { names.push(spell(scalar).plain) }
   (scale, run) = (names.sorted().join(" "), spell_run(matrices))
-  Spelling {
-    plain: "{scale} I({term.shape.rows}) {run.plain}",
-    transposed: "{scale} I({term.shape.columns}) {run.transposed}",
-  }
+  Spelling { plain: "{scale} {run.plain}", transposed: "{scale} {run.transposed}" }
 }
 
 fn spell_run(take factors: List<Factor>) -> Spelling {

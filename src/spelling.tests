@@ -49,6 +49,10 @@ test "sums are spelled alike only if they're equal, as they stand or mirrored" {
     for (b, second, y) in sums {
       for comparison in Comparison.all {
         are_equal = x == if comparison == :same { y } else { y.transposed() }
+        if comparison == :mirrored {
+          expect are_transposes([first], [second]) == are_alike(first, second, comparison)
+        }
+
         if are_alike(first, second, comparison) == are_equal { continue }
         pair = "{a.trim()}, {comparison}, {b.trim()}"
         if are_equal { missed.push(pair) } else { wrong.push(pair) }
