@@ -144,6 +144,11 @@ test "a formula that's cheaper than its rewriting still has its products regroup
   expect after.cost == before.cost - 99
 }
 
+test "a saving in one term doesn't let another get a dearer grouping" {
+  after = plan("{sandwich} + A * B * u * v'", operands).after
+  expect (after.cost, "{after.expression}") == (167_850, "{sandwich} + (A * (B * u)) * v'")
+}
+
 test "a formula at the depth limit is regrouped" {
   Plan { before, after } = plan("{sandwich}{" + A".repeat(1994)} + t * (s * D)", operands)
   expect after.cost == before.cost - 99
