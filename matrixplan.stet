@@ -51,6 +51,8 @@ pub fn plan_expression(formula: Expression, operands: [Operand]) -> Plan fails P
     result.after == result.before or agrees(result.after.expression, formula, declare(operands))
   }
 
+  claim if succeeds { is_best_proposal(result.after, formula, declare(operands)) }
+
   // The last case is a plan that's nested more deeply than its formula.
   claim if fails refusal {
     is_justified(refusal, formula, operands) or (refusal is :too_deep and checked failed _)
@@ -106,6 +108,18 @@ spec fn is_plan_for(found: Plan, formula: Expression, declared: Declared) -> Boo
     and describes(after, after.expression, declared)
     and after.shape == before.shape
     and after.cost <= before.cost
+}
+
+spec fn is_best_proposal(after: Analysis, formula: Expression, declared: Declared) -> Bool {
+  (_, chain) = analysis.analyze(formula, declared) catch _ { return false }
+  is_no_dearer(after, grouping.cheapest(chain), declared)
+    and is_no_dearer(after, regrouping.regrouped(formula, declared), declared)
+}
+
+// A proposal that's too deep has no count.
+spec fn is_no_dearer(after: Analysis, proposal: Expression, declared: Declared) -> Bool {
+  (other, _) = analysis.analyze(proposal, declared) catch _ { return shapes.is_too_deep(proposal) }
+  after.cost <= other.cost
 }
 
 spec fn is_justified(refusal: Problem, formula: Expression, operands: [Operand]) -> Bool {

@@ -3,11 +3,9 @@ import random { Rng }
 import ../matrixplan
 import ./analysis { analyze }
 import ./cost { Count }
-import ./exact { evaluate }
 import ./expression { Operator }
 import ./facts { Property }
 import ./operands { Declared, Operand, declare }
-import ./samples { value_with }
 
 // `is_product` is for a factor that has factors of its own.
 data Written { matrix: Expression, is_inverted: Bool, is_product: Bool = false }
@@ -174,25 +172,14 @@ fn Maker.part(edit self, rows: Int, columns: Int, longest: Int) -> Drawn {
   Drawn { written: leaf, best: leaf }
 }
 
-fn Maker.has_value(edit self, formula: Expression) -> Bool {
-  var values = Map<Text, exact.Matrix>()
-  for it in @operands {
-    values[it.name] = value_with(edit @rng, it.rows % 10, it.columns % 10, it.properties)
-  }
-
-  _ = evaluate(formula, values) catch _ { return false }
-  true
-}
-
 test "no grouping beats the plan of a formula with sums, scalars and repeats" (seed: Int) {
   for offset in 0..10 {
     var maker = Maker(seed *% 10 +% offset)
     (rows, columns) = (maker.size(), maker.size())
     Drawn { written, best } = maker.chain(rows, columns, 5)
 
-    // Nothing is promised for a formula that has no value, such as inv(u * v') * u * v'.
     after = matrixplan.plan_expression(written, maker.operands).after
-    expect after.cost <= maker.cost(best) or not maker.has_value(written)
+    expect after.cost <= maker.cost(best)
   }
 }
 
