@@ -1,8 +1,7 @@
 # Notes
 
 ## Open questions
-- **Which wins if rules 3 and 7 conflict?** Very rarely the rewriting counts more than the formula, and then nothing in it cancels. A scalar's place changes the formula's count, so it can tip that choice. Rule 3 wins here, since it's in the brief.
-- **Does rule 4 cover groupings of the factors that cancelled?** It's taken to, for a formula that can have a value. For one that can't, such as `inv(u * v') * u * v' * A / B`, a grouping that doesn't cancel may count less than the plan.
+- **Which wins if rule 7 conflicts with rule 3 or 4?** Very rarely a formula counts less with its inverses left uncancelled, and then it's planned that way. A scalar's place changes the counts, so it can tip that choice. Rules 3 and 4 win here, since they're in the brief.
 
 ## Rules that must always hold
 1. The plan's result has the same shape as my formula's.
@@ -28,7 +27,7 @@
 - A scalar cancels with its inverse anywhere in the chain, also from inside an inverted product or a 1×1 product, but not from inside a sum. That goes for 1×1 sums and products too, such as `n - 1` and `y' * y`.
 - When a scalar cancels from inside an inverse, each later factor that's the transpose of that inverse moves its copy of the scalar outside. So `inv(X' * X / n) * (D / n) * inv(X' * X / n)` is still known to be symmetric.
 - `A - A` isn't simplified, and numbers aren't combined.
-- If the rewriting would count more than the formula, nothing in the formula cancels and no transpose moves, but its products are still regrouped. If that saves nothing, the plan is the formula unchanged. On a tie between the formula and its rewriting, it's the rewriting.
+- If it counts less than the rewriting, the plan is the formula with its products regrouped, in which nothing cancels and no transpose moves. If neither saves anything, the plan is the formula unchanged. The rewriting wins any tie.
 - A scalar is applied to an identity before a solve where that counts less. So for a triangular L, `s * I / L` and `s * inv(L)` are both planned as `(s * I(n)) / L`.
 - Among groupings that cost the same, products group from the left.
 - An operand that's declared as the identity appears in a plan as `I(n)`, or as `1` if it's 1×1.

@@ -61,10 +61,14 @@ pub fn plan_expression(formula: Expression, operands: [Operand]) -> Plan fails P
   declared = declare(operands)
   (before, chain) = analysis.analyze(formula, declared)
   rewritten = checked(grouping.cheapest(chain), before, declared)
-  if rewritten.cost <= before.cost { return Plan { before, after: rewritten } }
+  regrouped = checked(regrouping.regrouped(formula, declared), before, declared) catch :too_deep {
+    // Its depth may come from factors that the rewriting has cancelled.
+    if rewritten.cost <= before.cost { return Plan { before, after: rewritten } }
+    fail :too_deep
+  }
 
-  regrouped = checked(regrouping.regrouped(formula, declared), before, declared)
-  Plan { before, after: if regrouped.cost < before.cost { regrouped } else { before } }
+  best = if rewritten.cost <= before.cost { rewritten } else { before }
+  Plan { before, after: if regrouped.cost < best.cost { regrouped } else { best } }
 }
 
 // A search only proposes. Its formula is checked and counted just as the caller's was.

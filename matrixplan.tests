@@ -166,7 +166,7 @@ test "a refusal reaches the caller, with both operands of a mismatch" {
   expect plan("(".repeat(3000), operands) fails :too_deep
 }
 
-test "a plan has the formula's exact value, and the cheaper of the two costs" (seed: Int) {
+test "a plan has the formula's exact value, and the lowest of the three counts" (seed: Int) {
   for offset in 0..20 {
     Sample { formula, operands: used, values } = sample(seed *% 20 +% offset)
     Plan { before, after } = plan_expression(formula, used)
@@ -174,7 +174,7 @@ test "a plan has the formula's exact value, and the cheaper of the two costs" (s
     rewritten = analyze(grouping.cheapest(chain), used)
     regrouped = analyze(regrouping.regrouped(formula, declare(used)), used)
     kept = if regrouped.cost < before.cost { regrouped } else { before }
-    expect after == if rewritten.cost <= before.cost { rewritten } else { kept }
+    expect after == if rewritten.cost <= kept.cost { rewritten } else { kept }
 
     value = evaluate(formula, values) catch _ { continue }
     expect evaluate(rewritten.expression, values) == value
@@ -214,6 +214,12 @@ test "a formula is refused if only its plan is past the depth limit" {
   formula = parse("(A * B) * (C * v)" + " + v".repeat(1997))
   expect analyze(formula, operands) succeeds
   expect plan_expression(formula, operands) fails :too_deep
+}
+
+test "a formula isn't refused for the depth of factors that cancel" {
+  formula = parse("(A * Q) * (Q' * v)" + " + v".repeat(1996))
+  expect analyze(regrouping.regrouped(formula, declare(operands)), operands) fails :too_deep
+  expect "{plan_expression(formula, operands).after.expression}" == "A * v" + " + v".repeat(1996)
 }
 
 test "a long chain is planned" {

@@ -1,5 +1,5 @@
 // Regroups the products of a formula as it's written. Nothing cancels and no transpose moves, so
-// this is for the rare formula that's made dearer by doing that.
+// this wins for the rare formula that's made dearer by doing that.
 import ./chain { Chain }
 import ./expression { Expression, Operator }
 import ./facts { Facts, Shape }
