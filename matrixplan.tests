@@ -149,6 +149,10 @@ test "a saving in one term doesn't let another get a dearer grouping" {
   expect (after.cost, "{after.expression}") == (167_850, "{sandwich} + (A * (B * u)) * v'")
 }
 
+test "identities and double transposes drop out of a formula that's cheaper than its rewriting" {
+  expect planned("{sandwich} + I * (1 * D'') / I(100)") == "{sandwich} + D"
+}
+
 test "a formula at the depth limit is regrouped" {
   Plan { before, after } = plan("{sandwich}{" + A".repeat(1994)} + t * (s * D)", operands)
   expect after.cost == before.cost - 99
