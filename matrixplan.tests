@@ -186,6 +186,44 @@ test "a plan has the formula's exact value, and the lowest of the three counts" 
   }
 }
 
+// Whether an operation at any depth changes nothing. Only a scalar has a use for an identity.
+fn has_idle_operation(formula: Expression, used: [Operand]) -> Bool {
+  match formula {
+    :operand(_) | :number(_) | :identity(_) => false
+    :transpose(:transpose(_)) => true
+    :transpose(inner) | :inverse(inner) =>
+      is_identity(inner, used) or has_idle_operation(inner, used)
+    :binary(operator, left, right) => [(left, right), (right, left)].any(((side, other)) => {
+      is_idle = is_identity(side, used)
+        and not operator.is_sum
+        and (is_scalar(side, used) or not is_scalar(other, used))
+      is_idle or has_idle_operation(side, used)
+    })
+  }
+}
+
+fn is_identity(formula: Expression, used: [Operand]) -> Bool {
+  formula is :operand(_) | :number(_) | :identity(_)
+    and analyze(formula, used).properties.has(:identity)
+}
+
+fn is_scalar(formula: Expression, used: [Operand]) -> Bool {
+  analyze(formula, used).shape.is_scalar()
+}
+
+test "no plan or proposal keeps an identity or a transpose that does nothing" (seed: Int) {
+  for offset in 0..5 {
+    Sample { formula, operands: used, .. } = sample(seed *% 5 +% offset)
+    found = [
+      plan_expression(formula, used).after.expression,
+      grouping.cheapest(analysis.analyze(formula, declare(used)).1),
+      regrouping.regrouped(formula, declare(used)),
+    ]
+
+    expect found.filter(it => has_idle_operation(it, used)).map(it => "{it}") == []
+  }
+}
+
 test "a plan's steps give the formula's exact value on larger matrices" (seed: Int) {
   set_time_limit(120s)
   Sample { formula, operands: used, values } = large_sample(seed)
