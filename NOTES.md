@@ -27,7 +27,7 @@
 - A scalar cancels with its inverse anywhere in the chain, also from inside an inverted product or a 1×1 product, but not from inside a sum. That goes for 1×1 sums and products too, such as `n - 1` and `y' * y`.
 - When a scalar cancels from inside an inverse, each later factor that's the transpose of that inverse moves its copy of the scalar outside. So `inv(X' * X / n) * (D / n) * inv(X' * X / n)` is still known to be symmetric.
 - `A - A` isn't simplified, and numbers aren't combined.
-- If it counts less than the rewriting, the plan is the formula with its products regrouped, in which nothing cancels and no transpose moves. If neither saves anything, the plan is the formula unchanged. The rewriting wins any tie.
+- If it counts less than the rewriting, the plan is the formula with its products regrouped, in which no inverse cancels and no transpose moves. Identities, and transposes that change nothing, still drop out.
 - A scalar is applied to an identity before a solve where that counts less. So for a triangular L, `s * I / L` and `s * inv(L)` are both planned as `(s * I(n)) / L`.
 - Among groupings that cost the same, products group from the left.
 - An operand that's declared as the identity appears in a plan as `I(n)`, or as `1` if it's 1×1.

@@ -67,8 +67,8 @@ pub fn plan_expression(formula: Expression, operands: [Operand]) -> Plan fails P
     fail :too_deep
   }
 
-  best = if rewritten.cost <= before.cost { rewritten } else { before }
-  Plan { before, after: if regrouped.cost < best.cost { regrouped } else { best } }
+  best = if rewritten.cost <= regrouped.cost { rewritten } else { regrouped }
+  Plan { before, after: if best.cost <= before.cost { best } else { before } }
 }
 
 // A search only proposes. Its formula is checked and counted just as the caller's was.

@@ -177,7 +177,7 @@ test "a plan has the formula's exact value, and the lowest of the three counts" 
     chain = analysis.analyze(formula, declare(used)).1
     rewritten = analyze(grouping.cheapest(chain), used)
     regrouped = analyze(regrouping.regrouped(formula, declare(used)), used)
-    kept = if regrouped.cost < before.cost { regrouped } else { before }
+    kept = if regrouped.cost <= before.cost { regrouped } else { before }
     expect after == if rewritten.cost <= kept.cost { rewritten } else { kept }
 
     value = evaluate(formula, values) catch _ { continue }

@@ -1,8 +1,9 @@
-// Regroups the products of a formula as it's written. Nothing cancels and no transpose moves, so
+// Regroups the products of a formula as it's written. No inverse cancels and no transpose moves, so
 // this wins for the rare formula that's made dearer by doing that.
 import ./chain { Chain }
 import ./expression { Expression, Operator }
 import ./facts { Facts, Shape }
+import ./grouping { cheapest }
 import ./operands { Declared }
 import ./search { Profile, cheapest_grouping }
 
@@ -32,6 +33,19 @@ fn Part.inverse(take self) -> Part {
   Part { ..self, is_inverted, is_invertible: true }
 }
 
+fn Part.transposed(take self) -> Part {
+  if @chain.matches(@chain, :mirrored) { return self }
+  Part { expression, chain, stays_whole, .. } = take self
+  Part { expression: transpose_of(expression), chain: chain.transposed(), stays_whole }
+}
+
+fn transpose_of(take formula: Expression) -> Expression {
+  match take formula {
+    :transpose(inner) => inner
+    other => :transpose(other)
+  }
+}
+
 fn Part.value(self) -> Chain {
   if @is_inverted { @chain.inverted() } else { @chain }
 }
@@ -41,10 +55,7 @@ fn parts_of(formula: Expression, declared: Declared) -> List<Part> {
     :operand(name) => [Part { expression: formula, chain: Chain.operand(name, declared[name]) }]
     :number(numeral) => [Part { expression: formula, chain: Chain.number(numeral) }]
     :identity(size) => [Part { expression: formula, chain: Chain.identity(size) }]
-    :transpose(inner) => {
-      Part { expression, chain, stays_whole, .. } = as_one(parts_of(inner, declared))
-      [Part { expression: :transpose(expression), chain: chain.transposed(), stays_whole }]
-    }
+    :transpose(inner) => [as_one(parts_of(inner, declared)).transposed()]
     :inverse(inner) => inverted(parts_of(inner, declared))
     :binary(operator, left, right) =>
       combined(operator, parts_of(left, declared), parts_of(right, declared))
@@ -87,15 +98,26 @@ fn matrix_shapes(parts: [Part]) -> List<Shape> {
   parts.map(part => part.chain.shape).filter(shape => not shape.is_scalar())
 }
 
+// One identity stays if nothing else would give the product its shape.
+fn drop_identities(edit parts: List<Part>) {
+  size = parts.map(part => part.chain.shape.rows).max() else panic("a product has a part")
+  parts.retain(part => not part.chain.factors.is_empty())
+  if parts.is_empty() or (size > 1 and matrix_shapes(parts).is_empty()) {
+    chain = Chain.identity(size)
+    parts.push(Part { expression: cheapest(chain), chain })
+  }
+}
+
 // Joins the parts by their cheapest grouping.
 fn as_one(take parts: List<Part>) -> Part {
+  drop_identities(edit parts)
   if parts.size == 1 and not parts[0].is_inverted { return parts.remove(0) }
 
   runs = List.filled_by(parts.size, start => multiply_out(parts[start..]).1)
   profiles = parts.map(part => part.profile())
   grouping = cheapest_grouping(profiles, (start, end) => runs[start][end - start - 1])
   expression = grouping.spell((at, is_transposed) => {
-    if is_transposed { :transpose(parts[at].expression) } else { parts[at].expression }
+    if is_transposed { transpose_of(parts[at].expression) } else { parts[at].expression }
   })
 
   chain = multiply_out(parts).0

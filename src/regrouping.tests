@@ -16,9 +16,9 @@ fn spelled(text: Str) -> Text {
   "{regrouped(formula, declared)}"
 }
 
-test "every product is regrouped, and nothing cancels" {
+test "every product is regrouped, and no inverse cancels" {
   expect spelled("A * B * v + inv(A) * v") == `A * (B * v) + A \ v`
-  expect spelled("(A * B * v)' * I(9)") == "(A * (B * v))' * I(9)"
+  expect spelled("(A * B * v)' * I(9)") == "(A * (B * v))'"
   expect spelled("inv(Q) * Q * v") == `Q \ (Q * v)`
   expect spelled("inv(A / Q * B / Q * A / Q * B)") == `((B * (Q' * (A * (Q' * B)))) \ Q) / A`
   expect spelled("inv(A * B) * v") == `B \ (A \ v)`
@@ -26,7 +26,8 @@ test "every product is regrouped, and nothing cancels" {
 }
 
 test "an inverse isn't split over transposed products" {
-  expect spelled(`((v * v')' * (v * v')') \ (v * v')'`) == `((v * v')' * (v * v')') \ (v * v')'`
+  expect spelled(`((v * v')' * (v * v')') \ (v * v')'`) == `((v * v') * (v * v')) \ (v * v')`
+  expect spelled(`((A * B)' * (B * A)') \ v`) == `((A * B)' * (B * A)') \ v`
 }
 
 test "a regrouped formula has the same exact value" (seed: Int) {
