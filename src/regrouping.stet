@@ -28,11 +28,6 @@ fn Part.profile(self) -> Profile {
   Profile { facts: @chain.facts(), is_inverted, is_invertible, stays_whole }
 }
 
-fn Part.inverse(take self) -> Part {
-  is_inverted = not @is_inverted
-  Part { ..self, is_inverted, is_invertible: true }
-}
-
 fn Part.transposed(take self) -> Part {
   if @chain.matches(@chain, :mirrored) { return self }
   Part { expression, chain, stays_whole, .. } = take self
@@ -44,10 +39,6 @@ fn transpose_of(take formula: Expression) -> Expression {
     :transpose(inner) => inner
     other => :transpose(other)
   }
-}
-
-fn Part.value(self) -> Chain {
-  if @is_inverted { @chain.inverted() } else { @chain }
 }
 
 fn parts_of(formula: Expression, declared: Declared) -> List<Part> {
@@ -76,11 +67,15 @@ fn combined(operator: Operator, take left: List<Part>, take right: List<Part>) -
 }
 
 fn inverted(take parts: List<Part>) -> List<Part> {
-  if parts.all(part => part.chain.shape.is_square() and not part.stays_whole) {
-    return parts.reversed().map(part => part.inverse())
+  splits = parts.all(part => part.chain.shape.is_square() and not part.stays_whole)
+  var inverses: List<Part> = if splits { parts } else { [as_one(parts)] }
+  inverses.reverse()
+  for edit part in inverses {
+    part.is_inverted = not part.is_inverted
+    part.is_invertible = true
   }
 
-  [as_one(parts).inverse()]
+  inverses
 }
 
 fn joined(take left: List<Part>, take right: List<Part>) -> List<Part> {
@@ -113,23 +108,35 @@ fn as_one(take parts: List<Part>) -> Part {
   drop_identities(edit parts)
   if parts.size == 1 and not parts[0].is_inverted { return parts.remove(0) }
 
-  runs = List.filled_by(parts.size, start => multiply_out(parts[start..]).1)
   profiles = parts.map(part => part.profile())
-  grouping = cheapest_grouping(profiles, (start, end) => runs[start][end - start - 1])
+  var bases = List<Expression?>(), values = List<Chain>()
+  for part in take parts {
+    Part { expression, chain, is_inverted, .. } = take part
+    bases.push(expression)
+    values.push(if is_inverted { chain.inverted() } else { chain })
+  }
+
+  var runs = List<List<Facts>>()
+
+  // allow(repeated-copy): multiplying uses up its chains, and each start needs them again.
+  for start in 1..values.size - 1 { runs.push(multiply_out(values[start..]).1) }
+  (chain, from_first) = multiply_out(values)
+  runs.insert(0, from_first)
+
+  grouping = cheapest_grouping(profiles, (start, end) => runs[start][end - start - 2])
   expression = grouping.spell((at, is_transposed) => {
-    if is_transposed { transpose_of(parts[at].expression) } else { parts[at].expression }
+    base = bases[at].take() else panic("a grouping has each factor once")
+    if is_transposed { transpose_of(base) } else { base }
   })
 
-  chain = multiply_out(parts).0
   Part { expression, stays_whole: not chain.shape.is_scalar(), chain }
 }
 
-// Returns the product, and what's known of its first part, of its first two, and so on.
-fn multiply_out(parts: [Part]) -> (Chain, List<Facts>) {
-  var product = parts[0].value()
-  var found: List<Facts> = [product.facts()]
-  for part in parts[1..] {
-    product = Chain.combined(:multiply, product, part.value())
+// Returns the product, and what's known of its first two parts, of its first three, and so on.
+fn multiply_out(take values: List<Chain>) -> (Chain, List<Facts>) {
+  var product = values.remove(0), found = List<Facts>()
+  for value in take values {
+    product = Chain.combined(:multiply, product, value)
     found.push(product.facts())
   }
 
