@@ -258,6 +258,19 @@ test "a formula is refused if only its plan is past the depth limit" {
   expect plan_expression(formula, operands) fails :too_deep
 }
 
+// A product of 2^levels matrices, which isn't deep until it's regrouped.
+fn balanced(levels: Int) -> Text {
+  var product = "A"
+  for _ in 0..levels { product = "({product}*{product})" }
+  product
+}
+
+test "a plan far past the depth limit is refused, and doesn't overflow the stack" {
+  set_time_limit(120s)
+  products = ") * {balanced(6)}".repeat(32) + ") * {balanced(9)}".repeat(958)
+  expect plan("(A + ".repeat(990) + "A" + products, operands) fails :too_deep
+}
+
 test "a formula isn't refused for the depth of factors that cancel" {
   formula = parse("(A * Q) * (Q' * v)" + " + v".repeat(1996))
   expect analyze(regrouping.regrouped(formula, declare(operands)), operands) fails :too_deep
