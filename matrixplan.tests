@@ -271,6 +271,19 @@ test "a plan far past the depth limit is refused, and doesn't overflow the stack
   expect plan("(A + ".repeat(990) + "A" + products, operands) fails :too_deep
 }
 
+// Searching every product would run past the limit on a test's steps.
+test "planning stops at the first product that's too deep, however products are nested" {
+  long = balanced(8)
+  (open, close) = each(
+    ("(A + ", ") * {long}"),
+    ("inv(", " * {long} * X' * X)"),
+    ("(u' * (", " * {long} * v) * A)"),
+  )
+
+  inner = "(A + ".repeat(30) + "A" + ") * {balanced(6)}".repeat(30)
+  expect plan(open.repeat(100) + inner + close.repeat(100), operands) fails :too_deep
+}
+
 test "a formula isn't refused for the depth of factors that cancel" {
   formula = parse("(A * Q) * (Q' * v)" + " + v".repeat(1996))
   expect analyze(regrouping.regrouped(formula, declare(operands)), operands) fails :too_deep
