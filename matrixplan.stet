@@ -38,7 +38,8 @@ pub data Plan { before: Analysis, after: Analysis }
 pub fn plan(formula: Str, operands: [Operand]) -> Plan fails Problem {
   claim if succeeds { is_plan_for(result, parse(formula), declare(operands)) }
   claim if fails refusal and parse(formula) returns tree {
-    is_justified(refusal, tree, operands) or (refusal is :too_deep and checked failed _)
+    is_justified(refusal, tree, operands)
+      or (refusal is :too_deep and (checked failed _ or shapes.check_depth failed _))
   }
 
   plan_expression(parse(formula), operands)
@@ -53,9 +54,10 @@ pub fn plan_expression(formula: Expression, operands: [Operand]) -> Plan fails P
 
   claim if succeeds { is_best_proposal(result.after, formula, declare(operands)) }
 
-  // The last case is a plan that's nested more deeply than its formula.
+  // The last case is a plan, or a product in one, that's nested more deeply than its formula.
   claim if fails refusal {
-    is_justified(refusal, formula, operands) or (refusal is :too_deep and checked failed _)
+    is_justified(refusal, formula, operands)
+      or (refusal is :too_deep and (checked failed _ or shapes.check_depth failed _))
   }
 
   declared = declare(operands)
@@ -116,7 +118,8 @@ spec fn is_plan_for(found: Plan, formula: Expression, declared: Declared) -> Boo
 
 spec fn is_best_proposal(after: Analysis, formula: Expression, declared: Declared) -> Bool {
   (_, chain) = analysis.analyze(formula, declared) catch _ { return false }
-  is_no_dearer(after, grouping.cheapest(chain), declared)
+  rewritten = grouping.cheapest(chain) catch _ { return false }
+  is_no_dearer(after, rewritten, declared)
     and is_no_dearer(after, regrouping.regrouped(formula, declared), declared)
 }
 

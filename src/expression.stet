@@ -28,6 +28,13 @@ pub table Operator | symbol: Str | is_sum: Bool {
   solve_right      | "/"         | false
 }
 
+pub fn Expression.transposed(take self) -> Expression {
+  match take self {
+    :transpose(inner) => inner
+    other => :transpose(other)
+  }
+}
+
 pub fn is_numeral(text: Str) -> Bool {
   (whole, fraction) = text.trim_prefix("-").cut('.')
   is_digits(whole) and is_digits(fraction else "0")

@@ -1,13 +1,17 @@
 // Turns a chain back into a formula, with the cheapest grouping for each of its products.
 import ./chain { Chain, Factor }
-import ./expression { Expression }
+import ./expression { Dimension, Expression }
 import ./facts { Facts, Shape }
 import ./inference
+import ./problem { Problem }
 import ./search { Profile, cheapest_grouping }
+import ./shapes { check_depth }
 
-pub fn cheapest(chain: Chain) -> Expression {
+pub fn cheapest(chain: Chain) -> Expression fails Problem {
+  claim if fails { fails :too_deep and check_depth failed _ }
+
   size = chain.shape.rows
-  if size == 1 and chain.factors.is_empty() { return :number("1") }
+  if chain.factors.is_empty() { return spell_identity(size) }
 
   // Scalars alone don't have the chain's shape, so they need the identity that they multiply.
   if size > 1 and chain.factors.all(factor => factor.is_scalar()) {
@@ -19,14 +23,24 @@ pub fn cheapest(chain: Chain) -> Expression {
 }
 
 // allow(may-not-terminate): it descends into nested chains, which are no deeper than the formula.
-fn cheapest_product(factors: [Factor]) -> Expression {
+fn cheapest_product(factors: [Factor]) -> Expression fails Problem {
+  claim if fails { fails :too_deep and check_depth failed _ }
+
+  // Inner products come first, so the stack never holds more than one grouping's depth.
+  var bases = List<Expression?>()
+  for factor in factors { bases.push(spell_base(factor)) }
+
   grouping = cheapest_grouping(factors.map(profile), (start, end) => {
     inference.of_product(factors[start..end], shape_of(factors[start..end]))
   })
 
-  grouping.spell((at, is_transposed) => {
-    if is_transposed { spell_base(factors[at].transposed()) } else { spell_base(factors[at]) }
+  product = grouping.spell((at, is_transposed) => {
+    base = bases[at].take() else panic("a grouping has each factor once")
+    if is_transposed and not factors[at].facts.is_symmetric { base.transposed() } else { base }
   })
+
+  if factors.size > 1 { check_depth(product) }
+  product
 }
 
 fn profile(factor: Factor) -> Profile {
@@ -46,7 +60,13 @@ fn shape_of(factors: [Factor]) -> Shape {
   Shape { rows: 1, columns: 1 }
 }
 
-fn spell_base(factor: Factor) -> Expression {
+pub fn spell_identity(size: Dimension) -> Expression {
+  if size == 1 { :number("1") } else { :identity(size) }
+}
+
+fn spell_base(factor: Factor) -> Expression fails Problem {
+  claim if fails { fails :too_deep and check_depth failed _ }
+
   match factor.base {
     :operand(used) if used.is_transposed => :transpose(:operand(used.name))
     :operand(used) => :operand(used.name)

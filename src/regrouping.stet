@@ -3,7 +3,7 @@
 import ./chain { Chain }
 import ./expression { Expression, Operator }
 import ./facts { Facts, Shape }
-import ./grouping { cheapest }
+import ./grouping { spell_identity }
 import ./operands { Declared }
 import ./search { Profile, cheapest_grouping }
 
@@ -31,14 +31,7 @@ fn Part.profile(self) -> Profile {
 fn Part.transposed(take self) -> Part {
   if @chain.matches(@chain, :mirrored) { return self }
   Part { expression, chain, stays_whole, .. } = take self
-  Part { expression: transpose_of(expression), chain: chain.transposed(), stays_whole }
-}
-
-fn transpose_of(take formula: Expression) -> Expression {
-  match take formula {
-    :transpose(inner) => inner
-    other => :transpose(other)
-  }
+  Part { expression: expression.transposed(), chain: chain.transposed(), stays_whole }
 }
 
 fn parts_of(formula: Expression, declared: Declared) -> List<Part> {
@@ -98,8 +91,7 @@ fn drop_identities(edit parts: List<Part>) {
   size = parts.map(part => part.chain.shape.rows).max() else panic("a product has a part")
   parts.retain(part => not part.chain.factors.is_empty())
   if parts.is_empty() or (size > 1 and matrix_shapes(parts).is_empty()) {
-    chain = Chain.identity(size)
-    parts.push(Part { expression: cheapest(chain), chain })
+    parts.push(Part { expression: spell_identity(size), chain: Chain.identity(size) })
   }
 }
 
@@ -126,7 +118,7 @@ fn as_one(take parts: List<Part>) -> Part {
   grouping = cheapest_grouping(profiles, (start, end) => runs[start][end - start - 2])
   expression = grouping.spell((at, is_transposed) => {
     base = bases[at].take() else panic("a grouping has each factor once")
-    if is_transposed { transpose_of(base) } else { base }
+    if is_transposed { base.transposed() } else { base }
   })
 
   Part { expression, stays_whole: not chain.shape.is_scalar(), chain }

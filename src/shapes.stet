@@ -29,6 +29,24 @@ pub fn check(formula: Expression, declared: Declared) -> Shape fails Problem {
   outline(formula, declared, max_formula_depth).shape()
 }
 
+pub fn check_depth(formula: Expression) fails Problem {
+  claim fails == is_too_deep(formula)
+  claim if fails { fails :too_deep }
+
+  if not fits_in(formula, max_formula_depth) { fail :too_deep }
+}
+
+fn fits_in(formula: Expression, levels: Size) -> Bool {
+  claim result == (depth_of(formula) <= levels)
+
+  below = Size.of(levels - 1) else return false
+  match formula {
+    :operand(_) | :number(_) | :identity(_) => true
+    :transpose(inner) | :inverse(inner) => fits_in(inner, below)
+    :binary(_, left, right) => fits_in(left, below) and fits_in(right, below)
+  }
+}
+
 // `levels` is how deep the formula may be.
 fn outline(formula: Expression, declared: Declared, levels: Size) -> Outline fails Problem {
   claim if succeeds { shape_of(formula, declared) == result.shape() }
