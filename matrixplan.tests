@@ -70,6 +70,10 @@ test "identities drop out of products" {
   expect planned("A + I * s * I") == "A + s * I(100)"
 }
 
+test "a number cancels however it's written" {
+  expect planned(each("1.0 * A", "-1.0 * -A", "2 * A / 2.0")) == "A"
+}
+
 test "a factor cancels with its inverse" {
   expect planned("A * B * inv(A * B) * v") == "v"
   expect planned("inv(A') * A' * S' / S") == "I(100)"
