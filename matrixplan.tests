@@ -74,6 +74,15 @@ test "a number cancels however it's written" {
   expect planned(each("1.0 * A", "-1.0 * -A", "2 * A / 2.0")) == "A"
 }
 
+test "numbers are alike just when their values are equal" {
+  spellings = ["0", "0.0", "1", "01", "1.00", "10", "10.0", "0.1", "00.10", "0.01", "1.1", "11"]
+  (a, b) = ("{each("", "-")}{each(spellings)}", "{each("", "-")}{each(spellings)}")
+  (x, y) = (evaluate(parse(a), Map()), evaluate(parse(b), Map()))
+  expect analyze(parse(a), []).properties == Property.all.filter(property => x.has(property))
+  expect (planned("inv({a} * A + B) * (A * {b} + B) * v") == "v") == (x == y)
+  expect (planned("{a} * A / {b}") == "A") == (x == y)
+}
+
 test "a factor cancels with its inverse" {
   expect planned("A * B * inv(A * B) * v") == "v"
   expect planned("inv(A') * A' * S' / S") == "I(100)"
