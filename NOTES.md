@@ -26,7 +26,7 @@
 - Terms and factors mirror each other wherever their scalars stand, so `s * A + s * A'` is known to be symmetric.
 - A scalar cancels with its inverse anywhere in the chain, also from inside an inverted product or a 1×1 product, but not from inside a sum. That goes for 1×1 sums and products too, such as `n - 1` and `y' * y`.
 - When a scalar cancels from inside an inverse, each later factor that's the transpose of that inverse moves its copy of the scalar outside. So `inv(X' * X / n) * (D / n) * inv(X' * X / n)` is still known to be symmetric.
-- `A - A` isn't simplified, and numbers aren't combined.
+- `A - A` isn't simplified, and numbers aren't combined. They're compared by value, so `2` cancels with `/ 2.0`, and they stay as they were written.
 - If it counts less than the rewriting, the plan is the formula with its products regrouped, in which no inverse cancels and no transpose moves. Identities, and transposes that change nothing, still drop out.
 - A scalar is applied to an identity before a solve where that counts less. So for a triangular L, `s * I / L` and `s * inv(L)` are both planned as `(s * I(n)) / L`.
 - Among groupings that cost the same, products group from the left.

@@ -4,7 +4,7 @@
 // Only these laws change the order of factors: (A * B)' = B' * A', and for square A and B,
 // inv(A * B) = inv(B) * inv(A).
 import ./cancel { cancel }
-import ./expression { Dimension, Numeral, Operator }
+import ./expression { Digits, Dimension, Numeral, Operator }
 import ./facts { Facts, Shape }
 import ./inference
 import ./laws { is_transpose_of, keeps_order, transposes }
@@ -280,7 +280,7 @@ pub fn Factor.base_matches(self, other: Factor, asked: Comparison) -> Bool {
       and a.name == b.name
       and (a.is_transposed == b.is_transposed) == (comparison == :same)
     :identity(a) => other.base is :identity(b) and a == b
-    :number(a) => other.base is :number(b) and a == b
+    :number(a) => other.base is :number(b) and Digits.of(a) == Digits.of(b)
     :sum(operator, left, right) => other.base is :sum(other_operator, other_left, other_right)
       and operator == other_operator
       and left.matches(other_left, comparison)

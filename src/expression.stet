@@ -44,6 +44,18 @@ fn is_digits(text: Str) -> Bool {
   not text.is_empty() and text.bytes.all(byte => byte.is_digit())
 }
 
+// A number without the zeros at its ends, so that equal numbers have equal digits.
+pub data Digits { is_negative: Bool, whole: Str, fraction: Str }
+
+pub fn Digits.of(numeral: Numeral) -> Digits {
+  (before, after) = numeral.trim_prefix("-").cut('.')
+  (whole, fraction) = (before.trim_start_chars("0"), (after else "").trim_end_chars("0"))
+  size = Digits { is_negative: false, whole, fraction }
+  Digits { ..size, is_negative: numeral.starts_with("-") and not size.is_zero() }
+}
+
+pub fn Digits.is_zero(self) -> Bool { @whole.is_empty() and @fraction.is_empty() }
+
 // A product inside another is always in parentheses, since the grouping is the point of a plan.
 pub Expression is Shown {
   fn text(self) -> Text {

@@ -1,17 +1,16 @@
 // Infers the properties of a result from those of its parts.
 import ./chain { Chain, Factor }
-import ./expression { Numeral, Operator }
+import ./expression { Digits, Numeral, Operator }
 import ./facts { Facts, Shape }
 import ./spelling { are_transposes }
 
 pub fn of_number(numeral: Numeral) -> Facts {
-  is_zero = not numeral.bytes.any(byte => byte is '1'..='9')
-  is_negative = numeral.starts_with("-") and not is_zero
+  digits = Digits.of(numeral)
   Facts {
     shape: Shape { rows: 1, columns: 1 },
-    is_semidefinite: not is_negative,
-    is_definite: not is_negative and not is_zero,
-    is_orthogonal: numeral == "1" or numeral == "-1",
+    is_semidefinite: not digits.is_negative,
+    is_definite: not digits.is_negative and not digits.is_zero(),
+    is_orthogonal: digits.whole == "1" and digits.fraction.is_empty(),
   }.completed()
 }
 

@@ -1,6 +1,7 @@
 // Compares factors without regard to where their scalars stand. Each is spelled in one fixed way,
 // with the scalars of a term sorted and put first, and the two texts are compared.
 import ./chain { Chain, Comparison, Factor, factors_match }
+import ./expression { Digits }
 import ./scalars { Split, split, without_scalars }
 
 // True means that the two are equal, apart from the scalars in a factor like inv(s * X' * X). A 1×1
@@ -71,7 +72,11 @@ fn spell_base(take factor: Factor) -> Spelling {
         Spelling { plain: name, transposed: flipped }
       }
     }
-    :number(numeral) => Spelling { plain: numeral, transposed: numeral }
+    :number(numeral) => {
+      Digits { is_negative, whole, fraction } = Digits.of(numeral)
+      text = "{if is_negative { "-" } else { "" }}{whole}.{fraction}"
+      Spelling { plain: text, transposed: text }
+    }
     :identity(size) => Spelling { plain: "I({size})", transposed: "I({size})" }
     :sum(operator, left, right) => {
       (a, b) = (spell_term(left), spell_term(right))
