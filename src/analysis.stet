@@ -109,12 +109,14 @@ fn add_step(
 }
 
 // Whether the analysis is of this formula. It has the formula's shape, its steps work the formula
-// out, and its count is the total of theirs.
+// out, its properties are their result's, and its count is the total of theirs.
 pub spec fn describes(analysis: Analysis, formula: Expression, declared: Declared) -> Bool {
   analysis.expression == formula
     and shape_of(formula, declared) == analysis.shape
     and are_numbered(analysis.steps)
-    and replay(analysis.steps, formula, declared)?.reference == analysis.answer
+    and replay(analysis.steps, formula, declared) is some(value)
+    and value.reference == analysis.answer
+    and value.facts == listed(value.facts.shape, analysis.properties)
     and analysis.cost == analysis.steps.sum(step => step.cost)
 }
 

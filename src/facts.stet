@@ -36,6 +36,8 @@ pub data Facts {
 
 pub fn Facts.of(shape: Shape, properties: [Property]) -> Facts {
   claim result.shape == shape
+  claim every property in properties { result.has(property) }
+  claim if properties.is_empty() and not shape.is_scalar() { result == Facts { shape } }
 
   is_identity = properties.has(:identity)
   is_diagonal = properties.has(:diagonal)

@@ -41,12 +41,13 @@ spec fn are_valid(operands: [Operand]) -> Bool {
   }
 }
 
-// Each operand has the shape that it was given, and no other name has one.
+// Each operand has the shape and properties that it was given, and no other name is declared.
 spec fn declares(declared: Declared, operands: [Operand]) -> Bool {
   declared.size == operands.size and every operand in operands {
     declared.get(operand.name) is some(facts)
       and facts.shape.rows == operand.rows
       and facts.shape.columns == operand.columns
+      and every property in operand.properties { facts.has(property) }
   }
 }
 
