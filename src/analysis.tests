@@ -60,6 +60,10 @@ test "definiteness and orthogonality" {
   expect inferred(each("2 * Q", "Q + Q")) == ""
 }
 
+test "a product is inferred again when a scalar cancels from inside it" {
+  expect inferred("-inv(-X' * X) + P") == "symmetric positive_semidefinite positive_definite"
+}
+
 test "the steps give the formula's value, and all that's said of each is true" (seed: Int) {
   for offset in 0..10 {
     Sample { formula, operands, values } = sample(seed *% 10 +% offset)
