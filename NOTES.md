@@ -2,6 +2,12 @@
 
 ## Open questions
 - **Which wins if rule 7 conflicts with rule 3 or 4?** Very rarely a formula counts less with its inverses left uncancelled, and then it's planned that way. A scalar's place changes the counts, so it can tip that choice. Rules 3 and 4 win here, since they're in the brief.
+- **Should rule 4 cover every choice of what to cancel?** The plan is the cheaper of two: the formula with its inverses cancelled as they're met, and the formula with none cancelled. A mix can count less, and finding it would take a search over what cancels.
+  - Parentheses decide between two cancellations that overlap. `inv(X' * X * A) * X' * X * A / A * v` becomes `A \ v`, but with `(A / A)` the large inverse stays.
+  - The choice is made for the whole formula. For a diagonal D, `(D * W) * (W' * D) / (D * D)` can be cheapest uncancelled, but it's cancelled if another term gains more by that.
+- **Should the inverse of a 1×1 product be split over its scalars?** It stays whole, so `inv((u' * v) / s)` counts one more than `s / (u' * v)`.
+- **Should a formula be refused when only its plan is too deep?** It is, since a shallower plan would break rule 4. It could come back unchanged instead.
+- **Should a chain's length be limited?** It isn't. With parentheses, a chain of any length is within the depth limit, and takes cubic time and quadratic memory.
 
 ## Rules that must always hold
 1. The plan's result has the same shape as my formula's.
