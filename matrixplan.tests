@@ -1,4 +1,6 @@
 import ./src/exact { evaluate }
+import ./src/grouping
+import ./src/regrouping
 import ./src/samples { Sample, large_sample, sample }
 
 const operands: List<Operand> = [
