@@ -11,6 +11,8 @@ pub fn Shape.is_square(self) -> Bool { @rows == @columns }
 
 pub fn Shape.is_scalar(self) -> Bool { @rows == 1 and @columns == 1 }
 
+pub fn Shape.transposed(self) -> Shape { Shape { rows: @columns, columns: @rows } }
+
 // Entries are real, and only a square matrix has any of these. The two kinds of positive matrix
 // are symmetric.
 pub type Property =
@@ -120,8 +122,7 @@ pub fn Facts.transposed(self) -> Facts {
   claim result.shape.rows == @shape.columns and result.shape.columns == @shape.rows
   claim result.is_lower == @is_upper and result.is_upper == @is_lower
 
-  shape = Shape { rows: @shape.columns, columns: @shape.rows }
-  Facts { ..self, shape, is_lower: @is_upper, is_upper: @is_lower }
+  Facts { ..self, shape: @shape.transposed(), is_lower: @is_upper, is_upper: @is_lower }
 }
 
 // A semidefinite matrix that has an inverse is definite.
