@@ -10,6 +10,7 @@ import ./src/operands as declarations { declare }
 import ./src/parser
 import ./src/planning { checked, is_best_proposal, is_plan_for }
 import ./src/problem
+import ./src/rearranging { rearranged }
 import ./src/shapes
 import ./src/spot_check { agrees }
 
@@ -31,19 +32,21 @@ pub type Mismatch = problem.Mismatch
 pub type Extent = problem.Extent
 pub type Axis = problem.Axis
 
-// Plans a formula such as "inv(X' * X) * X' * y".
-pub fn plan(formula: Str, operands: [Operand]) -> Plan fails Problem {
+// Plans a formula such as "inv(X' * X) * X' * y". With `across_sums`, the plan may multiply sums
+// out and take common factors out, which can change rounding a good deal.
+pub fn plan(formula: Str, operands: [Operand], across_sums: Bool = false) -> Plan fails Problem {
   claim if succeeds { is_plan_for(result, parse(formula), declare(operands)) }
   claim if fails refusal and parse(formula) returns tree {
     is_justified(refusal, tree, operands)
       or (refusal is :too_deep and (checked failed _ or shapes.check_depth failed _))
   }
 
-  plan_expression(parse(formula), operands)
+  plan_expression(parse(formula), operands, across_sums)
 }
 
 // Plans a formula that's already a tree.
-pub fn plan_expression(formula: Expression, operands: [Operand]) -> Plan fails Problem {
+pub fn plan_expression(formula: Expression, operands: [Operand], across_sums: Bool = false) -> Plan
+    fails Problem {
   claim if succeeds { is_plan_for(result, formula, declare(operands)) }
   claim if succeeds {
     result.after == result.before or agrees(result.after.expression, formula, declare(operands))
@@ -57,7 +60,13 @@ pub fn plan_expression(formula: Expression, operands: [Operand]) -> Plan fails P
       or (refusal is :too_deep and (checked failed _ or shapes.check_depth failed _))
   }
 
-  planning.within_sums(formula, declare(operands))
+  declared = declare(operands)
+  usual = planning.within_sums(formula, declared)
+  if not across_sums { return usual }
+
+  proposal = rearranged(usual, declared) else return usual
+  after = checked(proposal, usual.before, declared) catch _ { return usual }
+  if after.cost < usual.after.cost { Plan { before: take usual.before, after } } else { usual }
 }
 
 // Checks and counts a formula just as it's written.

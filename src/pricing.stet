@@ -1,0 +1,47 @@
+// Prices the formulas that a search across sums tries, each as it would be planned by itself.
+import ./analysis { Analysis }
+import ./cost { Count }
+import ./expression { Expression }
+import ./facts { Facts }
+import ./operands { Declared }
+import ./planning
+import ./problem { Problem }
+
+pub data Priced { expression: Expression, cost: Count, facts: Facts }
+
+fn Priced.of(take found: Analysis) -> Priced {
+  Analysis { expression, shape, properties, cost, .. } = take found
+  Priced { expression, cost, facts: Facts.of(shape, properties) }
+}
+
+// Whether it has each of the other's properties that can lower a count.
+pub fn Priced.has_savings_of(self, other: Priced) -> Bool {
+  (@facts.is_lower or not other.facts.is_lower)
+    and (@facts.is_upper or not other.facts.is_upper)
+    and (@facts.is_symmetric or not other.facts.is_symmetric)
+}
+
+pub type Pricer { pub readonly declared: Declared, plans: Map<Expression, Priced?> = Map() }
+
+pub fn Pricer.new(take declared: Declared) -> Pricer { Pricer { declared } }
+
+// The formula's plan, unless it's too deep.
+pub fn Pricer.planned(edit self, formula: Expression) -> Priced? {
+  if @plans.get(formula) is some(known) { return known }
+  plan: Priced? = Priced.of(planning.within_sums(formula, @declared).after) catch refusal {
+    passed_over(refusal)
+  }
+
+  @plans[formula] = plan
+  plan
+}
+
+// The formula just as it's written, which is quicker if its products are planned already.
+pub fn Pricer.counted(edit self, formula: Expression) -> Priced? {
+  Priced.of(analysis.analyze(formula, @declared).0) catch refusal { return passed_over(refusal) }
+}
+
+fn passed_over(refusal: Problem) -> Priced? {
+  if refusal is not :too_deep { panic("a rearranged formula was refused: {refusal}") }
+  none
+}

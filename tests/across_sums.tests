@@ -1,0 +1,116 @@
+// Planning across sums, as a caller sees it.
+import matrixplan { Operand, Plan, analyze, parse, plan, plan_expression }
+import /src/exact { evaluate }
+import /src/samples { Sample, sample }
+
+const operands: List<Operand> = [
+  Operand("X", 10000, 200),
+  Operand("y", 10000, 1),
+  Operand("A", 1000, 1000),
+  Operand("B", 1000, 1000),
+  Operand("C", 1000, 1000),
+  Operand("D", 1000, 1000, [:diagonal]),
+  Operand("Q", 1000, 1000, [:orthogonal]),
+  Operand("S", 1000, 1000, [:positive_definite]),
+  Operand("U", 1000, 10),
+  Operand("V", 1000, 10),
+  Operand("u", 1000, 1),
+  Operand("v", 1000, 1),
+  Operand("w", 1000, 1),
+  Operand("s", 1, 1),
+  Operand("t", 1, 1),
+]
+
+const residuals = "(I(10000) - X*inv(X'*X)*X')*y"
+const bfgs = "(I(1000) - s*u*v')*S*(I(1000) - s*v*u') + s*u*u'"
+
+fn planned(formula: Str) -> Text {
+  "{plan(formula, operands, across_sums: true).after.expression}"
+}
+
+fn count(formula: Str) -> Int { Int(plan(formula, operands, across_sums: true).after.cost) }
+
+fn usual_count(formula: Str) -> Int { Int(plan(formula, operands).after.cost) }
+
+fn counts(formula: Str) -> (Int, Int) { (count(formula), usual_count(formula)) }
+
+fn keeps_its_plan(formula: Str) -> Bool {
+  plan(formula, operands, across_sums: true) == plan(formula, operands)
+}
+
+test "least-squares residuals are multiplied out" {
+  expect planned(residuals) == `y - X * ((X' * X) \ (X' * y))`
+  expect counts(residuals) == (412_746_000, 21_404_656_400)
+}
+
+test "a Householder reflection is multiplied out" {
+  expect counts("(I(1000) - 2*v*v'/(v'*v))*A") == (4_002_999, 2_000_004_999)
+}
+
+test "a sum may be multiplied out on one side only" {
+  expect planned("A*(D + U*V')*v") == "A * (D * v + U * (V' * v))"
+  expect counts("A*(D + U*V')*v") == (2_039_990, 22_999_000)
+}
+
+test "an inverse cancels once a sum is multiplied out" {
+  expect planned("inv(A)*(A + U*V')*v") == `v + A \ (U * (V' * v))`
+  expect counts("inv(A)*(A + U*V')*v") == (668_205_490, 690_164_500)
+  expect planned("inv(A)*(A + B + C)") == `I(1000) + A \ (B + C)`
+}
+
+test "the BFGS update is multiplied out twice" {
+  expect counts(bfgs) == (11_505_499, 3_004_503_500)
+}
+
+test "a formula keeps its plan if nothing counts less" {
+  expect keeps_its_plan(each("(A + B)*C", "A*B + C*A", "inv(D + U*V')*v", "A - A", "(1 + 2)*A"))
+  expect count("(A + B)*C") == 2_000_000_000
+  expect count("A*B + C*A") == 3_999_000_000
+  expect planned("inv(D + U*V')*v") == `(D + U * V') \ v`
+  expect count("inv(D + U*V')*v") == 687_166_500
+}
+
+test "a sum keeps its parentheses if nothing in it is rearranged" {
+  expect keeps_its_plan(each("S + (S + A)", "A + S + S", "A + (D - B)", "A + -B"))
+}
+
+test "sums are multiplied out under a transpose, inside an inverse and in a 1×1 product" {
+  expect planned("((D + U*V')*v)'") == "v' * D + (v' * V) * U'"
+  expect planned("(D + U*V')'*v") == "D * v + V * (U' * v)"
+  expect planned("inv(U'*(D + u*v')*V)") == "inv(U' * (D * V + u * (v' * V)))"
+  expect planned("(u'*(D + U*V')*v) * A") == "(u' * (D * v + U * (V' * v))) * A"
+}
+
+test "one sum is multiplied out while another stays" {
+  expect planned("(A + B)*(D + U*V')*C") == "(A + B) * (D * C + U * (V' * C))"
+}
+
+test "what's multiplied out joins the sum around it, if that counts less" {
+  expect planned("A + s*(D - B)") == "A + s * D - s * B"
+  expect planned("-(D - B)") == "-1 * D + B"
+}
+
+test "refusals are the same with the option" {
+  formula = each("(A + X)*v", "(D + U*V')*y", "A*u + A*y", "(A + Z)*v", "(A + B)*")
+  usual = plan(formula, operands) catch refusal {
+    expect plan(formula, operands, across_sums: true) fails found and found == refusal
+    return
+  }
+
+  panic("{usual.after.expression} wasn't refused")
+}
+
+test "a plan across sums has the formula's exact value, and never counts more" (seed: Int) {
+  for offset in 0..5 {
+    Sample { formula, operands: used, values } = sample(seed *% 5 +% offset)
+    usual = plan_expression(formula, used)
+    Plan { before, after } = plan_expression(formula, used, across_sums: true)
+    expect before == usual.before
+    expect after.cost < usual.after.cost or after == usual.after
+    expect analyze(after.expression, used) == after
+
+    value = evaluate(formula, values) catch _ { continue }
+    expect evaluate(after.expression, values) == value
+    expect after.properties.all(property => value.has(property))
+  }
+}
