@@ -1,8 +1,12 @@
 // Reads a product as a list of the pieces that are multiplied. Unlike a chain, it cancels nothing
 // and splits no inverse, so it has the neighbours that a sum was written with.
+import ./analysis
+import ./chain { Chain, Factor }
 import ./expression { Expression }
 import ./facts { Shape }
+import ./grouping { spell_identity }
 import ./operands { Declared }
+import ./scalars { split }
 
 // An operand, a number, an identity, a sum, an inverse, or a 1×1 product that's used as a scalar.
 // In a list, each that isn't 1×1 has as many columns as the next such piece has rows.
@@ -20,6 +24,50 @@ pub fn pieces_of(formula: Expression, declared: Declared) -> List<Piece> {
     :binary(:solve_right, left, right) =>
       joined(pieces_of(left, declared), [piece_of(:inverse(right), declared)])
     else => [piece_of(formula, declared)]
+  }
+}
+
+// The formula with its inverses split and cancelled at every depth, as they are in its chain.
+pub fn simplified(formula: Expression, declared: Declared) -> Expression {
+  // It can only be refused for being too deep.
+  (_, chain) = analysis.analyze(formula, declared) catch _ { return formula }
+  product_of(written_out(chain))
+}
+
+// The pieces of the simplified formula, with the scalars moved out of each inverse.
+pub fn opened_pieces_of(formula: Expression, declared: Declared) -> List<Piece> {
+  (_, chain) = analysis.analyze(formula, declared) catch _ { return pieces_of(formula, declared) }
+  factors = chain.factors.flat_map(factor => {
+    parts = split([factor])
+    parts.scalars + parts.matrices
+  })
+
+  written_out(Chain { shape: chain.shape, factors })
+}
+
+// allow(may-not-terminate): it descends into nested chains, which are no deeper than the formula.
+fn written_out(chain: Chain) -> List<Piece> {
+  var pieces = chain.factors.map(factor => Piece {
+    expression: if factor.is_inverted { :inverse(base_of(factor)) } else { base_of(factor) },
+    shape: factor.facts.shape,
+  })
+
+  if pieces.is_empty() or shape_of_run(pieces) != chain.shape {
+    pieces.push(Piece { expression: spell_identity(chain.shape.rows), shape: chain.shape })
+  }
+
+  pieces
+}
+
+fn base_of(factor: Factor) -> Expression {
+  match factor.base {
+    :operand(used) if used.is_transposed => :transpose(:operand(used.name))
+    :operand(used) => :operand(used.name)
+    :number(numeral) => :number(numeral)
+    :identity(size) => :identity(size)
+    :sum(operator, left, right) =>
+      :binary(operator, product_of(written_out(left)), product_of(written_out(right)))
+    :product(inner) => product_of(written_out(inner))
   }
 }
 

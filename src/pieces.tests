@@ -26,5 +26,7 @@ test "a formula's pieces multiply to its shape and its value" (seed: Int) {
 
   value = evaluate(formula, values) catch _ { return }
   expect evaluate(product_of(pieces), values) == value
+  expect evaluate(simplified(formula, declared), values) == value
+  expect evaluate(product_of(opened_pieces_of(formula, declared)), values) == value
   expect evaluate(product_of(with_scalars_closed(pieces)), values) == value
 }

@@ -1,10 +1,12 @@
 // Looks for a formula that counts less than a plan does, by rearranging its sums.
+import ./common_factors { taken_out }
 import ./expression { Expression }
 import ./multiplying { multiplied_out }
 import ./operands { Declared }
+import ./pieces { simplified }
 import ./planning { Plan }
 import ./pricing { Pricer }
-import ./terms { signs_in }
+import ./terms { is_sum, signs_in }
 
 // A formula with no more + and - signs than this has every rearrangement tried.
 const few_signs = 3
@@ -14,7 +16,28 @@ pub fn rearranged(plan: Plan, declared: Declared) -> Expression? {
   if not 1 <= signs_in(plan.before.expression) <= few_signs { return none }
 
   var pricer = Pricer(declared)
-  forms = multiplied_out(plan.before.expression, edit pricer)
+  forms = every_form(plan.before.expression, edit pricer)
   best = try forms.filter_map(form => pricer.planned(form)).min_by(it => it.cost)
   if best.cost < plan.after.cost { best.expression } else { none }
+}
+
+// Simplifying shows some neighbours and common factors, and hides others.
+fn every_form(formula: Expression, edit pricer: Pricer) -> List<Expression> {
+  starts = Set.of([formula, simplified(formula, pricer.declared)]).keys()
+  starts.flat_map(start => multiplied_out(start, edit pricer) + steps_from(start, pricer.declared))
+}
+
+// The formulas that are one step away, at any depth.
+fn steps_from(formula: Expression, declared: Declared) -> List<Expression> {
+  match formula {
+    :operand(_) | :number(_) | :identity(_) => []
+    :transpose(inner) => steps_from(inner, declared).map(it => Expression.transpose(it))
+    :inverse(inner) => steps_from(inner, declared).map(it => Expression.inverse(it))
+    :binary(operator, left, right) => {
+      var found = if is_sum(formula) { taken_out(formula, declared) } else { [] }
+      for step in steps_from(left, declared) { found.push(:binary(operator, step, right)) }
+      for step in steps_from(right, declared) { found.push(:binary(operator, left, step)) }
+      found
+    }
+  }
 }

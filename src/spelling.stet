@@ -29,6 +29,9 @@ pub fn are_transposes(a: [Factor], b: [Factor]) -> Bool {
     and spell_product(a).plain == spell_product(b).transposed
 }
 
+// Chains that have the same text are equal, scalars and all.
+pub fn spelled(take chain: Chain) -> Text { spell_term(chain).plain }
+
 // It's the same for factors that are alike, and much quicker than spelling deep ones.
 fn checksum(factor: Factor, is_in_sum: Bool) -> Int {
   match factor.base {

@@ -90,6 +90,54 @@ test "what's multiplied out joins the sum around it, if that counts less" {
   expect planned("-(D - B)") == "-1 * D + B"
 }
 
+test "two solves become one, though another term stands between them" {
+  expect planned("inv(A)*u + w - inv(A)*v") == `A \ (u - v) + w`
+  expect counts("inv(A)*u + w - inv(A)*v") == (668_167_500, 1_336_333_000)
+}
+
+test "a term with no matrix left leaves an identity of the right size" {
+  expect planned("A*B + s*A") == "A * (B + s * I(1000))"
+  expect counts("A*B + s*A") == (1_999_002_000, 2_001_000_000)
+  expect planned("U*(V'*V) - U") == "U * (V' * V - I(10))"
+  expect planned("U' + V'*V*U'") == "(I(10) + V' * V) * U'"
+  expect planned("u*s + u") == "u * (s + 1)"
+}
+
+test "each term keeps its sign when a factor is taken out" {
+  expect planned("w - A*u - A*v") == "w - A * (u + v)"
+  expect planned("w - A*u + A*v") == "w - A * (u - v)"
+  expect planned("w - (A*u - (w - A*v))") == "w - A * (u + v) + w"
+  expect planned("A*C - B*C") == "(A - B) * C"
+}
+
+test "a factor is only taken out of the terms where that pays" {
+  expect planned("A*v + U*V'*v + D*v") == "(A + D) * v + U * (V' * v)"
+}
+
+test "a scalar is taken out from anywhere in its term" {
+  expect planned("s*A + B*s") == "s * (A + B)"
+  expect planned("2*A - B*2.0") == "2 * (A - B)"
+  expect planned("A/(u'*v) + B/(v'*u)") == `(u' * v) \ (A + B)`
+}
+
+test "a scalar never hides a common factor" {
+  expect planned("s*A*u + A*v*t") == "A * (s * u + v * t)"
+  expect planned("(u'*v)*A*u + A*v") == "A * ((u' * v) * u + v)"
+  expect planned("(u'*v)*u'*A + u'*A*D") == "(u' * A) * ((u' * v) * I(1000) + D)"
+  expect planned("inv(X'*X/s)*X'*y + inv(X'*X)*X'*y*t") == `((X' * X) \ (X' * y)) * (s + t)`
+}
+
+test "a common factor is found however it's written" {
+  expect planned("S'*u + S*v") == "S * (u + v)"
+  expect planned("inv(Q)*u + Q'*v") == "Q' * (u + v)"
+  expect planned(`inv(A*B)*u + B \ v`) == `B \ (A \ u + v)`
+  expect planned("(u'*A')' + B*inv(B)*A*v") == "A * (u + v)"
+}
+
+test "factors that differ aren't taken out" {
+  expect keeps_its_plan(each("A*u + A'*v", "A*u + inv(A)*v", "s*A + B/s", "A*B*C + C*B*A"))
+}
+
 test "refusals are the same with the option" {
   formula = each("(A + X)*v", "(D + U*V')*y", "A*u + A*y", "(A + Z)*v", "(A + B)*")
   usual = plan(formula, operands) catch refusal {
