@@ -4,36 +4,49 @@
 // multiplied out into one sum. That sum's terms are products again. So each run is searched once,
 // and only keeps the ways that no other beats. The time is polynomial in a product's length, but
 // exponential in its number of sums.
+import ./analysis
 import ./expression { Expression }
-import ./pieces { Piece, joined, pieces_of, product_of }
+import ./pieces { Piece, joined, pieces_of, shape_of_run }
 import ./pricing { Priced, Pricer }
 import ./terms { Term, in_a_row, is_sum, signs_in, terms_of }
 
 // The ways to write the formula, among which is the cheapest.
 pub fn multiplied_out(formula: Expression, edit pricer: Pricer) -> List<Expression> {
   var search = Search {}
-  search.forms(pieces_of(formula, pricer.declared), edit pricer)
+  search.forms(pieces_of(formula, pricer.declared), :any, edit pricer)
 }
 
-type Search { known: Map<List<Piece>, Ways> = Map() }
+type Search { known: Map<(List<Piece>, Kind), Ways> = Map() }
+
+// Which products are wanted. An inverse only splits over square factors, so inside one, X' * X +
+// X' * Y may be worth more than the cheaper X' * (X + Y).
+type Kind = any | splitting
+
+fn Kind.admits(self, formula: Expression, pricer: Pricer) -> Bool {
+  if self == :any { return true }
+  (_, chain) = analysis.analyze(formula, pricer.declared) catch _ { return false }
+  chain.factors.all(factor => factor.facts.shape.is_square() and not factor.is_whole_matrix())
+}
 
 // The unbeaten plans of a run, and those of them that have it all multiplied out.
 data Ways { plans: List<Priced>, sums: List<Expression> }
 
 // These aren't compared with each other, since what's around them may regroup or cancel them.
 // allow(may-not-terminate): each call is for a shorter run, or for a part of a piece.
-fn Search.forms(edit self, run: [Piece], edit pricer: Pricer) -> List<Expression> {
-  @products(run, edit pricer) + @as_one_piece(run, edit pricer)
+fn Search.forms(edit self, run: [Piece], kind: Kind, edit pricer: Pricer) -> List<Expression> {
+  (@products(run, kind, edit pricer) + @as_one_piece(run, kind, edit pricer)).filter(
+    form => kind.admits(form, pricer)
+  )
 }
 
 // The ways to write a run as a product of two or more pieces.
-fn Search.products(edit self, run: [Piece], edit pricer: Pricer) -> List<Expression> {
+fn Search.products(edit self, run: [Piece], kind: Kind, edit pricer: Pricer) -> List<Expression> {
   // up_to[n] has the ways to write the first n pieces.
   var up_to: List<List<Expression>> = [[]]
   for end in 1..=run.size {
-    var found = if end < run.size { @as_one_piece(run[..end], edit pricer) } else { [] }
+    var found = if end < run.size { @as_one_piece(run[..end], kind, edit pricer) } else { [] }
     for start in 1..end {
-      for last in @as_one_piece(run[start..end], edit pricer) {
+      for last in @as_one_piece(run[start..end], kind, edit pricer) {
         for first in up_to[start] { found.push(:binary(:multiply, first, last)) }
       }
     }
@@ -44,42 +57,61 @@ fn Search.products(edit self, run: [Piece], edit pricer: Pricer) -> List<Express
   up_to.remove(run.size)
 }
 
-fn Search.as_one_piece(edit self, run: [Piece], edit pricer: Pricer) -> List<Expression> {
+fn Search.as_one_piece(
+  edit self,
+  run: [Piece],
+  kind: Kind,
+  edit pricer: Pricer,
+) -> List<Expression> {
   [Piece { expression, .. }] = run else {
-    return if run.any(has_halves) { @ways(run, edit pricer).sums } else { [] }
+    is_wanted = run.any(has_halves) and (kind == :any or shape_of_run(run).is_square())
+    return if is_wanted { @ways(run, kind, edit pricer).sums } else { [] }
   }
 
   if signs_in(expression) == 0 { return [expression] }
-  if expression is :inverse(inner) {
-    return @forms(pieces_of(inner, pricer.declared), edit pricer).map(it => Expression.inverse(it))
-  }
-
+  if expression is :inverse(inner) { return @inverses(inner, edit pricer) }
   if not is_sum(expression) {
-    return @forms(pieces_of(expression, pricer.declared), edit pricer)
+    return @forms(pieces_of(expression, pricer.declared), :any, edit pricer)
   }
 
   // As it stands, the sum may mirror another or cancel with it.
-  var sums = @ways(run, edit pricer).sums
+  var sums = @ways(run, :any, edit pricer).sums
   if pricer.planned(expression) is some(kept) { sums.push_unique(kept.expression) }
   sums
 }
 
-fn Search.ways(edit self, run: [Piece], edit pricer: Pricer) -> Ways {
-  if @known.get(run) is some(ways) { return ways }
+fn Search.inverses(edit self, inner: Expression, edit pricer: Pricer) -> List<Expression> {
+  run = pieces_of(inner, pricer.declared)
+  var forms = Set.of(@forms(run, :any, edit pricer))
+  if run.any(has_halves) and not Kind.splitting.admits(inner, pricer) {
+    forms.extend(@forms(run, :splitting, edit pricer))
+  }
+
+  forms.map(form => Expression.inverse(form))
+}
+
+fn Search.ways(edit self, run: [Piece], kind: Kind, edit pricer: Pricer) -> Ways {
+  if @known.get((run.list(), kind)) is some(ways) { return ways }
 
   is_in_a_piece = run is [only] and not is_sum(only.expression)
-  forms = if is_in_a_piece { @forms(run, edit pricer) } else { @products(run, edit pricer) }
-  products = forms.filter_map(form => pricer.planned(form))
+  forms = if is_in_a_piece {
+    @forms(run, kind, edit pricer)
+  } else {
+    @products(run, kind, edit pricer)
+  }
+
+  products =
+    forms.filter(form => kind.admits(form, pricer)).filter_map(form => pricer.planned(form))
   var found = copy products
   for halves in halves_of(run, pricer) {
-    firsts = @ways(halves.first, edit pricer).plans
+    firsts = @ways(halves.first, :any, edit pricer).plans
     found.append(@followed_by(firsts, halves.is_difference, halves.second, edit pricer))
   }
 
   plans = unbeaten(found)
   sums = plans.filter(plan => not products.has(plan)).map(plan => plan.expression)
   ways = Ways { plans, sums }
-  @known[run] = ways
+  @known[(run.list(), kind)] = ways
   ways
 }
 
@@ -93,7 +125,7 @@ fn Search.followed_by(
   edit pricer: Pricer,
 ) -> List<Priced> {
   var found = List<Priced>()
-  for second in @ways(term, edit pricer).plans {
+  for second in @ways(term, :any, edit pricer).plans {
     for first in firsts {
       sum = Term { expression: first.expression }.plus(Term {
         expression: second.expression,

@@ -81,6 +81,10 @@ test "sums are multiplied out under a transpose, inside an inverse and in a 1×1
   expect planned("(u'*(D + U*V')*v) * A") == "(u' * (D * v + U * (V' * v))) * A"
 }
 
+test "a sum is multiplied out at a loss if that lets an inverse split and cancel" {
+  expect planned("inv(A*U*(V' + U')) * A") == "inv(U * V' + U * U')"
+}
+
 test "one sum is multiplied out while another stays" {
   expect planned("(A + B)*(D + U*V')*C") == "(A + B) * (D * C + U * (V' * C))"
 }
