@@ -7,6 +7,7 @@ import ./facts { Shape }
 import ./grouping { spell_identity }
 import ./operands { Declared }
 import ./scalars { split }
+import ./terms { signs_in }
 
 // An operand, a number, an identity, a sum, an inverse, or a 1×1 product that's used as a scalar.
 // In a list, each that isn't 1×1 has as many columns as the next such piece has rows.
@@ -85,7 +86,16 @@ pub fn product_of(pieces: [Piece]) -> Expression {
 pub fn joined(take left: List<Piece>, take right: List<Piece>) -> List<Piece> {
   (a, b) = (shape_of_run(left), shape_of_run(right))
   if a.columns == b.rows { return left + right }
-  if a.is_scalar() { with_scalars_closed(left) + right } else { left + with_scalars_closed(right) }
+  if a.is_scalar() { as_scalars(left) + right } else { left + as_scalars(right) }
+}
+
+// A sum inside a 1×1 product keeps all of that product as its neighbours.
+fn as_scalars(take pieces: List<Piece>) -> List<Piece> {
+  if pieces.any(piece => not piece.is_scalar() and signs_in(piece.expression) > 0) {
+    return [Piece { expression: product_of(pieces), shape: one_by_one }]
+  }
+
+  with_scalars_closed(pieces)
 }
 
 // Makes one piece of each run from a row to a column, such as u' * A * v, apart from the run that

@@ -14,6 +14,7 @@ test listed {
   "(s * inv(A * A) * (u - u))'" => "u' - u'; inv((A * A)'); s"
   "u * (u' * u) * u'"           => "u; u'; u; u'"
   "s * u' * u * (s + s) * A"    => "s; u' * u; s + s; A"
+  "u' * (A + A) * u * s * A"    => "((u' * (A + A)) * u) * s; A"
   "A * (u' * s * u * u' * u)"   => "A; (u' * s) * u; u' * u"
 }
 

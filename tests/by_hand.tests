@@ -217,3 +217,8 @@ test "with up to three signs, nothing counts less by hand" (seed: Int) {
   set_time_limit(120s)
   expect cheaper_by_hand(formula_with(seed, 1 + seed.floor_mod(3)), 60, seed) == []
 }
+
+test "a sum in a 1×1 product is multiplied out over a scalar at that product's end" {
+  formula = matrixplan.parse(`v' * (A - (u*2*u') \ A) * u * 2 * M`)
+  expect cheaper_by_hand(formula, 60, 0) == []
+}
