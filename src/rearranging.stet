@@ -1,5 +1,6 @@
 // Looks for a formula that counts less than a plan does, by rearranging its sums.
 import ./common_factors { taken_out }
+import ./distributing { past_scalars }
 import ./expression { Expression }
 import ./multiplying { multiplied_out }
 import ./operands { Declared }
@@ -29,12 +30,18 @@ fn every_form(formula: Expression, edit pricer: Pricer) -> List<Expression> {
 
 // The formulas that are one step away, at any depth.
 fn steps_from(formula: Expression, declared: Declared) -> List<Expression> {
+  if signs_in(formula) == 0 { return [] }
   match formula {
     :operand(_) | :number(_) | :identity(_) => []
     :transpose(inner) => steps_from(inner, declared).map(it => Expression.transpose(it))
     :inverse(inner) => steps_from(inner, declared).map(it => Expression.inverse(it))
     :binary(operator, left, right) => {
-      var found = if is_sum(formula) { taken_out(formula, declared) } else { [] }
+      var found = if is_sum(formula) {
+        taken_out(formula, declared)
+      } else {
+        past_scalars(formula, declared)
+      }
+
       for step in steps_from(left, declared) { found.push(:binary(operator, step, right)) }
       for step in steps_from(right, declared) { found.push(:binary(operator, left, step)) }
       found

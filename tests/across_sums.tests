@@ -85,6 +85,11 @@ test "a sum is multiplied out at a loss if that lets an inverse split and cancel
   expect planned("inv(A*U*(V' + U')) * A") == "inv(U * V' + U * U')"
 }
 
+test "a sum is multiplied out past a scalar, or over one from further off" {
+  expect planned("(D + U*V')*s*v") == "(D * v + U * (V' * v)) * s"
+  expect planned("s*A*(D + D*D)") == "A * (s * D + (s * D) * D)"
+}
+
 test "one sum is multiplied out while another stays" {
   expect planned("(A + B)*(D + U*V')*C") == "(A + B) * (D * C + U * (V' * C))"
 }
