@@ -136,7 +136,7 @@ fn Piece.transposed(take self) -> Piece {
 }
 
 // The shapes have to fit, so most of a sum needn't be read.
-fn shape_of(formula: Expression, declared: Declared) -> Shape {
+pub fn shape_of(formula: Expression, declared: Declared) -> Shape {
   match formula {
     :operand(name) => declared[name].shape
     :number(_) => one_by_one

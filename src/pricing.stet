@@ -6,10 +6,12 @@ import ./facts { Facts }
 import ./operands { Declared }
 import ./planning
 import ./problem { Problem }
+import ./shapes { fits_in }
+import ./terms { size_of }
 
 pub data Priced { expression: Expression, cost: Count, facts: Facts }
 
-fn Priced.of(take found: Analysis) -> Priced {
+pub fn Priced.of(take found: Analysis) -> Priced {
   Analysis { expression, shape, properties, cost, .. } = take found
   Priced { expression, cost, facts: Facts.of(shape, properties) }
 }
@@ -21,13 +23,19 @@ pub fn Priced.has_savings_of(self, other: Priced) -> Bool {
     and (@facts.is_symmetric or not other.facts.is_symmetric)
 }
 
-pub type Pricer { pub readonly declared: Declared, plans: Map<Expression, Priced?> = Map() }
+pub type Pricer {
+  pub readonly declared: Declared,
+  // The total size of the formulas that were priced. Unlike the time, it's the same in every run.
+  pub readonly work: Int = 0,
+  plans: Map<Expression, Priced?> = Map(),
+}
 
 pub fn Pricer.new(take declared: Declared) -> Pricer { Pricer { declared } }
 
 // The formula's plan, unless it's too deep.
 pub fn Pricer.planned(edit self, formula: Expression) -> Priced? {
   if @plans.get(formula) is some(known) { return known }
+  @work += size_of(formula)
   plan: Priced? = Priced.of(planning.within_sums(formula, @declared).after) catch refusal {
     passed_over(refusal)
   }
@@ -38,7 +46,20 @@ pub fn Pricer.planned(edit self, formula: Expression) -> Priced? {
 
 // The formula just as it's written, which is quicker if its products are planned already.
 pub fn Pricer.counted(edit self, formula: Expression) -> Priced? {
+  @work += size_of(formula)
   Priced.of(analysis.analyze(formula, @declared).0) catch refusal { return passed_over(refusal) }
+}
+
+// Replaces `best` with the formula's plan, if that counts less and is at most `room` deep.
+pub fn Pricer.offer(edit self, edit best: Priced, formula: Expression, room: Int) -> Bool {
+  plan = @planned(formula) else return false
+  is_better = plan.cost < best.cost and fits(plan.expression, room)
+  if is_better { best = plan }
+  is_better
+}
+
+pub fn fits(formula: Expression, room: Int) -> Bool {
+  Size.of(room) is some(levels) and fits_in(formula, levels)
 }
 
 fn passed_over(refusal: Problem) -> Priced? {

@@ -1,50 +1,142 @@
 // Looks for a formula that counts less than a plan does, by rearranging its sums.
-import ./common_factors { taken_out }
-import ./distributing { past_scalars }
-import ./expression { Expression }
-import ./multiplying { multiplied_out }
+//
+// A formula with few signs has every rearrangement tried. After that, and for any other formula,
+// passes go over the plan from its innermost parts outward, and keep each change that pays.
+import ./exhaustive { every_form }
+import ./expression { Expression, max_formula_depth }
 import ./operands { Declared }
-import ./pieces { simplified }
+import ./pieces { shape_of }
 import ./planning { Plan }
-import ./pricing { Pricer }
-import ./terms { is_sum, signs_in }
+import ./pricing { Priced, Pricer }
+import ./terms { Term, grouped_like, is_sum, levels_of, signs_in, size_of, terms_of }
 
-// A formula with no more + and - signs than this has every rearrangement tried.
+// README.md gives these limits, under "Where the search stops".
 const few_signs = 3
+const small_part = 24
+const max_passes = 8
+const max_work = 100_000
+const max_nesting = 4
+const large_part = 64
 
 // Proposes a plan that has the formula's value, and counts less than `plan.after`.
 pub fn rearranged(plan: Plan, declared: Declared) -> Expression? {
-  if not 1 <= signs_in(plan.before.expression) <= few_signs { return none }
+  signs = signs_in(plan.before.expression)
+  if signs == 0 { return none }
 
-  var pricer = Pricer(declared)
-  forms = every_form(plan.before.expression, edit pricer)
-  best = try forms.filter_map(form => pricer.planned(form)).min_by(it => it.cost)
+  var pricer = Pricer(declared), best = Priced.of(plan.after)
+  if signs <= few_signs {
+    _ = offer_every_form(edit best, plan.before.expression, max_formula_depth, edit pricer)
+  }
+
+  for _ in 0..max_passes {
+    next = improved(best.expression, Place { room: max_formula_depth, nesting: 0 }, edit pricer)
+    has_gained = next != best.expression and pricer.offer(edit best, next, max_formula_depth)
+    if not has_gained or pricer.work > max_work { break }
+  }
+
   if best.cost < plan.after.cost { best.expression } else { none }
 }
 
-// Simplifying shows some neighbours and common factors, and hides others.
-fn every_form(formula: Expression, edit pricer: Pricer) -> List<Expression> {
-  starts = Set.of([formula, simplified(formula, pricer.declared)]).keys()
-  starts.flat_map(start => multiplied_out(start, edit pricer) + steps_from(start, pricer.declared))
+fn offer_every_form(
+  edit best: Priced,
+  formula: Expression,
+  room: Int,
+  edit pricer: Pricer,
+) -> Bool {
+  earlier = best.cost
+  for form in every_form(formula, edit pricer) { _ = pricer.offer(edit best, form, room) }
+  best.cost < earlier
 }
 
-// The formulas that are one step away, at any depth.
-fn steps_from(formula: Expression, declared: Declared) -> List<Expression> {
-  if signs_in(formula) == 0 { return [] }
-  match formula {
-    :operand(_) | :number(_) | :identity(_) => []
-    :transpose(inner) => steps_from(inner, declared).map(it => Expression.transpose(it))
-    :inverse(inner) => steps_from(inner, declared).map(it => Expression.inverse(it))
-    :binary(operator, left, right) => {
-      var found = if is_sum(formula) {
-        taken_out(formula, declared)
-      } else {
-        past_scalars(formula, declared)
-      }
+// `room` is how deep a part may be, and `nesting` is how many sums and products it's in.
+data Place { room: Int, nesting: Int }
 
-      for step in steps_from(left, declared) { found.push(:binary(operator, step, right)) }
-      for step in steps_from(right, declared) { found.push(:binary(operator, left, step)) }
-      found
-    }
+fn Place.below(self, levels: Int) -> Place { Place { ..self, room: @room - levels } }
+
+// One pass over a part of a plan.
+// allow(may-not-terminate): each call is for a term or a factor of the part.
+fn improved(part: Expression, place: Place, edit pricer: Pricer) -> Expression {
+  (signs, size) = (signs_in(part), size_of(part))
+  if signs == 0 { return part }
+
+  // Pricing every level of a deep formula would take time in the square of its size.
+  inside = Place { ..place, nesting: place.nesting + 1 }
+  if place.nesting >= max_nesting and size > large_part {
+    if not is_sum(part) { return with_factors_improved(part, inside, edit pricer) }
+    return grouped_like(part, improved_terms(part, inside, edit pricer)).signed()
   }
+
+  var best = pricer.counted(part) else return part
+  is_small = signs <= few_signs and size <= small_part and pricer.work <= max_work
+  if is_small and offer_every_form(edit best, part, place.room, edit pricer) {
+    return best.expression
+  }
+
+  if is_sum(part) {
+    terms = improved_terms(part, inside, edit pricer)
+    for choice in take [with_savings_kept(terms, part, edit pricer), terms] {
+      sum = grouped_like(part, choice).signed()
+      if sum != part { _ = pricer.offer(edit best, sum, place.room) }
+    }
+  } else {
+    product = with_factors_improved(part, inside, edit pricer)
+    if product != part { _ = pricer.offer(edit best, product, place.room) }
+  }
+
+  best.expression
+}
+
+fn improved_terms(sum: Expression, place: Place, edit pricer: Pricer) -> List<Term?> {
+  levels = levels_of(sum)
+  var terms = List<Term?>()
+  for at, Term { expression, is_negative } in terms_of(sum) {
+    better = improved(expression, place.below(levels[at]), edit pricer)
+    terms.push(Term { expression: better, is_negative })
+  }
+
+  terms
+}
+
+// Puts back each term of `sum` that has lost a property. Without its symmetry, say, a term can add
+// more to the counts of the additions after it than it saves.
+fn with_savings_kept(take terms: List<Term?>, sum: Expression, edit pricer: Pricer) -> List<Term?> {
+  for at, earlier in terms_of(sum) {
+    has_lost = terms[at] is some(term)
+      and term != earlier
+      and pricer.counted(term.expression) is some(after)
+      and pricer.counted(earlier.expression) is some(before)
+      and not after.has_savings_of(before)
+    if has_lost { terms[at] = earlier }
+  }
+
+  terms
+}
+
+// Keeps the product's grouping, so that each factor's room is known.
+fn with_factors_improved(product: Expression, place: Place, edit pricer: Pricer) -> Expression {
+  below = place.below(1)
+  match product {
+    :operand(_) | :number(_) | :identity(_) => product
+    :transpose(inner) => :transpose(improved_side(inner, false, below, edit pricer))
+    :inverse(inner) => :inverse(improved_side(inner, true, below, edit pricer))
+    :binary(operator, left, right) => :binary(
+      operator,
+      improved_side(left, operator == :solve_left, below, edit pricer),
+      improved_side(right, operator == :solve_right, below, edit pricer),
+    )
+  }
+}
+
+// A side that's more of the same product isn't rearranged by itself.
+fn improved_side(
+  side: Expression,
+  is_inverted: Bool,
+  place: Place,
+  edit pricer: Pricer,
+) -> Expression {
+  if is_inverted or is_sum(side) or shape_of(side, pricer.declared).is_scalar() {
+    return improved(side, place, edit pricer)
+  }
+
+  with_factors_improved(side, place, edit pricer)
 }

@@ -36,7 +36,7 @@ pub fn check_depth(formula: Expression) fails Problem {
   if not fits_in(formula, max_formula_depth) { fail :too_deep }
 }
 
-fn fits_in(formula: Expression, levels: Size) -> Bool {
+pub fn fits_in(formula: Expression, levels: Size) -> Bool {
   claim result == (depth_of(formula) <= levels)
 
   below = Size.of(levels - 1) else return false

@@ -18,6 +18,15 @@ pub fn signs_in(formula: Expression) -> Int {
   }
 }
 
+// The number of operands, numbers and identities.
+pub fn size_of(formula: Expression) -> Int {
+  match formula {
+    :operand(_) | :number(_) | :identity(_) => 1
+    :transpose(inner) | :inverse(inner) => size_of(inner)
+    :binary(_, left, right) => size_of(left) + size_of(right)
+  }
+}
+
 // Parentheses are opened, so A - (B - C) has the terms A, -B and C.
 pub fn terms_of(sum: Expression, is_negative: Bool = false) -> List<Term> {
   if sum is :binary(operator, left, right) and operator.is_sum {
@@ -27,6 +36,15 @@ pub fn terms_of(sum: Expression, is_negative: Bool = false) -> List<Term> {
   }
 
   [Term { expression: sum, is_negative }]
+}
+
+// How many operations stand above each of the terms.
+pub fn levels_of(sum: Expression, above: Int = 0) -> List<Int> {
+  if sum is :binary(operator, left, right) and operator.is_sum {
+    return levels_of(left, above + 1) + levels_of(right, above + 1)
+  }
+
+  [above]
 }
 
 // The first term's sign goes outside, so -A and B give -(A - B).

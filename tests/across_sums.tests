@@ -82,12 +82,12 @@ test "sums are multiplied out under a transpose, inside an inverse and in a 1×1
 }
 
 test "a sum is multiplied out at a loss if that lets an inverse split and cancel" {
-  expect planned("inv(A*U*(V' + U')) * A") == "inv(U * V' + U * U')"
+  expect planned("inv(A*U*(V' + U')) * A") == "inv(U * (V' + U'))"
 }
 
 test "a sum is multiplied out past a scalar, or over one from further off" {
   expect planned("(D + U*V')*s*v") == "(D * v + U * (V' * v)) * s"
-  expect planned("s*A*(D + D*D)") == "A * (s * D + (s * D) * D)"
+  expect planned("s*A*(D + D*D)") == "A * (s * (D + D * D))"
 }
 
 test "one sum is multiplied out while another stays" {
@@ -145,6 +145,40 @@ test "a common factor is found however it's written" {
 
 test "factors that differ aren't taken out" {
   expect keeps_its_plan(each("A*u + A'*v", "A*u + inv(A)*v", "s*A + B/s", "A*B*C + C*B*A"))
+}
+
+test "factors are taken out again and again" {
+  expect planned("A*B*C + A*S*C") == "(A * (B + S)) * C"
+  expect planned("A*u + A*v + B*u + B*v") == "(A + B) * (u + v)"
+  expect planned("(A*U*V' + A*D)*v") == "A * (U * (V' * v) + D * v)"
+}
+
+test "a gain isn't lost because other terms are added" {
+  others = " + y".repeat(each(3, 300))
+  expect count(residuals + others) == count(residuals) + usual_count("y" + others)
+  expect count("y{others} - {residuals}") == count(residuals + others) + 10000
+  expect count("{bfgs} + A + B + C") == count(bfgs) + 3_000_000
+  expect count("X' * ({residuals}{others})") < count(residuals + others) + 4_000_000
+}
+
+// Multiplying the first term out saves little, and each addition after it would lose its symmetry.
+test "a gain isn't lost because another term's would make the whole sum dearer" {
+  small = [Operand("S", 10, 10, [:symmetric]), Operand("u", 10, 1), Operand("v", 10, 1)]
+  first = "(I(10) + u * v') * (I(10) + v * u')"
+  alone = plan(first, small, across_sums: true)
+  expect alone.before.properties.has(:symmetric) and alone.after.properties == []
+
+  others = " + S".repeat(200)
+  after = plan("{first}{others} + u * v' * (S + u * v')", small, across_sums: true).after
+  expect "{after.expression}" == "{first}{others} + u * (v' * S + (v' * u) * v')"
+}
+
+test "a rearrangement that would nest too deeply is passed over, and others aren't" {
+  set_time_limit(120s)
+  (kept, deeper) = ("(D + U * V') * (A * (B * v))", "D * (A * (B * v)) + U * (V' * (A * (B * v)))")
+  others = " + w".repeat(1994)
+  expect planned(kept + others) == deeper + others
+  expect planned("{kept}{others} + {kept}") == "{kept}{others} + ({deeper})"
 }
 
 test "refusals are the same with the option" {
