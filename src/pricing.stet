@@ -50,8 +50,16 @@ pub fn Pricer.counted(edit self, formula: Expression) -> Priced? {
   Priced.of(analysis.analyze(formula, @declared).0) catch refusal { return passed_over(refusal) }
 }
 
+// Whether a term counts less than another, along with adding it to a matrix like itself.
+pub fn Pricer.is_cheaper_to_add(edit self, term: Expression, other: Expression) -> Bool {
+  @planned(term) is some(a) and @planned(other) is some(b) and a.with_addition() < b.with_addition()
+}
+
+fn Priced.with_addition(self) -> Count { @cost + cost.of_binary(:add, @facts, @facts, @facts) }
+
 // Replaces `best` with the formula's plan, if that counts less and is at most `room` deep.
 pub fn Pricer.offer(edit self, edit best: Priced, formula: Expression, room: Int) -> Bool {
+  if formula == best.expression { return false }
   plan = @planned(formula) else return false
   is_better = plan.cost < best.cost and fits(plan.expression, room)
   if is_better { best = plan }

@@ -4,6 +4,7 @@
 // passes go over the plan from its innermost parts outward, and keep each change that pays.
 import ./exhaustive { every_form }
 import ./expression { Expression, max_formula_depth }
+import ./gathering { gathered }
 import ./operands { Declared }
 import ./pieces { shape_of }
 import ./planning { Plan }
@@ -30,7 +31,7 @@ pub fn rearranged(plan: Plan, declared: Declared) -> Expression? {
 
   for _ in 0..max_passes {
     next = improved(best.expression, Place { room: max_formula_depth, nesting: 0 }, edit pricer)
-    has_gained = next != best.expression and pricer.offer(edit best, next, max_formula_depth)
+    has_gained = pricer.offer(edit best, next, max_formula_depth)
     if not has_gained or pricer.work > max_work { break }
   }
 
@@ -75,12 +76,14 @@ fn improved(part: Expression, place: Place, edit pricer: Pricer) -> Expression {
   if is_sum(part) {
     terms = improved_terms(part, inside, edit pricer)
     for choice in take [with_savings_kept(terms, part, edit pricer), terms] {
-      sum = grouped_like(part, choice).signed()
-      if sum != part { _ = pricer.offer(edit best, sum, place.room) }
+      _ = pricer.offer(edit best, grouped_like(part, choice).signed(), place.room)
     }
+
+    shorter = gathered(best.expression, place.room, edit pricer)
+    _ = pricer.offer(edit best, shorter, place.room)
   } else {
     product = with_factors_improved(part, inside, edit pricer)
-    if product != part { _ = pricer.offer(edit best, product, place.room) }
+    _ = pricer.offer(edit best, product, place.room)
   }
 
   best.expression

@@ -24,11 +24,13 @@ const operands: List<Operand> = [
 const residuals = "(I(10000) - X*inv(X'*X)*X')*y"
 const bfgs = "(I(1000) - s*u*v')*S*(I(1000) - s*v*u') + s*u*u'"
 
-fn planned(formula: Str) -> Text {
-  "{plan(formula, operands, across_sums: true).after.expression}"
+fn planned(formula: Str, more: [Operand] = []) -> Text {
+  "{plan(formula, operands + more, across_sums: true).after.expression}"
 }
 
-fn count(formula: Str) -> Int { Int(plan(formula, operands, across_sums: true).after.cost) }
+fn count(formula: Str, more: [Operand] = []) -> Int {
+  Int(plan(formula, operands + more, across_sums: true).after.cost)
+}
 
 fn usual_count(formula: Str) -> Int { Int(plan(formula, operands).after.cost) }
 
@@ -36,6 +38,12 @@ fn counts(formula: Str) -> (Int, Int) { (count(formula), usual_count(formula)) }
 
 fn keeps_its_plan(formula: Str) -> Bool {
   plan(formula, operands, across_sums: true) == plan(formula, operands)
+}
+
+// Terms to add that have nothing in common, and their operands.
+fn terms_like(model: Operand, size: Size) -> (Text, List<Operand>) {
+  more = List.filled_by(size, at => Operand { ..model, name: "{model.name}{at}" })
+  (more.map(operand => " + {operand.name}").join(""), more)
 }
 
 test "least-squares residuals are multiplied out" {
@@ -59,7 +67,8 @@ test "an inverse cancels once a sum is multiplied out" {
 }
 
 test "the BFGS update is multiplied out twice" {
-  expect counts(bfgs) == (11_505_499, 3_004_503_500)
+  // Multiplying out alone gives 11,505,499, and then two terms end in the same u'.
+  expect counts(bfgs) == (10_004_999, 3_004_503_500)
 }
 
 test "a formula keeps its plan if nothing counts less" {
@@ -110,6 +119,7 @@ test "a term with no matrix left leaves an identity of the right size" {
   expect planned("U*(V'*V) - U") == "U * (V' * V - I(10))"
   expect planned("U' + V'*V*U'") == "(I(10) + V' * V) * U'"
   expect planned("u*s + u") == "u * (s + 1)"
+  expect planned("u + u - u") == "u * (1 + 1 - 1)"
 }
 
 test "each term keeps its sign when a factor is taken out" {
@@ -154,11 +164,26 @@ test "factors are taken out again and again" {
 }
 
 test "a gain isn't lost because other terms are added" {
-  others = " + y".repeat(each(3, 300))
-  expect count(residuals + others) == count(residuals) + usual_count("y" + others)
-  expect count("y{others} - {residuals}") == count(residuals + others) + 10000
+  size = each(4, 300)
+  (others, more) = terms_like(Operand("y", 10000, 1), size)
+  expect count(residuals + others, more) == count(residuals) + size * 10000
+  expect count("y0{others.trim_prefix(" + y0")} - {residuals}", more)
+    == count(residuals + others, more)
+  expect count("X' * ({residuals}{others})", more) < count(residuals + others, more) + 4_000_000
   expect count("{bfgs} + A + B + C") == count(bfgs) + 3_000_000
-  expect count("X' * ({residuals}{others})") < count(residuals + others) + 4_000_000
+}
+
+test "several common factors are taken out of a long sum" {
+  expect planned("inv(A)*u + B*w + w - inv(A)*v + U*V'*w - u + C*w + inv(A)*w*s")
+    == `A \ (u - v + w * s) + (B + C) * w + w + U * (V' * w) - u`
+  expect planned("A*u + A*v + A*w + B*u + B*v + B*w") == "(A + B) * (u + v + w)"
+  expect planned("w - (u - A*u + (v - A*v)) - (v + u)") == "w - (u - A * (u + v) + v) - (v + u)"
+}
+
+test "two solves become one at the depth limit" {
+  set_time_limit(120s)
+  (others, more) = terms_like(Operand("w", 1000, 1), 1997)
+  expect planned(`A \ u - A \ v` + others, more) == `A \ (u - v)` + others
 }
 
 // Multiplying the first term out saves little, and each addition after it would lose its symmetry.
@@ -168,17 +193,18 @@ test "a gain isn't lost because another term's would make the whole sum dearer" 
   alone = plan(first, small, across_sums: true)
   expect alone.before.properties.has(:symmetric) and alone.after.properties == []
 
-  others = " + S".repeat(200)
-  after = plan("{first}{others} + u * v' * (S + u * v')", small, across_sums: true).after
+  (others, more) = terms_like(small[0], 200)
+  after = plan("{first}{others} + u * v' * (S + u * v')", small + more, across_sums: true).after
   expect "{after.expression}" == "{first}{others} + u * (v' * S + (v' * u) * v')"
 }
 
 test "a rearrangement that would nest too deeply is passed over, and others aren't" {
   set_time_limit(120s)
   (kept, deeper) = ("(D + U * V') * (A * (B * v))", "D * (A * (B * v)) + U * (V' * (A * (B * v)))")
-  others = " + w".repeat(1994)
-  expect planned(kept + others) == deeper + others
-  expect planned("{kept}{others} + {kept}") == "{kept}{others} + ({deeper})"
+  (others, more) = terms_like(Operand("w", 1000, 1), 1994)
+  expect planned(kept + others, more) == deeper + others
+  expect planned("{kept}{others} + (D + V * U') * u", more)
+    == "{kept}{others} + (D * u + V * (U' * u))"
 }
 
 test "refusals are the same with the option" {
