@@ -9,6 +9,9 @@ import ./problem { Problem }
 import ./shapes { fits_in }
 import ./terms { size_of }
 
+// After this much work, which takes about half a second, a large formula gets a quicker search.
+pub const max_work = 50_000
+
 pub data Priced { expression: Expression, cost: Count, facts: Facts }
 
 pub fn Priced.of(take found: Analysis) -> Priced {

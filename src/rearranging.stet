@@ -8,14 +8,14 @@ import ./gathering { gathered }
 import ./operands { Declared }
 import ./pieces { shape_of }
 import ./planning { Plan }
-import ./pricing { Priced, Pricer }
+import ./pricing { Priced, Pricer, max_work }
+import ./sweeping { sweep }
 import ./terms { Term, grouped_like, is_sum, levels_of, signs_in, size_of, terms_of }
 
 // README.md gives these limits, under "Where the search stops".
 const few_signs = 3
 const small_part = 24
 const max_passes = 8
-const max_work = 100_000
 const max_nesting = 4
 const large_part = 64
 
@@ -29,10 +29,10 @@ pub fn rearranged(plan: Plan, declared: Declared) -> Expression? {
     _ = offer_every_form(edit best, plan.before.expression, max_formula_depth, edit pricer)
   }
 
-  for _ in 0..max_passes {
-    next = improved(best.expression, Place { room: max_formula_depth, nesting: 0 }, edit pricer)
-    has_gained = pricer.offer(edit best, next, max_formula_depth)
-    if not has_gained or pricer.work > max_work { break }
+  for pass in 0..max_passes {
+    top = Place { room: max_formula_depth, nesting: 0, may_stop: pass > 0 }
+    next = improved(best.expression, top, edit pricer)
+    if not pricer.offer(edit best, next, max_formula_depth) { break }
   }
 
   if best.cost < plan.after.cost { best.expression } else { none }
@@ -49,8 +49,9 @@ fn offer_every_form(
   best.cost < earlier
 }
 
-// `room` is how deep a part may be, and `nesting` is how many sums and products it's in.
-data Place { room: Int, nesting: Int }
+// `room` is how deep a part may be, and `nesting` is how many sums and products it's in. The
+// first pass may not stop early, so that no term's gain depends on the terms before it.
+data Place { room: Int, nesting: Int, may_stop: Bool }
 
 fn Place.below(self, levels: Int) -> Place { Place { ..self, room: @room - levels } }
 
@@ -58,7 +59,7 @@ fn Place.below(self, levels: Int) -> Place { Place { ..self, room: @room - level
 // allow(may-not-terminate): each call is for a term or a factor of the part.
 fn improved(part: Expression, place: Place, edit pricer: Pricer) -> Expression {
   (signs, size) = (signs_in(part), size_of(part))
-  if signs == 0 { return part }
+  if signs == 0 or (place.may_stop and pricer.work > max_work) { return part }
 
   // Pricing every level of a deep formula would take time in the square of its size.
   inside = Place { ..place, nesting: place.nesting + 1 }
@@ -84,6 +85,7 @@ fn improved(part: Expression, place: Place, edit pricer: Pricer) -> Expression {
   } else {
     product = with_factors_improved(part, inside, edit pricer)
     _ = pricer.offer(edit best, product, place.room)
+    sweep(edit best, place.room, edit pricer)
   }
 
   best.expression

@@ -173,6 +173,37 @@ test "a gain isn't lost because other terms are added" {
   expect count("{bfgs} + A + B + C") == count(bfgs) + 3_000_000
 }
 
+test "a long sum is multiplied out only as far as that pays" {
+  (others, more) = terms_like(Operand("H", 10000, 10000), 300)
+  formula = "(I(10000) - X*inv(X'*X)*X'{others})*y"
+  expect planned(formula, more) == `y - X * ((X' * X) \ (X' * y)) + (` + others[3..] + ") * y"
+  expect planned("inv(A)*(B + A + C)") == `A \ (B + C) + I(1000)`
+}
+
+test "a sum is multiplied out over a long sum" {
+  (others, more) = terms_like(Operand("y", 10000, 1), 100)
+  formula = "(I(10000) - X*inv(X'*X)*X')*(y{others})"
+  expect count(formula, more) == count(residuals) + 2 * 100 * 10000
+}
+
+test "a product of 30 sums is multiplied out from whichever end has the vector" {
+  set_time_limit(120s)
+  more = List.filled_by(30, at => Operand("v{at}", 1000, 1))
+  product = more.map(it => "(I(1000) - {it.name}*{it.name}')").join("*")
+  (formula, most) =
+    each(("{product}*u", 75_000_000), ("u'*{product}", 75_000_000), ("{product}*A", 9_000_000_000))
+
+  expect count(formula, more) < most < plan(formula, operands + more).after.cost
+}
+
+// The 60 terms use up the work that's allowed for a thorough search.
+test "a gain isn't lost after terms that are hard to search" {
+  set_time_limit(120s)
+  more = List.filled_by(60, at => Operand("Y{at}", 10000, 1000))
+  hard = more.map(it => "{it.name}*(A + B)*(D + U*V')*(A - C)*(B*v)").join(" + ")
+  expect count("{hard} + {residuals}", more) <= count(hard, more) + count(residuals) + 10000
+}
+
 test "several common factors are taken out of a long sum" {
   expect planned("inv(A)*u + B*w + w - inv(A)*v + U*V'*w - u + C*w + inv(A)*w*s")
     == `A \ (u - v + w * s) + (B + C) * w + w + U * (V' * w) - u`
