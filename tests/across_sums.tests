@@ -1,7 +1,9 @@
 // Planning across sums, as a caller sees it.
-import matrixplan { Operand, Plan, analyze, parse, plan, plan_expression }
-import /src/exact { evaluate }
-import /src/samples { Sample, sample }
+import matrixplan { Expression, Operand, Plan, analyze, parse, plan, plan_expression }
+import random
+import /src/exact { Matrix, evaluate }
+import /src/samples { Sample, sample, value_with }
+import ./by_hand { formula_with }
 
 const operands: List<Operand> = [
   Operand("X", 10000, 200),
@@ -248,17 +250,38 @@ test "refusals are the same with the option" {
   panic("{usual.after.expression} wasn't refused")
 }
 
+fn expect_sound(formula: Expression, used: [Operand], values: Map<Text, Matrix>) {
+  usual = plan_expression(formula, used)
+  Plan { before, after } = plan_expression(formula, used, across_sums: true)
+  expect before == usual.before
+  expect after.cost < usual.after.cost or after == usual.after
+  expect analyze(after.expression, used) == after
+
+  value = evaluate(formula, values) catch _ { return }
+  expect evaluate(after.expression, values) == value
+  expect after.properties.all(property => value.has(property))
+}
+
 test "a plan across sums has the formula's exact value, and never counts more" (seed: Int) {
+  set_time_limit(120s)
   for offset in 0..5 {
     Sample { formula, operands: used, values } = sample(seed *% 5 +% offset)
-    usual = plan_expression(formula, used)
-    Plan { before, after } = plan_expression(formula, used, across_sums: true)
-    expect before == usual.before
-    expect after.cost < usual.after.cost or after == usual.after
-    expect analyze(after.expression, used) == after
-
-    value = evaluate(formula, values) catch _ { continue }
-    expect evaluate(after.expression, values) == value
-    expect after.properties.all(property => value.has(property))
+    expect_sound(formula, used, values)
   }
+}
+
+test "so does that of a formula with many sums, whose terms share their operands" (seed: Int) {
+  set_time_limit(120s)
+  var rng = random.new(seed)
+  values = Map.of(by_hand.operands, it => {
+    (it.name, value_with(edit rng, it.rows % 10, it.columns % 10, it.properties))
+  })
+
+  expect_sound(formula_with(seed, 1 + seed.floor_mod(8)), by_hand.operands, values)
+}
+
+test "a formula gets the same plan as text or as a tree, and however its operands are listed" {
+  formula = "{bfgs} + A*B - s*A*C + (D + U*V')*C + u*v'*B"
+  found = plan(formula, operands, across_sums: true)
+  expect plan_expression(parse(formula), operands.reversed(), across_sums: true) == found
 }
