@@ -15,6 +15,9 @@ pub fn Neighbours.distributed(self, sum: Expression, declared: Declared) -> Expr
   grouped_like(sum, terms_of(sum).map(term => some(@times(term, declared)))).signed()
 }
 
+// Each choice of neighbours is priced with the whole formula, so there mustn't be too many.
+const longest_run = 6
+
 // Scalars commute, so a sum may be multiplied out over a run of neighbours without its scalars,
 // without one of them, or with one from further off.
 pub fn past_scalars(product: Expression, declared: Declared) -> List<Expression> {
@@ -24,8 +27,8 @@ pub fn past_scalars(product: Expression, declared: Declared) -> List<Expression>
   var found = List<Expression>()
   for sum in places.filter(at => is_sum(pieces[at].expression)) {
     var choices = Set<List<Int>>()
-    for start in 0..=sum {
-      for end in sum + 1..=pieces.size {
+    for start in max(0, sum - longest_run)..=sum {
+      for end in sum + 1..=min(pieces.size, sum + 1 + longest_run) {
         run = places[start..end]
         choices.add(run.filter(at => at == sum or not scalars.has(at)))
         for scalar in scalars.filter(at => at != sum) {
