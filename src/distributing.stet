@@ -18,9 +18,9 @@ pub fn Neighbours.distributed(self, sum: Expression, declared: Declared) -> Expr
 // Each choice of neighbours is priced with the whole formula, so there mustn't be too many.
 const longest_run = 6
 
-// Scalars commute, so a sum may be multiplied out over a run of neighbours without its scalars,
-// without one of them, or with one from further off.
-pub fn past_scalars(product: Expression, declared: Declared) -> List<Expression> {
+// Each sum multiplied out over each run of its neighbours. Scalars commute, so that's also done
+// without the run's scalars, without one of them, and with one from further off.
+pub fn multiplied_once(product: Expression, declared: Declared) -> List<Expression> {
   pieces = pieces_of(product, declared)
   places = List.filled_by(pieces.size, at => at)
   scalars = places.filter(at => pieces[at].is_scalar())
@@ -30,6 +30,7 @@ pub fn past_scalars(product: Expression, declared: Declared) -> List<Expression>
     for start in max(0, sum - longest_run)..=sum {
       for end in sum + 1..=min(pieces.size, sum + 1 + longest_run) {
         run = places[start..end]
+        choices.add(run.list())
         choices.add(run.filter(at => at == sum or not scalars.has(at)))
         for scalar in scalars.filter(at => at != sum) {
           choices.add(places.filter(at => (start <= at < end) != (at == scalar)))
@@ -37,11 +38,8 @@ pub fn past_scalars(product: Expression, declared: Declared) -> List<Expression>
       }
     }
 
-    // An unbroken run is left to the full search.
     for chosen in choices {
-      if chosen[chosen.size - 1] - chosen[0] >= chosen.size {
-        found.push(multiplied_over(pieces, sum, chosen, declared))
-      }
+      if chosen.size > 1 { found.push(multiplied_over(pieces, sum, chosen, declared)) }
     }
   }
 

@@ -1,6 +1,6 @@
 // Lists the rearrangements of a formula that has few sums.
 import ./common_factors { taken_out }
-import ./distributing { past_scalars }
+import ./distributing { multiplied_once }
 import ./expression { Expression, Operator }
 import ./multiplying { multiplied_out }
 import ./operands { Declared }
@@ -8,7 +8,8 @@ import ./pieces { simplified }
 import ./pricing { Pricer }
 import ./terms { is_sum, signs_in }
 
-// Simplifying shows some neighbours and common factors, and hides others.
+// Simplifying shows some neighbours and common factors, and hides others. The search of every way
+// to multiply out judges a run by itself, so single steps are also listed, to be judged in place.
 pub fn every_form(formula: Expression, edit pricer: Pricer) -> List<Expression> {
   starts = Set.of([formula, simplified(formula, pricer.declared)]).keys()
   starts.flat_map(start => multiplied_out(start, edit pricer) + steps_from(start, pricer.declared))
@@ -42,7 +43,7 @@ fn steps_from(
 }
 
 fn steps_at(formula: Expression, declared: Declared) -> List<Expression> {
-  if is_sum(formula) { taken_out(formula, declared) } else { past_scalars(formula, declared) }
+  if is_sum(formula) { taken_out(formula, declared) } else { multiplied_once(formula, declared) }
 }
 
 // `inverting` is the operator that would invert this side.

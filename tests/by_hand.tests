@@ -222,3 +222,9 @@ test "a sum in a 1×1 product is multiplied out over a scalar at that product's 
   formula = matrixplan.parse(`v' * (A - (u*2*u') \ A) * u * 2 * M`)
   expect cheaper_by_hand(formula, 60, 0) == []
 }
+
+// Cancelling both inverses is dearer than cancelling neither, and multiplying out spares just one.
+test "a sum is multiplied out at a loss if that keeps a factor from cancelling" {
+  side = `(Q * ((V*U') \ (V * (U' * L * Q'))))`
+  expect cheaper_by_hand(matrixplan.parse("{side}' * (B - A) * {side}"), 100, 0) == []
+}
