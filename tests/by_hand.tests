@@ -187,6 +187,19 @@ fn take_out(formula: Expression) -> List<Expression> {
   found
 }
 
+fn without_parentheses(formula: Expression) -> Expression {
+  match formula {
+    :transpose(inner) => :transpose(without_parentheses(inner))
+    :inverse(inner) => :inverse(without_parentheses(inner))
+    :binary(first, a, :binary(second, b, c)) if first.is_sum and second.is_sum => {
+      operator: Operator = if first == second { :add } else { :subtract }
+      without_parentheses(:binary(operator, :binary(first, a, b), c))
+    }
+    :binary(operator, a, b) => :binary(operator, without_parentheses(a), without_parentheses(b))
+    else => formula
+  }
+}
+
 // Every way to take a factor out, and `limit` ways to multiply out, in any number of steps.
 pub fn by_hand(formula: Expression, limit: Int, seed: Int) -> List<Expression> {
   var rng = random.new(seed), found = Set.of([formula]), waiting = [formula].list()
@@ -197,6 +210,8 @@ pub fn by_hand(formula: Expression, limit: Int, seed: Int) -> List<Expression> {
     }
   }
 
+  // Dropping parentheses that the formula was written with isn't multiplying out.
+  if without_parentheses(formula) == formula { found.extend(found.map(without_parentheses)) }
   found.keys() + anywhere(formula, take_out)
 }
 
