@@ -54,6 +54,18 @@ pub fn plan_expression(formula: Expression, operands: [Operand], across_sums: Bo
 
   claim if succeeds { is_best_proposal(result.after, formula, declare(operands)) }
 
+  // The option changes nothing but `after`, and that only for a lower count.
+  claim if succeeds {
+    usual_plan(formula, operands) returns without
+      and result.before == without.before
+      and (result.after == without.after
+        or (across_sums and result.after.cost < without.after.cost))
+  }
+
+  claim if fails refusal {
+    usual_plan(formula, operands) fails without and without == refusal
+  }
+
   // The last case is a plan, or a product in one, that's nested more deeply than its formula.
   claim if fails refusal {
     is_justified(refusal, formula, operands)
@@ -85,6 +97,11 @@ pub fn parse(formula: Str) -> Expression fails Problem {
       TooDeep(_) => fail :too_deep
     }
   }
+}
+
+// The plan without the option.
+spec fn usual_plan(formula: Expression, operands: [Operand]) -> Plan fails Problem {
+  planning.within_sums(formula, declare(operands))
 }
 
 spec fn is_justified(refusal: Problem, formula: Expression, operands: [Operand]) -> Bool {
