@@ -164,10 +164,11 @@ fn mergers_of(group: Group, sum: Expression, size: Size) -> List<Term> {
   for member in group.members { slots[member.at] = member.rest }
 
   var found = List<Term>()
-  for rests in take [grouped_like(sum, slots), in_a_row(group.members.map(member => member.rest))] {
+  for rests in [grouped_like(sum, slots), in_a_row(group.members.map(member => member.rest))] {
+    with_sign = Term { expression: (copy rests).signed() }
     for member in group.members {
       found.push_unique(group.merged(member.common, rests))
-      found.push_unique(group.merged(member.common, Term { expression: rests.signed() }))
+      found.push_unique(group.merged(member.common, with_sign))
     }
   }
 
