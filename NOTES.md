@@ -1,7 +1,9 @@
 # Notes
 
 ## Open questions
+- **Should rule 10 give way in a very long product?** It doesn't, since no length is given for it. So with `across_sums`, a product of hundreds of factors with one to three signs can take hours and gigabytes, where one with four signs gets a quicker search.
 - **Is a scalar a sum's neighbour when a matrix stands between them?** It's taken to be one, and a scalar next to a sum may be left out of the multiplying. But these are tried a step at a time. Rule 10 is taken to mean unbroken runs of neighbours.
+- **Does rule 10 have rule 4's exception?** It's taken to. Very rarely a cancellation makes a formula dearer, and multiplying out at a loss can keep that one from happening. The search tries that for a single step, with all of a sum's terms multiplied, and no further.
 
 ## Rules that must always hold
 1. The plan's result has the same shape as my formula's.
@@ -43,9 +45,9 @@
 
 ## Other rules with `across_sums`
 - A sum in a product may be multiplied out over some or all of its neighbours, on either side and at any depth. An inverted sum is never split.
-- What's multiplied out may join the sum around it without parentheses, and a `-1` that's multiplied in may turn a term's sign over. Parentheses in a sum that isn't rearranged stay.
+- What's multiplied out may join the sum around it without parentheses, and a `-1` that's multiplied in may turn a term's sign over. A sum may be multiplied out in part, so `inv(A) * (A + B + C)` becomes `I(n) + A \ (B + C)`. Parentheses in a sum that isn't rearranged stay.
 - Terms that begin, or end, with the same factors may have them taken out on that side. Factors are the same if they'd cancel with each other's inverses, so `S'` is `S` if that's symmetric, and `2.0` is `2`.
-- A scalar can be taken out from anywhere in its term, and never hides a common factor. That goes for a 1×1 product, and for a scalar inside an inverted product. A term with no matrix left leaves an identity.
+- A scalar can be taken out from anywhere in its term, and never hides a common factor. That goes for a 1×1 product, and for a scalar inside an inverted product. A term with no matrix left leaves an identity, so `u + u + u` becomes `u * (1 + 1 + 1)`.
 - Terms keep their signs, and change order only to come together. They then stand somewhere from the first one's place to the last one's.
 - Each sum is decided for itself. What results is planned by the rules above, and may have fewer known properties than the formula.
 - A rearrangement that would nest too deeply is passed over.
