@@ -6,7 +6,9 @@ import ./shapes
 
 fn listed(formula: Str) -> Text {
   declared = declare([Operand("A", 9, 9), Operand("u", 9, 1), Operand("s", 1, 1)])
-  pieces_of(parse(formula), declared).map(piece => "{piece.expression}").join("; ")
+  tree = parse(formula)
+  _ = shapes.check(tree, declared)
+  pieces_of(tree, declared).map(piece => "{piece.expression}").join("; ")
 }
 
 test listed {
