@@ -1,9 +1,8 @@
 # Notes
 
 ## Open questions
-- **Should rule 10 give way in a very long product?** It doesn't, since no length is given for it. So with `across_sums`, a product of hundreds of factors with one to three signs can take hours and gigabytes, where one with four signs gets a quicker search.
-- **Is a scalar a sum's neighbour when a matrix stands between them?** It's taken to be one, and a scalar next to a sum may be left out of the multiplying. But these are tried a step at a time. Rule 10 is taken to mean unbroken runs of neighbours.
-- **Does rule 10 have rule 4's exception?** It's taken to. Very rarely a cancellation makes a formula dearer, and multiplying out at a loss can keep that one from happening. The search tries that for a single step, with all of a sum's terms multiplied, and no further.
+- **Should the Woodbury identity be used when the diagonal matrix might be singular?** It isn't, since rule 2 outranks it. `D + U * V'` can have an inverse when D has a zero on its diagonal, and the identity would divide by that zero. So if D is only declared `diagonal`, `inv(D + U * V') * v` keeps its solve. Declare D `positive_definite` too. There's no property yet for a matrix that just has an inverse.
+- **Is `R + lam * I(n) + U * V'` a sum of two terms, of which the first is diagonal?** It's taken to have three, wherever its parentheses are, so its inverse isn't split. `1 * (R + lam * I(n)) + U * V'` has two.
 
 ## Rules that must always hold
 1. The plan's result has the same shape as my formula's.
@@ -15,8 +14,9 @@
 7. Where I put a scalar in a chain never decides whether a product cancels with its inverse, unless rule 3 or 4 needs it to.
 8. With `across_sums`, the plan never counts more than without it. If it doesn't count less, it's the same plan.
 9. `across_sums` changes neither what's refused, nor the refusal, nor the analysis of my formula.
-10. With `across_sums` and at most three + or - signs between terms, I can't get a lower count by multiplying out by hand, or by taking out one common factor, and planning that without it.
+10. With `across_sums` and at most three + or - signs between terms, I can't get a lower count by multiplying out by hand, or by taking out one common factor, and planning that without it. This holds for a product of any length. It's about unbroken runs of neighbours, and needn't cover every choice of what to cancel.
 11. The same formula always gets the same plan.
+12. The Woodbury identity is only used with `across_sums`, and only if the plan then counts less than it would with `across_sums` otherwise. If it doesn't, it's the same plan.
 
 ## Other rules
 - An operation is one addition, subtraction, multiplication or division of two numbers. A transpose is free.
@@ -24,7 +24,7 @@
 - A 1×1 matrix is a scalar in a product or a solve, so `(x' * y) * A` is accepted. It isn't one in a sum, so `A + 1` is a mismatch.
 - Without `across_sums`, a plan stops at every sum. Repeated parts are never shared, so a factor that's copied into two terms counts twice.
 - A dimension is at most 2^32, and operations nest at most 2,000 deep. That goes for the plan too, so a formula is refused if its plan without `across_sums` would be deeper. A chain's length isn't limited.
-- Matrices change order only under a transpose or an inverse of their product. Diagonal matrices aren't moved to save work. Nor are scalars, and the terms of a sum keep their order and grouping, except as `across_sums` allows below.
+- Matrices change order only under a transpose or an inverse of their product, or by the Woodbury identity. Diagonal matrices aren't moved to save work. Nor are scalars, and the terms of a sum keep their order and grouping, except as `across_sums` allows below.
 - The inverse of a product is split into its factors' inverses only if all of them are square. `inv(X' * X)` stays whole, and so does a longer product that holds such an inverse. Nor is it merged with the inverse next to it.
 - A 1×1 product that scales a matrix, as in `(x' * y) * A`, is grouped on its own. Its inverse stays whole, so `inv((u' * v) / s)` counts one more than `s / (u' * v)`.
 - A matrix or a product cancels with its inverse if only scalars stand between them, so a diagonal matrix stops it. Scalars among the product's factors or inside the inverse don't stop that, and they stay where they were. Where there's a choice of what cancels, it's made as if the scalars weren't there.
@@ -44,7 +44,8 @@
 - Every declaration is checked, even of an operand that the formula doesn't use.
 
 ## Other rules with `across_sums`
-- A sum in a product may be multiplied out over some or all of its neighbours, on either side and at any depth. An inverted sum is never split.
+- A sum in a product may be multiplied out over some or all of its neighbours, on either side and at any depth. An inverted sum is only split by the Woodbury identity.
+- A scalar is a sum's neighbour even when a matrix stands between them, and a scalar next to a sum may be left out of the multiplying. These are tried a step at a time.
 - What's multiplied out may join the sum around it without parentheses, and a `-1` that's multiplied in may turn a term's sign over. A sum may be multiplied out in part, so `inv(A) * (A + B + C)` becomes `I(n) + A \ (B + C)`. Parentheses in a sum that isn't rearranged stay.
 - Terms that begin, or end, with the same factors may have them taken out on that side. Factors are the same if they'd cancel with each other's inverses, so `S'` is `S` if that's symmetric, and `2.0` is `2`.
 - A scalar can be taken out from anywhere in its term, and never hides a common factor. That goes for a 1×1 product, and for a scalar inside an inverted product. A term with no matrix left leaves an identity, so `u + u + u` becomes `u * (1 + 1 + 1)`.
@@ -52,3 +53,11 @@
 - Each sum is decided for itself. What results is planned by the rules above, and may have fewer known properties than the formula.
 - A rearrangement that would nest too deeply is passed over.
 - A product of 30 sums, or a sum of 200 short products, is planned within ten seconds. A gain as plain as that in `(I - X * inv(X' * X) * X') * y` isn't lost because other terms are added.
+
+## Other rules of the Woodbury identity
+- It's for a sum or a difference of two terms, in either order, that my formula inverts or solves with anywhere. That includes a factor of an inverted product of square matrices, as in `inv(s * (R + U * V'))`. A sum that only gets two terms by being rearranged isn't split.
+- One term, M, is known to be diagonal. The other is a product that's narrower somewhere inside than M is, and it's cut at a narrowest place into U and V. Their scalars stay where they were, and a width of 1 counts.
+- Each matrix in M has to be known to have an inverse. It's an identity, positive definite, orthogonal or an inverse itself. Or it's an operand that my formula inverts somewhere, or that begins or ends the other term, as in `D + D * U * V'`.
+- A scalar in M needs no property. If it were zero the sum would be singular, and my formula would have no value.
+- A difference needs no `-1`. `inv(M - U * V)` is `inv(M) + inv(M) * U * inv(I - V * inv(M) * U) * V * inv(M)`, and `inv(U * V - M)` is `inv(M) * U * inv(V * inv(M) * U - I) * V * inv(M) - inv(M)`.
+- What results is planned as any formula is with `across_sums`, and each copy of M, U or V counts.
