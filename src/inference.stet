@@ -79,6 +79,6 @@ fn is_vector(factor: Factor) -> Bool {
   (factor.facts.shape.rows == 1) != (factor.facts.shape.columns == 1)
 }
 
-fn has_inverse(factor: Factor) -> Bool {
+pub fn has_inverse(factor: Factor) -> Bool {
   factor.is_invertible or factor.facts.is_definite or factor.facts.is_orthogonal
 }
