@@ -6,11 +6,11 @@ import scan
 import ./src/analysis { describes }
 import ./src/expression
 import ./src/facts
-import ./src/operands as declarations { declare }
+import ./src/operands as declarations { Declared, declare }
 import ./src/parser
 import ./src/planning { checked, is_best_proposal, is_plan_for }
 import ./src/problem
-import ./src/rearranging { rearranged }
+import ./src/rearranging { rearranged, with_sums_split }
 import ./src/shapes
 import ./src/spot_check { agrees }
 
@@ -33,7 +33,8 @@ pub type Extent = problem.Extent
 pub type Axis = problem.Axis
 
 // Plans a formula such as "inv(X' * X) * X' * y". With `across_sums`, the plan may multiply sums
-// out and take common factors out, which can change rounding a good deal.
+// out, take common factors out and use the Woodbury identity, which can change rounding a good
+// deal.
 pub fn plan(formula: Str, operands: [Operand], across_sums: Bool = false) -> Plan fails Problem {
   claim if succeeds { is_plan_for(result, parse(formula), declare(operands)) }
   claim if fails refusal and parse(formula) returns tree {
@@ -76,9 +77,14 @@ pub fn plan_expression(formula: Expression, operands: [Operand], across_sums: Bo
   usual = planning.within_sums(formula, declared)
   if not across_sums { return usual }
 
-  proposal = rearranged(usual, declared) else return usual
-  after = checked(proposal, usual.before, declared) catch _ { return usual }
-  if after.cost < usual.after.cost { Plan { before: take usual.before, after } } else { usual }
+  unsplit = cheaper_of(usual, rearranged(usual, declared), declared)
+  cheaper_of(unsplit, with_sums_split(unsplit, declared), declared)
+}
+
+fn cheaper_of(take kept: Plan, proposal: Expression?, declared: Declared) -> Plan {
+  formula = proposal else return kept
+  after = checked(formula, kept.before, declared) catch _ { return kept }
+  if after.cost < kept.after.cost { Plan { before: take kept.before, after } } else { kept }
 }
 
 // Checks and counts a formula just as it's written.

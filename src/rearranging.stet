@@ -9,6 +9,7 @@ import ./operands { Declared }
 import ./pieces { shape_of }
 import ./planning { Plan }
 import ./pricing { Priced, Pricer, max_work }
+import ./splitting { splits_of }
 import ./sweeping { sweep }
 import ./terms { Term, grouped_like, is_sum, levels_of, signs_in, size_of, terms_of }
 
@@ -18,15 +19,36 @@ const small_part = 24
 const max_passes = 8
 const max_nesting = 4
 const large_part = 64
+const max_splitting_work = 2 * max_work
 
 // Proposes a plan that has the formula's value, and counts less than `plan.after`.
 pub fn rearranged(plan: Plan, declared: Declared) -> Expression? {
-  signs = signs_in(plan.before.expression)
-  if signs == 0 { return none }
+  if signs_in(plan.before.expression) == 0 { return none }
 
-  var pricer = Pricer(declared), best = Priced.of(plan.after)
-  if signs <= few_signs {
-    _ = offer_every_form(edit best, plan.before.expression, max_formula_depth, edit pricer)
+  var pricer = Pricer(declared)
+  best = searched(plan.before.expression, Priced.of(plan.after), edit pricer)
+  if best.cost < plan.after.cost { best.expression } else { none }
+}
+
+// Does the same by the Woodbury identity. Each formula that it gives has a search of its own.
+pub fn with_sums_split(plan: Plan, declared: Declared) -> Expression? {
+  var best = Priced.of(plan.after), work = 0
+  for split in splits_of(plan.before.expression, declared) {
+    if work > max_splitting_work { break }
+    var pricer = Pricer(declared)
+    found = searched(split.formula, split.plan, edit pricer)
+    if found.cost < best.cost { best = found }
+    work += pricer.work
+  }
+
+  if best.cost < plan.after.cost { best.expression } else { none }
+}
+
+// `usual` is the formula's plan without any rearranging.
+fn searched(formula: Expression, take usual: Priced, edit pricer: Pricer) -> Priced {
+  var best = usual
+  if signs_in(formula) <= few_signs {
+    _ = offer_every_form(edit best, formula, max_formula_depth, edit pricer)
   }
 
   for pass in 0..max_passes {
@@ -35,7 +57,7 @@ pub fn rearranged(plan: Plan, declared: Declared) -> Expression? {
     if not pricer.offer(edit best, next, max_formula_depth) { break }
   }
 
-  if best.cost < plan.after.cost { best.expression } else { none }
+  best
 }
 
 fn offer_every_form(

@@ -23,6 +23,19 @@ pub fn agrees(plan: Expression, formula: Expression, declared: Declared) -> Bool
   true
 }
 
+// False if the formula has a value at the stand-ins and the plan has none. That needn't be the
+// plan's fault: 0 * I + U * V has no inverse if U is thin, but U's stand-in is square.
+pub fn can_check(plan: Expression, formula: Expression, declared: Declared) -> Bool {
+  for size in [3, 2] {
+    var stand_ins = StandIns { size }
+    if stand_ins.evaluate(formula, declared) is not none {
+      return stand_ins.evaluate(plan, declared) is not none
+    }
+  }
+
+  true
+}
+
 // Three products of residues add up to less than 2^63.
 const prime = 1_000_000_007
 
@@ -122,6 +135,8 @@ fn of_number(numeral: Numeral) -> Matrix {
     if is_past_point { bottom = 10 * bottom % prime }
   }
 
+  // A plan may divide by any number but zero. It never combines numbers, so another will do.
+  if top == 0 and numeral.bytes.any(byte => byte is '1'..='9') { (top, bottom) = (2, 1) }
   matrix(1, 1, bottom, (_, _) => if numeral.starts_with("-") { -top } else { top })
 }
 

@@ -26,6 +26,13 @@ pub fn inverses_of(sum: Expression, invertible: Set<Text>, declared: Declared) -
   []
 }
 
+// Without this, `inverses_of` finds nothing. It's much quicker.
+pub fn has_thin_term(sum: Expression, declared: Declared) -> Bool {
+  terms = terms_of(sum)
+  terms.size == 2
+    and terms.any(term => not narrowest_cuts(pieces_of(term.expression, declared)).is_empty())
+}
+
 // The places before which a square product is narrowest, if it's narrower there than at its ends.
 fn narrowest_cuts(pieces: [Piece]) -> List<Size> {
   size = shape_of_run(pieces).rows

@@ -1,0 +1,104 @@
+// The Woodbury identity, as a caller sees it.
+import matrixplan { Operand, plan }
+
+const operands: List<Operand> = [
+  Operand("A", 1000, 1000),
+  Operand("D", 1000, 1000, [:diagonal]),
+  Operand("R", 1000, 1000, [:diagonal, :positive_definite]),
+  Operand("S", 1000, 1000, [:positive_definite]),
+  Operand("U", 1000, 10),
+  Operand("V", 1000, 10),
+  Operand("W", 1000, 700),
+  Operand("C", 10, 10),
+  Operand("X", 50, 1000),
+  Operand("y", 50, 1),
+  Operand("u", 1000, 1),
+  Operand("v", 1000, 1),
+  Operand("w", 1000, 1),
+  Operand("lam", 1, 1, [:positive_definite]),
+  Operand("s", 1, 1),
+]
+
+fn planned(formula: Str) -> Text {
+  "{plan(formula, operands, across_sums: true).after.expression}"
+}
+
+fn count(formula: Str) -> Int { Int(plan(formula, operands, across_sums: true).after.cost) }
+
+fn counts(formula: Str) -> (Int, Int) { (count(formula), Int(plan(formula, operands).after.cost)) }
+
+fn keeps_its_plan(formula: Str) -> Bool {
+  plan(formula, operands, across_sums: true) == plan(formula, operands)
+}
+
+test "a diagonal matrix plus a thin product is solved with by its small sum" {
+  expect planned("inv(R + U*V')*v") == `R \ (v - U * ((I(10) + (V' / R) * U) \ (V' * (R \ v))))`
+  expect counts("inv(R + U*V')*v") == (252_705, 687_166_500)
+}
+
+test "a width of 1 counts" {
+  expect planned(`(I(1000) - u*v') \ w`) == `w + u * ((1 - v' * u) \ (v' * w))`
+  expect counts(`(I(1000) - u*v') \ w`) == (6_000, 670_165_500)
+}
+
+test "ridge regression with more columns than rows" {
+  expect counts("inv(X'*X + lam*I(1000))*X'*y") == (2_944_700, 385_482_000)
+}
+
+test "a product of three is cut at a narrowest place" {
+  expect counts("v'*inv(U*C*U' + R)*v") == (166_839, 687_358_499)
+}
+
+test "an inverse that isn't solved with is split too" {
+  expect planned("inv(R + U*U')") == `inv(R) - ((R \ U) / (I(10) + (U' / R) * U)) * (U' / R)`
+  expect counts("inv(R + U*U')") == (10_341_330, 1_009_510_500)
+}
+
+test "no other inverted sum is split" {
+  expect planned("inv(R + S)*v") == `(R + S) \ v`
+  expect count("inv(R + S)*v") == 335_832_500
+  expect planned("inv(S + U*V')*v") == `(S + U * V') \ v`
+  expect count("inv(S + U*V')*v") == 688_165_500
+  expect keeps_its_plan(each("inv(R + R + U*V')*v", "inv(R + U*V' + u*v')*v", "inv(R + A*A)*v"))
+}
+
+test "a sum stays whole if splitting it doesn't count less" {
+  expect keeps_its_plan(each("inv(R + W*W')", "inv(R + U*V')*(R + U*V')*v"))
+  expect count("inv(R + W*W')*v") < count(`(R + W*W' + D) \ v`) - 100_000_000
+}
+
+test "a diagonal matrix that might be singular isn't inverted" {
+  expect keeps_its_plan(each("inv(D + U*V')*v", "inv(s*D*R - u*v')", "inv(D + U*V')*(D*v)"))
+}
+
+test "it's inverted if the formula has no value otherwise" {
+  formula = each(
+    "inv(s*I(1000) + U*V')*v",
+    "inv(U*V' - 2*R)*v",
+    "inv(inv(D) + U*V')*v",
+    `inv(D + U*V')*v + D \ u`,
+    "inv(D + D*U*V')*v",
+  )
+
+  expect count(formula) < 300_000
+}
+
+test "a sum is split wherever it's inverted" {
+  formula = each(
+    "v'/(R + U*V')",
+    "(R + U*V')^-T*v",
+    "inv((R + U*V')')*v",
+    "inv(s*(R + U*V')*D)*v",
+    "inv(U'*inv(R + U*V')*v*v'*U + C)",
+    "w - (u'*inv(R + U*V')*v)*w",
+    "inv(R + U*inv(I(10) + U'*u*v'*U)*V')*v",
+  )
+
+  expect count(formula) < 1_000_000
+}
+
+// The stand-ins that check a plan are worked out modulo 1,000,000,007, and none of them is thin.
+test "a diagonal matrix that's zero at the stand-ins doesn't end the call" {
+  expect keeps_its_plan("inv({each("0", "(s - s)", "(1000000006 + 1)")}*R + U*V')*v")
+  expect count("inv(1.000000007*R + U*V')*v") == count("inv(1.5*R + U*V')*v")
+}
