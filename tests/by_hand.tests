@@ -22,12 +22,26 @@ pub const operands: List<Operand> = [
 
 // A formula with this many + and - signs. There are few operands, so terms often share them.
 pub fn formula_with(seed: Int, signs: Int) -> Expression {
-  var maker = Maker { rng: random.new(seed), products_left: 4 * signs + 4 }
-  (rows, columns) = (maker.size(), maker.size())
-  maker.formula(rows, columns, signs)
+  var maker = Maker { rng: random.new(seed) }
+  loop {
+    maker.products_left = 4 * signs + 4
+    (rows, columns) = (maker.size(), maker.size())
+    formula = maker.formula(rows, columns, signs)
+
+    // Mirroring doubles a product, and the full search of a long one takes minutes.
+    if operands_in(formula) <= 16 + 8 * signs { return formula }
+  }
 }
 
-type Maker { rng: Rng, products_left: Int }
+fn operands_in(formula: Expression) -> Int {
+  match formula {
+    :transpose(inner) | :inverse(inner) => operands_in(inner)
+    :binary(_, a, b) => operands_in(a) + operands_in(b)
+    else => 1
+  }
+}
+
+type Maker { rng: Rng, products_left: Int = 0 }
 
 fn Maker.size(edit self) -> Int { [44, 44, 44, 3, 1][@rng.below(5)] }
 
