@@ -1,6 +1,7 @@
 // Finds the inverted sums in a formula, and chooses which to split by the Woodbury identity.
+import ./distributing { Neighbours }
 import ./expression { Expression, max_formula_depth }
-import ./pieces { Piece, pieces_of, product_of, shape_of_run }
+import ./pieces { Piece, piece_of, pieces_of, product_of, shape_of_run }
 import ./pricing { Priced, Pricer, fits }
 import ./operands { Declared }
 import ./spot_check { can_check }
@@ -10,6 +11,7 @@ import ./woodbury { has_thin_term, inverses_of, operand_in }
 // README.md gives these limits, under "Where the search stops". Without the last two, a formula's
 // size could double with each sum that's nested in another.
 const max_choices = 16
+const nearby = 32
 const max_nesting = 2
 const large_sum = 64
 
@@ -18,6 +20,7 @@ pub data Split { formula: Expression, plan: Priced }
 
 // The ways to split the formula's sums, starting with the one that looks cheapest.
 pub fn splits_of(formula: Expression, declared: Declared) -> List<Split> {
+  if signs_in(formula) == 0 { return [] }
   inverted = inverted_pieces(formula, declared)
   if not inverted.any(piece => has_thin_term(piece.expression, declared)) { return [] }
 
@@ -28,7 +31,7 @@ pub fn splits_of(formula: Expression, declared: Declared) -> List<Split> {
 
   var splits = List<Split>()
   for form in splitter.forms(formula) {
-    if not can_check(form, formula, declared) { continue }
+    if form == formula or not can_check(form, formula, declared) { continue }
     plan = splitter.pricer.planned(form) else continue
     splits.push(Split { formula: form, plan })
   }
@@ -60,20 +63,26 @@ fn inverted_pieces(
 type Splitter {
   pricer: Pricer,
   invertible: Set<Text>,
-  // Its digits say what becomes of each sum in turn. 0 keeps it, and 1 is its first cut.
-  choice: Int = 0,
+  // Its digits say what becomes of each sum in turn. 0 keeps it, and 1 is its first cut. Without
+  // it, each sum is priced among its neighbours.
+  choice: Int? = none,
 }
 
+// Every choice of sums and cuts, or if there are too many, the one that's made a sum at a time.
 fn Splitter.forms(edit self, formula: Expression) -> List<Expression> {
+  top = Place { room: max_formula_depth, nesting: 0 }
   var forms = List<Expression>()
-  for choice in 1..max_choices {
+  for choice in reverse 1..=max_choices {
     @choice = choice
-    form = @in_part(formula, Place { room: max_formula_depth, nesting: 0 })
-    if @choice > 0 { break }
+    form = @in_part(formula, top)
+
+    // Digits are left over if there aren't this many choices.
+    if @choice.take() != 0 { continue }
+    if choice == max_choices { return [@in_part(formula, top)] }
     forms.push(form)
   }
 
-  forms
+  forms.reversed()
 }
 
 // `room` is how deep a part may be, and `nesting` is how many inverted sums it's in.
@@ -101,7 +110,7 @@ fn Splitter.in_product(edit self, product: Expression, place: Place) -> Expressi
   var pieces = copy written
   for at in reverse 0..pieces.size {
     pieces[at].expression = @in_piece(written[at].expression, place.below(pieces.size - max(at, 1)))
-    if @chosen(@ways_for(pieces[at], place)) is some(inverse) { pieces[at].expression = inverse }
+    if @chosen(pieces, at, place) is some(inverse) { pieces[at].expression = inverse }
   }
 
   if pieces == written { return product }
@@ -127,14 +136,73 @@ fn opened(piece: Piece, declared: Declared) -> List<Piece> {
   [piece]
 }
 
-fn Splitter.ways_for(self, piece: Piece, place: Place) -> List<Expression> {
-  :inverse(sum) = piece.expression else return []
-  if place.nesting >= max_nesting and size_of(sum) > large_sum { return [] }
-  inverses_of(sum, @invertible, @pricer.declared)
+// What the piece at this place becomes, if it's an inverted sum that's to be split.
+fn Splitter.chosen(edit self, pieces: [Piece], at: Size, place: Place) -> Expression? {
+  :inverse(sum) = pieces[at].expression else return none
+  if place.nesting >= max_nesting and size_of(sum) > large_sum { return none }
+  var ways = inverses_of(sum, @invertible, @pricer.declared)
+  if ways.is_empty() { return none }
+  ways.truncate(max_choices - 1)
+
+  if @choice is some(digits) {
+    @choice = digits / (ways.size + 1)
+    digit = digits % (ways.size + 1)
+    return if digit == 0 { none } else { ways[digit - 1] }
+  }
+
+  neighbours = Neighbours {
+    left: nearest(pieces[..at].reversed()).reversed(),
+    right: nearest(pieces[at + 1..]),
+  }
+
+  cheaper_way(pieces[at].expression, ways, neighbours, edit @pricer)
 }
 
-fn Splitter.chosen(edit self, ways: [Expression]) -> Expression? {
-  digit = @choice % (ways.size + 1)
-  @choice /= ways.size + 1
-  if digit == 0 { none } else { ways[digit - 1] }
+// The neighbours are given nearest first.
+fn nearest(neighbours: [Piece]) -> List<Piece> {
+  var found = List<Piece>(), size = 0
+  for piece in neighbours {
+    size += size_of(piece.expression)
+    if size > nearby { break }
+    found.push(piece)
+  }
+
+  found
+}
+
+// The way that counts least among these neighbours, if that's less than the inverse does. It may
+// only pay once it's multiplied out over those on one side.
+fn cheaper_way(
+  inverse: Expression,
+  ways: [Expression],
+  neighbours: Neighbours,
+  edit pricer: Pricer,
+) -> Expression? {
+  Neighbours { left, right } = neighbours
+  var best = try pricer.planned(between(left, inverse, right, pricer.declared))
+  var found: Expression? = none
+  for way in ways {
+    if pricer.offer(edit best, between(left, way, right, pricer.declared), max_formula_depth) {
+      found = way
+    }
+  }
+
+  if found is not none { return found }
+  (before, after) = (Neighbours { left, right: [] }, Neighbours { left: [], right })
+  for way in ways {
+    products = [
+      between(left, after.distributed(way, pricer.declared), [], pricer.declared),
+      between([], before.distributed(way, pricer.declared), right, pricer.declared),
+    ]
+
+    for product in products {
+      if pricer.offer(edit best, product, max_formula_depth) { found = way }
+    }
+  }
+
+  found
+}
+
+fn between(left: [Piece], middle: Expression, right: [Piece], declared: Declared) -> Expression {
+  product_of(left + [piece_of(middle, declared)] + right)
 }

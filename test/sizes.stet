@@ -10,6 +10,10 @@ const factors: List<Text> = [
   "(I(1000) - 2 * v# * v#' / (v#' * v#))",
   "(I(1000) - 2 * v * v' / (v' * v))",
   "(D# + U# * U?' - s * v# * v' + A# * B)",
+  "inv(R# + U# * U?')",
+  "inv(s * I(1000) - v * v')",
+  "inv(U# * C * C * U#' + R / s)",
+  "inv(R + W * W')",
 ]
 
 const terms: List<Text> = [
@@ -18,6 +22,11 @@ const terms: List<Text> = [
   `s * A? \ B# * U? * U' * v`,
   "(I(1000) - s * v# * v') * A * (I(1000) - s * v * v#')",
   "(A# + B#) * (D# + U# * U') * (A - B#) * v#",
+  "inv(R + U * U') * v#",
+  "v#' * inv(U# * C * U#' + s * R#) * v#",
+  "inv(R# + W * W') * A#",
+  "inv(R# + U# * U') * (A# + B) * inv(s * I(1000) - v * v#') * v#",
+  "inv(R# + U# * U') * inv(U# * C * U' - R) * inv(s * I(1000) - v * v#') * v#",
 ]
 
 fn repeated(pattern: Str, count: Size, separator: Str) -> Text {
@@ -27,12 +36,13 @@ fn repeated(pattern: Str, count: Size, separator: Str) -> Text {
 }
 
 fn operands() -> List<Operand> {
-  var all: List<Operand> = [Operand("s", 1, 1)]
+  var all: List<Operand> = [Operand("s", 1, 1), Operand("C", 10, 10), Operand("W", 1000, 700)]
   for at in 0..=200 {
     suffix = if at < 200 { "{at}" } else { "" }
     all.push(Operand("A{suffix}", 1000, 1000))
     all.push(Operand("B{suffix}", 1000, 1000))
     all.push(Operand("D{suffix}", 1000, 1000, [:diagonal]))
+    all.push(Operand("R{suffix}", 1000, 1000, [:diagonal, :positive_definite]))
     all.push(Operand("U{suffix}", 1000, 10))
     all.push(Operand("v{suffix}", 1000, 1))
   }

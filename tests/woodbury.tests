@@ -1,5 +1,5 @@
 // The Woodbury identity, as a caller sees it.
-import matrixplan { Operand, plan }
+import matrixplan { Operand, Plan, plan }
 
 const operands: List<Operand> = [
   Operand("A", 1000, 1000),
@@ -19,16 +19,24 @@ const operands: List<Operand> = [
   Operand("s", 1, 1),
 ]
 
-fn planned(formula: Str) -> Text {
-  "{plan(formula, operands, across_sums: true).after.expression}"
+fn planned(formula: Str, more: [Operand] = []) -> Text {
+  "{plan(formula, operands + more, across_sums: true).after.expression}"
 }
 
-fn count(formula: Str) -> Int { Int(plan(formula, operands, across_sums: true).after.cost) }
+fn count(formula: Str, more: [Operand] = []) -> Int {
+  Int(plan(formula, operands + more, across_sums: true).after.cost)
+}
 
 fn counts(formula: Str) -> (Int, Int) { (count(formula), Int(plan(formula, operands).after.cost)) }
 
 fn keeps_its_plan(formula: Str) -> Bool {
   plan(formula, operands, across_sums: true) == plan(formula, operands)
+}
+
+// Copies of the text with a number for each #, and operands with those numbers.
+fn numbered(text: Str, size: Size, model: Operand) -> (Text, List<Operand>) {
+  more = List.filled_by(size, at => Operand { ..model, name: "{model.name}{at}" })
+  (List.filled_by(size, at => text.replace("#", "{at}")).join(""), more)
 }
 
 test "a diagonal matrix plus a thin product is solved with by its small sum" {
@@ -101,4 +109,53 @@ test "a sum is split wherever it's inverted" {
 test "a diagonal matrix that's zero at the stand-ins doesn't end the call" {
   expect keeps_its_plan("inv({each("0", "(s - s)", "(1000000006 + 1)")}*R + U*V')*v")
   expect count("inv(1.000000007*R + U*V')*v") == count("inv(1.5*R + U*V')*v")
+}
+
+test "a gain isn't lost because other terms are added" {
+  size = each(4, 300)
+  (others, more) = numbered(" + w#", size, Operand("w", 1000, 1))
+  expect count("inv(R + U*V')*v{others}", more) == 252_705 + 1000 * size
+  expect count("inv(R + U*V')*(v{others})", more) <= 252_705 + 2000 * size
+}
+
+test "each of many sums is decided for itself" {
+  set_time_limit(120s)
+  term = "inv(R# + U*V')*v + inv(R# + W*W')*u + inv(R# - W*W')*A*D*S*S*D*A*S*D*A*w"
+  (terms, more) =
+    numbered(" + {term}", 5, Operand("R", 1000, 1000, [:diagonal, :positive_definite]))
+  expect count("w{terms}", more) <= 5 * (count(term.replace("#", "")) + 1000)
+
+  (wide, _) = numbered(" + inv(R# + W*W')", 5, more[0])
+  expect planned("inv(R + U*U'){wide}", more).ends_with(wide.replace("*", " * "))
+  expect count("inv(R + U*U'){wide}", more) < count("S{wide}", more) + 20_000_000
+}
+
+test "every sum in a long product is split" {
+  set_time_limit(120s)
+  (product, more) = numbered("inv(R + U#*V')*", 30, Operand("U", 1000, 10))
+  expect count("{product}v", more) < 30 * 23_000_000
+}
+
+// Each split copies the sums inside it, and that's nearly free beside the largest one's solve.
+test "sums that are nested in each other don't make a huge plan" {
+  set_time_limit(120s)
+  var formula = "1", more = List<Operand>()
+  for at in 1..=20 {
+    more.push(Operand("z{at}", 3.pow(at), 1))
+    formula = "z{at}'*inv(I({3.pow(at)}) + z{at}*({formula})*z{at}')*z{at}"
+  }
+
+  Plan { before, after } = plan(formula, more, across_sums: true)
+  expect after.steps.size < 30 * before.steps.size
+
+  // The outer two are split, and each sum's solve counts 27 times the one inside it.
+  expect after.cost < before.cost / 500
+}
+
+test "a split that would nest too deeply is passed over, and others aren't" {
+  set_time_limit(120s)
+  (others, more) = numbered(" + w#", 1994, Operand("w", 1000, 1))
+  kept = `(R + V * U') \ u`
+  expect planned("{kept}{others} + inv(R + U*V')*v", more).starts_with(kept + others)
+  expect count("{kept}{others} + inv(R + U*V')*v", more) == 687_166_500 + 252_705 + 1995 * 1000
 }
