@@ -59,5 +59,5 @@
 - One term, M, is known to be diagonal. The other is a product that's narrower somewhere inside than M is, and it's cut at a narrowest place into U and V. Their scalars stay where they were, and a width of 1 counts.
 - Each matrix in M has to be known to have an inverse. It's an identity, positive definite, orthogonal or an inverse itself. Or it's an operand that my formula inverts somewhere, or that begins or ends the other term, as in `D + D * U * V'`.
 - A scalar in M needs no property. If it were zero the sum would be singular, and my formula would have no value.
-- A difference needs no `-1`. `inv(M - U * V)` is `inv(M) + inv(M) * U * inv(I - V * inv(M) * U) * V * inv(M)`, and `inv(U * V - M)` is `inv(M) * U * inv(V * inv(M) * U - I) * V * inv(M) - inv(M)`.
+- A difference's sign goes where it counts least. It may be a `-1` in M or U, or turn over the identity's own signs, as in `w + u * ((1 - v' * u) \ (v' * w))`.
 - What results is planned as any formula is with `across_sums`, and each copy of M, U or V counts.

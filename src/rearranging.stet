@@ -19,7 +19,7 @@ const small_part = 24
 const max_passes = 8
 const max_nesting = 4
 const large_part = 64
-const max_splitting_work = 2 * max_work
+const max_splitting_work = 4 * max_work
 
 // Proposes a plan that has the formula's value, and counts less than `plan.after`.
 pub fn rearranged(plan: Plan, declared: Declared) -> Expression? {

@@ -85,7 +85,8 @@ fn Splitter.forms(edit self, formula: Expression) -> List<Expression> {
   forms.reversed()
 }
 
-// `room` is how deep a part may be, and `nesting` is how many inverted sums it's in.
+// `room` is how deep a part may be, and `nesting` is how many inverted sums with a thin term it's
+// in.
 data Place { room: Int, nesting: Int }
 
 fn Place.below(self, levels: Int) -> Place { Place { ..self, room: @room - levels } }
@@ -106,7 +107,7 @@ fn Splitter.in_part(edit self, part: Expression, place: Place) -> Expression {
 
 // A product in which nothing is split stays as it's written.
 fn Splitter.in_product(edit self, product: Expression, place: Place) -> Expression {
-  written = pieces_of(product, @pricer.declared).flat_map(piece => opened(piece, @pricer.declared))
+  written = pieces_of(product, @pricer.declared).flat_map(piece => @opened(piece))
   var pieces = copy written
   for at in reverse 0..pieces.size {
     pieces[at].expression = @in_piece(written[at].expression, place.below(pieces.size - max(at, 1)))
@@ -120,20 +121,19 @@ fn Splitter.in_product(edit self, product: Expression, place: Place) -> Expressi
 
 fn Splitter.in_piece(edit self, piece: Expression, place: Place) -> Expression {
   :inverse(inner) = piece else return @in_part(piece, place)
-  nesting = if is_sum(inner) { place.nesting + 1 } else { place.nesting }
+  nesting = if has_thin_term(inner, @pricer.declared) { place.nesting + 1 } else { place.nesting }
   :inverse(@in_part(inner, Place { room: place.room - 1, nesting }))
 }
 
-// Turns inv(A * (B + C)) into inv(B + C) and inv(A), which shows the sum that's inverted.
-fn opened(piece: Piece, declared: Declared) -> List<Piece> {
+// Turns inv(A * (B + C)) into inv(B + C) and inv(A), if that shows a sum that can be split.
+fn Splitter.opened(self, piece: Piece) -> List<Piece> {
   :inverse(inner) = piece.expression else return [piece]
-  factors = pieces_of(inner, declared)
-  if factors.all(it => it.shape.is_square())
-      and factors.any(it => has_thin_term(it.expression, declared)) {
-    return factors.reversed().map(it => Piece { ..it, expression: :inverse(it.expression) })
-  }
-
-  [piece]
+  factors = pieces_of(inner, @pricer.declared)
+  opens = factors.size > 1
+    and factors.all(it => it.shape.is_square())
+    and factors.any(it => not inverses_of(it.expression, @invertible, @pricer.declared).is_empty())
+  if not opens { return [piece] }
+  factors.reversed().map(it => Piece { ..it, expression: :inverse(it.expression) })
 }
 
 // What the piece at this place becomes, if it's an inverted sum that's to be split.

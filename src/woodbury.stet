@@ -11,15 +11,19 @@ import ./operands { Declared }
 import ./pieces { Piece, pieces_of, product_of, shape_of_run }
 import ./terms { Term, terms_of }
 
-// The ways to write the inverse of a sum, one for each narrowest place in its thin term. They have
+// The ways to write the inverse of a sum, at each narrowest place in its thin term. They have
 // a value whenever that inverse does, so long as the operands in `invertible` have inverses.
 pub fn inverses_of(sum: Expression, invertible: Set<Text>, declared: Declared) -> List<Expression> {
+  if sum is :transpose(inner) {
+    return inverses_of(inner, invertible, declared).map(inverse => Expression.transpose(inverse))
+  }
+
   [first, second] = terms_of(sum) else return []
   for (diagonal, thin) in [(first, second), (second, first)] {
     pieces = pieces_of(thin.expression, declared)
     cuts = narrowest_cuts(pieces)
     if not cuts.is_empty() and can_invert(diagonal.expression, pieces, invertible, declared) {
-      return cuts.map(cut => inverse_at(cut, diagonal, pieces, thin.is_negative))
+      return cuts.flat_map(cut => inverses_at(cut, diagonal, pieces, thin.is_negative))
     }
   }
 
@@ -28,6 +32,7 @@ pub fn inverses_of(sum: Expression, invertible: Set<Text>, declared: Declared) -
 
 // Without this, `inverses_of` finds nothing. It's much quicker.
 pub fn has_thin_term(sum: Expression, declared: Declared) -> Bool {
+  if sum is :transpose(inner) { return has_thin_term(inner, declared) }
   terms = terms_of(sum)
   terms.size == 2
     and terms.any(term => not narrowest_cuts(pieces_of(term.expression, declared)).is_empty())
@@ -73,25 +78,47 @@ pub fn operand_in(piece: Piece) -> Text? {
   }
 }
 
-// At most one of the two terms is negative.
-fn inverse_at(cut: Size, diagonal: Term, thin: [Piece], is_thin_negative: Bool) -> Expression {
+// At most one of the two terms is negative, and the identity takes that as a -1. But a difference
+// can also do without one, in ways that subtract different things and so have different counts.
+fn inverses_at(
+  cut: Size,
+  diagonal: Term,
+  thin: [Piece],
+  is_thin_negative: Bool,
+) -> List<Expression> {
   (u, v) = (product_of(thin[..cut]), product_of(thin[cut..]))
-  inverse: Expression = :inverse(diagonal.expression)
   identity = spell_identity(shape_of_run(thin[..cut]).columns)
-  core = multiplied([v, inverse, u])
-  small: Expression = if diagonal.is_negative {
-    :binary(:subtract, core, identity)
-  } else {
-    :binary(if is_thin_negative { :subtract } else { :add }, identity, core)
+  bare = Parts { inverse: :inverse(diagonal.expression), u, v }
+  signed = Parts {
+    inverse: :inverse((copy diagonal).signed()),
+    u: Term { expression: u, is_negative: is_thin_negative }.signed(),
+    v,
   }
 
-  correction = multiplied([inverse, u, :inverse(small), v, inverse])
-  if diagonal.is_negative { return :binary(:subtract, correction, inverse) }
-  :binary(if is_thin_negative { :add } else { :subtract }, inverse, correction)
+  usual = minus(signed.inverse, signed.correction(plus(identity, signed.core())))
+  if diagonal.is_negative {
+    return [minus(bare.correction(minus(bare.core(), identity)), bare.inverse), usual]
+  }
+
+  if not is_thin_negative { return [usual] }
+  [
+    plus(bare.inverse, bare.correction(minus(identity, bare.core()))),
+    minus(bare.inverse, bare.correction(minus(bare.core(), identity))),
+    usual,
+  ]
 }
 
-fn multiplied(factors: [Expression]) -> Expression {
-  var product = copy factors[0]
-  for factor in factors[1..] { product = :binary(:multiply, product, factor) }
-  product
+// `inverse` is inv(M).
+data Parts { inverse: Expression, u: Expression, v: Expression }
+
+fn Parts.core(self) -> Expression { times(times(@v, @inverse), @u) }
+
+fn Parts.correction(self, take small: Expression) -> Expression {
+  times(times(times(times(@inverse, @u), :inverse(small)), @v), @inverse)
 }
+
+fn plus(take a: Expression, take b: Expression) -> Expression { :binary(:add, a, b) }
+
+fn minus(take a: Expression, take b: Expression) -> Expression { :binary(:subtract, a, b) }
+
+fn times(take a: Expression, take b: Expression) -> Expression { :binary(:multiply, a, b) }

@@ -27,15 +27,22 @@ fn inverses(sum: Str, invertible: [Text] = []) -> List<Expression> {
   inverses_of(tree, Set.of(invertible), declared)
 }
 
-test "the identity is written for a sum, and for a difference in either order" {
-  (sum, inverse) = each(
-    ("R + U*V", "inv(R) - inv(R)*U*inv(I(2) + V*inv(R)*U)*V*inv(R)"),
-    ("U*V + R", "inv(R) - inv(R)*U*inv(I(2) + V*inv(R)*U)*V*inv(R)"),
-    ("R - u*u'", "inv(R) + inv(R)*u*inv(1 - u'*inv(R)*u)*u'*inv(R)"),
-    ("U*V - R", "inv(R)*U*inv(V*inv(R)*U - I(2))*V*inv(R) - inv(R)"),
-  )
+test "the identity is written for a sum in either order" {
+  expect inverses(each("R + U*V", "U*V + R"))
+    == [parse("inv(R) - inv(R)*U*inv(I(2) + V*inv(R)*U)*V*inv(R)")]
+}
 
-  expect inverses(sum) == [parse(inverse)]
+test "a difference is written with a -1, and without" {
+  expect inverses("R - u*u'") == [
+    parse("inv(R) + inv(R)*u*inv(1 - u'*inv(R)*u)*u'*inv(R)"),
+    parse("inv(R) - inv(R)*u*inv(u'*inv(R)*u - 1)*u'*inv(R)"),
+    parse("inv(R) - inv(R)*(-u)*inv(1 + u'*inv(R)*(-u))*u'*inv(R)"),
+  ]
+
+  expect inverses("U*V - R") == [
+    parse("inv(R)*U*inv(V*inv(R)*U - I(2))*V*inv(R) - inv(R)"),
+    parse("inv(-R) - inv(-R)*U*inv(I(2) + V*inv(-R)*U)*V*inv(-R)"),
+  ]
 }
 
 fn cuts(product: Str) -> List<Size> {

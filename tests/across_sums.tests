@@ -250,7 +250,7 @@ test "refusals are the same with the option" {
   panic("{usual.after.expression} wasn't refused")
 }
 
-fn expect_sound(formula: Expression, used: [Operand], values: Map<Text, Matrix>) {
+pub fn expect_sound(formula: Expression, used: [Operand], values: Map<Text, Matrix>) {
   usual = plan_expression(formula, used)
   Plan { before, after } = plan_expression(formula, used, across_sums: true)
   expect before == usual.before

@@ -10,6 +10,8 @@ pub const operands: List<Operand> = [
   Operand("L", 44, 44, [:lower_triangular]),
   Operand("Q", 44, 44, [:orthogonal]),
   Operand("S", 44, 44, [:symmetric]),
+  Operand("R", 44, 44, [:diagonal, :positive_definite]),
+  Operand("W", 44, 33),
   Operand("U", 44, 3),
   Operand("V", 44, 3),
   Operand("M", 3, 3),

@@ -159,3 +159,9 @@ test "a split that would nest too deeply is passed over, and others aren't" {
   expect planned("{kept}{others} + inv(R + U*V')*v", more).starts_with(kept + others)
   expect count("{kept}{others} + inv(R + U*V')*v", more) == 687_166_500 + 252_705 + 1995 * 1000
 }
+
+test "a difference has its sign where that counts least" {
+  expect planned("inv(R - U*V')*v") == `R \ (v - U * (((V' / R) * U - I(10)) \ (V' * (R \ v))))`
+  expect count("inv(U*V' - R)*v") == 252_705
+  expect count("inv(R - U*V')") < count("inv(R + U*V')")
+}
