@@ -33,7 +33,7 @@ pub fn rearranged(plan: Plan, declared: Declared) -> Expression? {
 // Does the same by the Woodbury identity. Each formula that it gives has a search of its own.
 pub fn with_sums_split(plan: Plan, declared: Declared) -> Expression? {
   var best = Priced.of(plan.after), work = 0
-  for split in splits_of(plan.before.expression, declared) {
+  for split in splits_of(plan, declared) {
     if work > max_splitting_work { break }
     var pricer = Pricer(declared)
     found = searched(split.formula, split.plan, edit pricer)

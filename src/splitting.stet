@@ -1,9 +1,12 @@
 // Finds the inverted sums in a formula, and chooses which to split by the Woodbury identity.
+import ./analysis
 import ./distributing { Neighbours }
 import ./expression { Expression, max_formula_depth }
 import ./pieces { Piece, piece_of, pieces_of, product_of, shape_of_run }
+import ./planning { Plan }
 import ./pricing { Priced, Pricer, fits }
 import ./operands { Declared }
+import ./spelling { spelled }
 import ./spot_check { can_check }
 import ./terms { Term, grouped_like, is_sum, levels_of, signs_in, size_of, terms_of }
 import ./woodbury { has_thin_term, inverses_of, operand_in }
@@ -18,25 +21,42 @@ const large_sum = 64
 // A formula with some of its sums split, and its plan without any more rearranging.
 pub data Split { formula: Expression, plan: Priced }
 
-// The ways to split the formula's sums, starting with the one that looks cheapest.
-pub fn splits_of(formula: Expression, declared: Declared) -> List<Split> {
+// The ways to split the formula's sums, starting with the one that looks cheapest. They're also
+// split in its plan, where two solves may have become one.
+pub fn splits_of(plan: Plan, declared: Declared) -> List<Split> {
+  formula = plan.before.expression
   if signs_in(formula) == 0 { return [] }
   inverted = inverted_pieces(formula, declared)
-  if not inverted.any(piece => has_thin_term(piece.expression, declared)) { return [] }
+  sums = inverted.map(piece => piece.expression).filter(it => has_thin_term(it, declared))
+  if sums.is_empty() { return [] }
 
   var splitter = Splitter {
     pricer: Pricer(declared),
     invertible: Set.of(inverted.filter_map(operand_in)),
   }
 
+  var forms = splitter.forms(formula)
+  small_sums = sums.filter(sum => size_of(sum) <= large_sum)
+  splitter.only = Set.of(small_sums.flat_map(sum => spellings_of(sum, declared)))
+  forms.append(splitter.forms(plan.after.expression))
+
   var splits = List<Split>()
-  for form in splitter.forms(formula) {
-    if form == formula or not can_check(form, formula, declared) { continue }
-    plan = splitter.pricer.planned(form) else continue
-    splits.push(Split { formula: form, plan })
+  for form in forms {
+    if not can_check(form, formula, declared) { continue }
+    usual = splitter.pricer.planned(form) else continue
+    if not splits.any(split => split.plan == usual) {
+      splits.push(Split { formula: form, plan: usual })
+    }
   }
 
   splits.sorted_by(split => split.plan.cost)
+}
+
+// Those of a sum and of its transpose, which don't depend on how its products are grouped.
+fn spellings_of(sum: Expression, declared: Declared) -> List<Text> {
+  // It can only be refused for being too deep.
+  (_, chain) = analysis.analyze(sum, declared) catch _ { return [] }
+  [spelled(copy chain), spelled(chain.transposed())]
 }
 
 // The pieces that have inverses if the formula has a value. A product has no more rank than any of
@@ -63,6 +83,8 @@ fn inverted_pieces(
 type Splitter {
   pricer: Pricer,
   invertible: Set<Text>,
+  // In a plan, the spellings of the formula's own sums. Rearranging may have made others.
+  only: Set<Text>? = none,
   // Its digits say what becomes of each sum in turn. 0 keeps it, and 1 is its first cut. Without
   // it, each sum is priced among its neighbours.
   choice: Int? = none,
@@ -78,8 +100,8 @@ fn Splitter.forms(edit self, formula: Expression) -> List<Expression> {
 
     // Digits are left over if there aren't this many choices.
     if @choice.take() != 0 { continue }
-    if choice == max_choices { return [@in_part(formula, top)] }
-    forms.push(form)
+    if choice == max_choices { return [@in_part(formula, top)].filter(it => it != formula) }
+    if form != formula { forms.push(form) }
   }
 
   forms.reversed()
@@ -142,6 +164,10 @@ fn Splitter.chosen(edit self, pieces: [Piece], at: Size, place: Place) -> Expres
   if place.nesting >= max_nesting and size_of(sum) > large_sum { return none }
   var ways = inverses_of(sum, @invertible, @pricer.declared)
   if ways.is_empty() { return none }
+  if @only is some(own) and not spellings_of(sum, @pricer.declared).any(it => own.has(it)) {
+    return none
+  }
+
   ways.truncate(max_choices - 1)
 
   if @choice is some(digits) {

@@ -165,3 +165,18 @@ test "a difference has its sign where that counts least" {
   expect count("inv(U*V' - R)*v") == 252_705
   expect count("inv(R - U*V')") < count("inv(R + U*V')")
 }
+
+test "a sum is split once its solves have become one" {
+  expect count("inv(R + W*W')*u + inv(R + W*W')*v") <= count("inv(R + W*W')*(u + v)")
+  expect count("u'/(R + U*V')' - v'/(R + U*V')'") <= count("(u - v)'/(R + U*V')'")
+}
+
+test "a sum is split once its neighbours have been rearranged" {
+  expect count("(U*U'*D + inv(R + U*C*U')*(A + inv(S)))*U")
+    <= count(`U*(U'*D*U) + inv(R + U*C*U')*(A*U + S \ U)`)
+}
+
+test "a sum that only gets two terms by being rearranged isn't split" {
+  expect planned("inv(R + U*V' + U*U')*v") == `(R + U * (V' + U')) \ v`
+  expect planned("inv(R + U*V' + U*U')*v + inv(R + U*V')*v").starts_with(`(R + U * (V' + U')) \ v`)
+}
