@@ -85,26 +85,37 @@ type Splitter {
   invertible: Set<Text>,
   // In a plan, the spellings of the formula's own sums. Rearranging may have made others.
   only: Set<Text>? = none,
-  // Its digits say what becomes of each sum in turn. 0 keeps it, and 1 is its first cut. Without
-  // it, each sum is priced among its neighbours.
-  choice: Int? = none,
+  choice: Choice = :by_price,
 }
 
-// Every choice of sums and cuts, or if there are too many, the one that's made a sum at a time.
-fn Splitter.forms(edit self, formula: Expression) -> List<Expression> {
-  top = Place { room: max_formula_depth, nesting: 0 }
-  var forms = List<Expression>()
-  for choice in reverse 1..=max_choices {
-    @choice = choice
-    form = @in_part(formula, top)
+type Choice =
+  // Its digits say what becomes of each sum in turn. 0 keeps it, and 1 is its first way.
+  | numbered(Int)
+  // Each sum is priced among its neighbours.
+  | by_price
+  // Two sums may only pay together, as in inv(W) * inv(W).
+  | every_sum
 
-    // Digits are left over if there aren't this many choices.
-    if @choice.take() != 0 { continue }
-    if choice == max_choices { return [@in_part(formula, top)].filter(it => it != formula) }
-    if form != formula { forms.push(form) }
+// Every choice of sums and of ways to split them, unless there are too many.
+fn Splitter.forms(edit self, formula: Expression) -> List<Expression> {
+  forms = if @numbered(formula, max_choices) is none {
+    List.filled_by(max_choices, number => number).filter_map(number => @numbered(formula, number))
+  } else {
+    [@split(formula, :by_price), @split(formula, :every_sum)]
   }
 
-  forms.reversed()
+  forms.filter(form => form != formula)
+}
+
+// Digits are left over if there aren't this many choices.
+fn Splitter.numbered(edit self, formula: Expression, number: Int) -> Expression? {
+  form = @split(formula, :numbered(number))
+  if @choice == :numbered(0) { form } else { none }
+}
+
+fn Splitter.split(edit self, formula: Expression, choice: Choice) -> Expression {
+  @choice = choice
+  @in_part(formula, Place { room: max_formula_depth, nesting: 0 })
 }
 
 // `room` is how deep a part may be, and `nesting` is how many inverted sums with a thin term it's
@@ -169,19 +180,15 @@ fn Splitter.chosen(edit self, pieces: [Piece], at: Size, place: Place) -> Expres
   }
 
   ways.truncate(max_choices - 1)
-
-  if @choice is some(digits) {
-    @choice = digits / (ways.size + 1)
-    digit = digits % (ways.size + 1)
-    return if digit == 0 { none } else { ways[digit - 1] }
+  match @choice {
+    :numbered(digits) => {
+      @choice = :numbered(digits / (ways.size + 1))
+      digit = digits % (ways.size + 1)
+      if digit == 0 { none } else { ways[digit - 1] }
+    }
+    :by_price => cheaper_way(pieces, at, ways, edit @pricer)
+    :every_sum => ways[0]
   }
-
-  neighbours = Neighbours {
-    left: nearest(pieces[..at].reversed()).reversed(),
-    right: nearest(pieces[at + 1..]),
-  }
-
-  cheaper_way(pieces[at].expression, ways, neighbours, edit @pricer)
 }
 
 // The neighbours are given nearest first.
@@ -196,16 +203,11 @@ fn nearest(neighbours: [Piece]) -> List<Piece> {
   found
 }
 
-// The way that counts least among these neighbours, if that's less than the inverse does. It may
-// only pay once it's multiplied out over those on one side.
-fn cheaper_way(
-  inverse: Expression,
-  ways: [Expression],
-  neighbours: Neighbours,
-  edit pricer: Pricer,
-) -> Expression? {
-  Neighbours { left, right } = neighbours
-  var best = try pricer.planned(between(left, inverse, right, pricer.declared))
+// The way that counts least among a piece's nearest neighbours, if that's less than the piece does.
+// It may only pay once it's multiplied out over those on one side.
+fn cheaper_way(pieces: [Piece], at: Size, ways: [Expression], edit pricer: Pricer) -> Expression? {
+  (left, right) = (nearest(pieces[..at].reversed()).reversed(), nearest(pieces[at + 1..]))
+  var best = try pricer.planned(between(left, pieces[at].expression, right, pricer.declared))
   var found: Expression? = none
   for way in ways {
     if pricer.offer(edit best, between(left, way, right, pricer.declared), max_formula_depth) {

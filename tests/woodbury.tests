@@ -180,3 +180,8 @@ test "a sum that only gets two terms by being rearranged isn't split" {
   expect planned("inv(R + U*V' + U*U')*v") == `(R + U * (V' + U')) \ v`
   expect planned("inv(R + U*V' + U*U')*v + inv(R + U*V')*v").starts_with(`(R + U * (V' + U')) \ v`)
 }
+
+test "sums that only pay together are split, even if there are too many choices to try" {
+  inverse = "inv(R - U*C*V')"
+  expect count("{inverse}' * {inverse} - {inverse}") < 200_000_000
+}
