@@ -63,6 +63,12 @@ pub fn plan_expression(formula: Expression, operands: [Operand], across_sums: Bo
         or (across_sums and result.after.cost < without.after.cost))
   }
 
+  // The same goes for the Woodbury identity.
+  claim if succeeds and across_sums {
+    unsplit_plan(formula, operands) returns without
+      and (result == without or result.after.cost < without.after.cost)
+  }
+
   claim if fails refusal {
     usual_plan(formula, operands) fails without and without == refusal
   }
@@ -108,6 +114,14 @@ pub fn parse(formula: Str) -> Expression fails Problem {
 // The plan without the option.
 spec fn usual_plan(formula: Expression, operands: [Operand]) -> Plan fails Problem {
   planning.within_sums(formula, declare(operands))
+}
+
+// The plan with the option, but without the Woodbury identity.
+spec fn unsplit_plan(formula: Expression, operands: [Operand]) -> Plan fails Problem {
+  (usual, declared) = (usual_plan(formula, operands), declare(operands))
+  proposal = rearranged(usual, declared) else return usual
+  after = checked(proposal, usual.before, declared) catch _ { return usual }
+  if after.cost < usual.after.cost { Plan { before: usual.before, after } } else { usual }
 }
 
 spec fn is_justified(refusal: Problem, formula: Expression, operands: [Operand]) -> Bool {
