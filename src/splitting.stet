@@ -98,10 +98,11 @@ type Choice =
 
 // Every choice of sums and of ways to split them, unless there are too many.
 fn Splitter.forms(edit self, formula: Expression) -> List<Expression> {
-  forms = if @numbered(formula, max_choices) is none {
-    List.filled_by(max_choices, number => number).filter_map(number => @numbered(formula, number))
+  var forms = List<Expression>()
+  if @numbered(formula, max_choices) is none {
+    for number in 1..max_choices { forms.push(@numbered(formula, number) else break) }
   } else {
-    [@split(formula, :by_price), @split(formula, :every_sum)]
+    forms = [@split(formula, :by_price), @split(formula, :every_sum)]
   }
 
   forms.filter(form => form != formula)
