@@ -52,12 +52,13 @@
 - Terms keep their signs, and change order only to come together. They then stand somewhere from the first one's place to the last one's.
 - Each sum is decided for itself. What results is planned by the rules above, and may have fewer known properties than the formula.
 - A rearrangement that would nest too deeply is passed over.
-- A product of 30 sums, or a sum of 200 short products, is planned within ten seconds. A gain as plain as that in `(I - X * inv(X' * X) * X') * y` isn't lost because other terms are added.
+- A product of 30 sums, or a sum of 200 short products, with inverted sums or not, is planned within ten seconds. A gain as plain as that in `(I - X * inv(X' * X) * X') * y` isn't lost because other terms are added.
 
 ## Other rules of the Woodbury identity
 - It's for a sum or a difference of two terms, in either order, that my formula inverts or solves with anywhere. That includes a factor of an inverted product of square matrices, as in `inv(s * (R + U * V'))`. A sum that only gets two terms by being rearranged isn't split.
 - One term, M, is known to be diagonal. The other is a product that's narrower somewhere inside than M is, and it's cut at a narrowest place into U and V. Their scalars stay where they were, and a width of 1 counts.
 - Each matrix in M has to be known to have an inverse. It's an identity, positive definite, orthogonal or an inverse itself. Or it's an operand that my formula inverts somewhere, or that begins or ends the other term, as in `D + D * U * V'`.
 - A scalar in M needs no property. If it were zero the sum would be singular, and my formula would have no value.
+- A split is passed over if M is zero at the stand-in values that check a plan, as `(s - s) * R` is.
 - A difference's sign goes where it counts least. It may be a `-1` in M or U, or turn over the identity's own signs, as in `w + u * ((1 - v' * u) \ (v' * w))`.
 - What results is planned as any formula is with `across_sums`, and each copy of M, U or V counts.
