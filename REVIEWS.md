@@ -35,3 +35,29 @@ README.md or NOTES.md allows each of these, but it could hurt a user.
 - **The two open questions in NOTES.md each cost about 2,700 times.** `inv(D + U*V')*v` and `inv(R + s*I(1000) + U*V')*v` keep their solves, at about 687,000,000, and the caller isn't told why.
 - **A formula that can never have a value gets a plan, with no warning.** The shapes alone show that `U*V'` is singular, but `inv(U*V')*U*V'` becomes `I(1000)`.
 - **Nothing limits the time.** Start with F = `R`, and replace F with `(v'*inv(F + u*u')*v)*R` again and again. Planning takes 4 s after 30 times, 16 s after 100 and 93 s after 300.
+
+## 2027-01-08, at deaaeaa
+The code is the same as in the review above, so its bugs and gaps still stand. I looked at planning without `across_sums`, at rule 10 and at very large formulas. I found one small bug and no panic. I compared counts, and didn't work out values again.
+
+Below, A and B are 1000×1000, D is that and diagonal, X is 1000×100, G is 100×100, b is 100×1, each v is 1000×1, and s is 1×1.
+
+### What I tried
+- Rule 4: over 50,000 random chains of three to nine factors, each against 25 other placings of its parentheses and solves. The counts differed only in ways that NOTES.md allows.
+- About 346,000 nested formulas, with mirrored parts, products next to their inverses and declared identities. I compared them with their transposes, their own plans planned again, and the same formulas with scalars put in.
+- Rule 10: about 15,000 formulas with up to three signs, against my own model of multiplying out and taking out a factor. None counted less by hand. A further run on products of 8 to 14 factors was cut off, and gave no result.
+- About 17,000 sums of two to eight terms, against their terms planned alone. Every plain gain was kept. About 40 lost some other gain, by up to 3.9 times, which the limits on the search allow.
+- Some 57 ways to write or use a Woodbury sum, such as negated, scaled or inside another inverse. All were split.
+- The time for 24 kinds of chain of up to 500 factors, for sums of up to 100,000 terms, and for the slowest formulas of up to 20 operands that a search could find.
+- Formulas at the depth limit inside a task, and a tree that's 1,000,000 deep, which is refused.
+
+### Bugs
+1. **A scalar divided by a matrix is refused.** The input is `s / A`, `1 / D` or `A \ s`, with the option or without.
+   - Right: they're planned as `s * inv(A)`, `1 * inv(D)` and `inv(A) * s` are. README.md says that `B / A` equals `B * inv(A)`, and `A \ B` equals `inv(A) * B`, for a square A. NOTES.md says that a 1×1 matrix is a scalar "in a product or a solve".
+   - Seen: `shape mismatch in s / A: s has 1 column, but A has 1,000 columns`, and the like for the other two. `s * inv(A)`, `inv(A) * s`, `A / s` and `s \ A` are all accepted.
+   - It's a refusal, so nobody gets a wrong plan. If the owner wants it, those two sentences are what's wrong.
+
+### Known gaps, for the owner to decide
+README.md or NOTES.md allows each of these, but it could hurt a user.
+- **A sum of 3,000 terms keeps its common factor, and counts 1,200 times what's needed.** With the option, `(A*v0 + … + A*v1499) + (A*v1500 + … + A*v2999)` counts 5,999,999,000, as it does without. So do the same terms in balanced parentheses, which nest only 13 deep. With A taken out by hand and the same parentheses, both are accepted and count 4,998,000. With 1,990 terms, A is taken out.
+- **A product whose factors aren't all square cancels only as a whole.** `inv(X'*X*G)*X'*X*b` counts 13,165,400, though it's `G \ b`, which counts 681,550.
+- **The order of a sum's terms decides whether it cancels.** `inv(A + B)*(A + B)*v` becomes `v`, but `inv(A + B)*(B + A)*v` counts 672,164,500, with the option or without.
