@@ -1,9 +1,5 @@
 # Notes
 
-## Open questions
-- **Should the Woodbury identity be used when the diagonal matrix might be singular?** It isn't, since rule 2 outranks it. `D + U * V'` can have an inverse when D has a zero on its diagonal, and the identity would divide by that zero. So if D is only declared `diagonal`, `inv(D + U * V') * v` keeps its solve. Declare D `positive_definite` too. There's no property yet for a matrix that just has an inverse.
-- **Is `R + lam * I(n) + U * V'` a sum of two terms, of which the first is diagonal?** It's taken to have three, wherever its parentheses are, so its inverse isn't split. `1 * (R + lam * I(n)) + U * V'` has two.
-
 ## Rules that must always hold
 1. The plan's result has the same shape as my formula's.
 2. Whenever my formula has a value, the plan has the same one in exact arithmetic. So it never swaps factors without a law, and never inverts something that might be singular when my formula doesn't.
@@ -56,8 +52,10 @@
 
 ## Other rules of the Woodbury identity
 - It's for a sum or a difference of two terms, in either order, that my formula inverts or solves with anywhere. That includes a factor of an inverted product of square matrices, as in `inv(s * (R + U * V'))`. A sum that only gets two terms by being rearranged isn't split.
+- `R + lam * I(n) + U * V'` has three terms, wherever its parentheses are, so it isn't split. `1 * (R + lam * I(n)) + U * V'` has two.
 - One term, M, is known to be diagonal. The other is a product that's narrower somewhere inside than M is, and it's cut at a narrowest place into U and V. Their scalars stay where they were, and a width of 1 counts.
 - Each matrix in M has to be known to have an inverse. It's an identity, positive definite, orthogonal or an inverse itself. Or it's an operand that my formula inverts somewhere, or that begins or ends the other term, as in `D + D * U * V'`.
+- A matrix that's only `diagonal` isn't known to have an inverse, so `inv(D + U * V') * v` keeps its solve. The sum can have one when D has a zero on its diagonal.
 - A scalar in M needs no property. If it were zero the sum would be singular, and my formula would have no value.
 - A split is passed over if M is zero at the stand-in values that check a plan, as `(s - s) * R` is.
 - A difference's sign goes where it counts least. It may be a `-1` in M or U, or turn over the identity's own signs, as in `w + u * ((1 - v' * u) \ (v' * w))`.
