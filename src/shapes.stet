@@ -143,15 +143,16 @@ pub spec fn shape_of(formula: Expression, declared: Declared) -> Shape? {
   }
 }
 
+// A solve is a product with an inverse, which has its square matrix's shape.
 pub spec fn shape_of_binary(operator: Operator, a: Shape, b: Shape) -> Shape? {
   scalar = Shape { rows: 1, columns: 1 }
   match operator {
-    :add | :subtract if a == b => a
-    :multiply if a.columns == b.rows => Shape { rows: a.rows, columns: b.columns }
-    :multiply | :solve_left if a == scalar => b
-    :multiply | :solve_right if b == scalar => a
-    :solve_left if a.rows == a.columns and a.rows == b.rows => b
-    :solve_right if b.rows == b.columns and b.columns == a.columns => a
+    :add | :subtract => if a == b { a } else { none }
+    :solve_left if a.rows != a.columns => none
+    :solve_right if b.rows != b.columns => none
+    _ if a.columns == b.rows => Shape { rows: a.rows, columns: b.columns }
+    _ if a == scalar => b
+    _ if b == scalar => a
     else => none
   }
 }
@@ -212,8 +213,10 @@ spec fn sets(extent: Extent, formula: Expression, axis: Axis, declared: Declared
       :add | :subtract => sets(extent, left, axis, declared)
       :multiply | :solve_left if is_scalar(left, declared) => sets(extent, right, axis, declared)
       :multiply | :solve_right if is_scalar(right, declared) => sets(extent, left, axis, declared)
-      :solve_left if axis == :rows => sets(extent, left, :columns, declared)
-      :solve_right if axis == :columns => sets(extent, right, :rows, declared)
+      :solve_left if axis == :rows or is_scalar(right, declared) =>
+        sets(extent, left, other, declared)
+      :solve_right if axis == :columns or is_scalar(left, declared) =>
+        sets(extent, right, other, declared)
       _ if axis == :rows => sets(extent, left, :rows, declared)
       else => sets(extent, right, :columns, declared)
     }

@@ -1,5 +1,9 @@
 // A scalar that's divided by a matrix, as a caller sees it.
-import matrixplan { Operand, Plan, plan }
+import matrixplan { Expression, Operand, Plan, analyze, plan, plan_expression }
+import random
+import /src/samples { value_with }
+import ./across_sums { expect_sound }
+import ./by_hand { formula_with }
 
 const operands: List<Operand> = [
   Operand("A", 1000, 1000),
@@ -32,4 +36,52 @@ test refusal {
   `U \ s` => `shape mismatch in U \ s: U has 1,000 rows, but U has 10 columns`
   "v / A" => "shape mismatch in v / A: v has 1 column, but A has 1,000 columns"
   "A + 1" => "shape mismatch in A + 1: A has 1,000 rows, but 1 has 1 row"
+}
+
+// Each solve, beside the product that it stands for.
+fn solves(matrix: Expression, known: Expression) -> [(Expression, Expression); 2] {
+  [
+    (:binary(:solve_left, matrix, known), :binary(:multiply, :inverse(matrix), known)),
+    (:binary(:solve_right, known, matrix), :binary(:multiply, known, :inverse(matrix))),
+  ]
+}
+
+test "a solve of any two shapes is accepted just as its product with an inverse is" {
+  used = ["A", "B"].map(name => Operand(name, each(1..=3), each(1..=3)))
+  for (solve, product) in solves(:operand("A"), :operand("B")) {
+    wanted = analyze(product, used) catch _ {
+      expect analyze(solve, used) fails :mismatch(_)
+      continue
+    }
+
+    expect analyze(solve, used).shape == wanted.shape
+  }
+}
+
+fn drawn(edit rng: random.Rng, size: Int) -> Expression {
+  loop {
+    formula = formula_with(rng.below(1 << 40), rng.below(2))
+    shape = analyze(formula, by_hand.operands).shape
+    if shape.rows == size and shape.columns == size { return formula }
+  }
+}
+
+test "anything 1×1 over a square matrix is counted and planned as that product is" (seed: Int) {
+  set_time_limit(120s)
+  var rng = random.new(seed)
+  values = Map.of(by_hand.operands, it => {
+    (it.name, value_with(edit rng, it.rows % 10, it.columns % 10, it.properties))
+  })
+
+  (matrix, scalar) = (drawn(edit rng, 44), drawn(edit rng, 1))
+  (solve, product) = solves(matrix, scalar)[rng.below(2)]
+  for across_sums in [false, true] {
+    found = plan_expression(solve, by_hand.operands, across_sums)
+    wanted = plan_expression(product, by_hand.operands, across_sums)
+    expect found.before.cost == wanted.before.cost
+    expect found.before.properties == wanted.before.properties
+    expect found.after.cost <= wanted.after.cost
+  }
+
+  expect_sound(solve, by_hand.operands, values)
 }
