@@ -18,6 +18,7 @@
 - An operation is one addition, subtraction, multiplication or division of two numbers. A transpose is free.
 - If something that's inverted is singular, the formula has no value, and nothing is promised of the plan, which may have one: `inv(A) * A` becomes the identity.
 - A 1×1 matrix is a scalar in a product or a solve, so `(x' * y) * A` is accepted. It isn't one in a sum, so `A + 1` is a mismatch.
+- For a square A, `s / A` and `A \ s` are each one step, which counts what `s * inv(A)` does.
 - Without `across_sums`, a plan stops at every sum. Repeated parts are never shared, so a factor that's copied into two terms counts twice.
 - A dimension is at most 2^32, and operations nest at most 2,000 deep. That goes for the plan too, so a formula is refused if its plan without `across_sums` would be deeper. A chain's length isn't limited.
 - Matrices change order only under a transpose or an inverse of their product, or by the Woodbury identity. Diagonal matrices aren't moved to save work. Nor are scalars, and the terms of a sum keep their order and grouping, except as `across_sums` allows below.

@@ -53,8 +53,13 @@ fn of_product(left: Facts, right: Facts, outcome: Facts) -> Count {
   n * (2 * n * n + 1) / 3
 }
 
-// `systems` is the number of rows or columns of `known` that are solved for.
+// `systems` is the number of rows or columns of `known` that are solved for. A scalar has no
+// systems, and just scales the inverse.
 fn of_solve(coefficients: Facts, known: Facts, systems: Dimension, outcome: Facts) -> Count {
+  if known.shape.is_scalar() and not coefficients.shape.is_scalar() {
+    return of_inverse(coefficients) + entries(coefficients, outcome.is_symmetric)
+  }
+
   if coefficients.is_diagonal() { return entries(known, outcome.is_symmetric) }
 
   n = i128(coefficients.shape.rows)

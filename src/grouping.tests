@@ -127,23 +127,17 @@ fn Maker.chain(edit self, rows: Int, columns: Int, longest: Int) -> Drawn {
     reached = next
   }
 
-  ways = fitting_ways(written, @operands)
+  ways = counted_ways(written, @operands)
   Drawn {
     written: ways[@rng.below(ways.size)].0,
-    best: (fitting_ways(best, @operands).min_by(way => way.1)
+    best: (counted_ways(best, @operands).min_by(way => way.1)
       else panic("a chain has a grouping")).0,
   }
 }
 
-// Each way with its count. A way such as A \ s is left out, since its shapes don't fit.
-fn fitting_ways(factors: [Written], operands: [Operand]) -> List<(Expression, Count)> {
-  var ways = List<(Expression, Count)>()
-  for way in every_way(factors) {
-    counted = matrixplan.analyze(way, operands) catch :mismatch(_) { continue }
-    ways.push((way, counted.cost))
-  }
-
-  ways
+// Each way with its count.
+fn counted_ways(factors: [Written], operands: [Operand]) -> List<(Expression, Count)> {
+  every_way(factors).map(way => (way, matrixplan.analyze(way, operands).cost))
 }
 
 fn Maker.part(edit self, rows: Int, columns: Int, longest: Int) -> Drawn {
@@ -218,7 +212,7 @@ test "no grouping beats the plan of any three or four factors from a small set" 
     factors.push(Written { matrix: :operand(name), is_inverted: each(false, true) })
   }
 
-  ways = fitting_ways(factors, operands)
+  ways = counted_ways(factors, operands)
   after = matrixplan.plan_expression(ways[0].0, operands).after
   expect ways.filter(way => way.1 < after.cost).map(way => "{way.0} beats {after.expression}") == []
 }

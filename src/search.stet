@@ -168,8 +168,8 @@ fn cost_of_join(
   (left_way.cost + right_way.cost + join, left_way.identities + right_way.identities)
 }
 
-// A scalar isn't a system that a matrix can solve, but its multiple of the identity is. That can
-// pay: (s * I) / L scales a diagonal, where s * inv(L) scales a whole triangle.
+// Solving with a scalar counts what scaling the inverse does, so its multiple of the identity is
+// tried instead: (s * I) / L scales a diagonal, where s * inv(L) scales a whole triangle.
 fn needs_identity(known: Run, coefficients: Run) -> Bool {
   known.facts.shape.is_scalar() and not coefficients.facts.shape.is_scalar()
 }

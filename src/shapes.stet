@@ -83,17 +83,16 @@ fn combined(operator: Operator, left: Outline, right: Outline, within: Expressio
       expect_equal(left.columns, right.columns, within)
       left
     }
-    :multiply if left.shape().is_scalar() => right
-    :multiply if right.shape().is_scalar() => left
-    :multiply => joined(left, right, within)
-    :solve_left if left.shape().is_scalar() => right
-    :solve_left => joined(inverted(left, within), right, within)
+    :multiply => multiplied(left, right, within)
+    :solve_left => multiplied(inverted(left, within), right, within)
     :solve_right if right.shape().is_scalar() => left
-    :solve_right => joined(left, inverted(right, within), within)
+    :solve_right => multiplied(left, inverted(right, within), within)
   }
 }
 
-fn joined(left: Outline, right: Outline, within: Expression) -> Outline {
+fn multiplied(take left: Outline, take right: Outline, within: Expression) -> Outline {
+  if left.shape().is_scalar() { return right }
+  if right.shape().is_scalar() { return left }
   expect_equal(left.columns, right.rows, within)
   Outline { rows: left.rows, columns: right.columns }
 }

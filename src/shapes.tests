@@ -23,7 +23,7 @@ test "shapes that fit" {
 test "a 1×1 matrix scales any other, but isn't added to it" {
   expect checked(`2 \ (x' * x) * A * 3 / (1 + x' * x)`) == "2×3"
   expect checked("S + 1") == "shape mismatch in S + 1: S has 3 rows, but 1 has 1 row"
-  expect checked(`S \ 2`) == `shape mismatch in S \ 2: S has 3 rows, but 2 has 1 row`
+  expect checked(each(`S \ 2`, "(x' * x) / S")) == "3×3"
 }
 
 test "a mismatch names the two operands whose sizes meet" {
@@ -45,6 +45,7 @@ test "blame is traced through transposes, inverses, solves and scalars" {
   expect checked(`B * (S \ B)`).ends_with("B has 4 columns, but S has 3 columns")
   expect checked("A / S * C").ends_with("S has 3 rows, but C has 5 rows")
   expect checked("B * ((x' * x) * C)").ends_with("B has 4 columns, but C has 5 rows")
+  expect checked(each("2 / S * A", `S \ 2 * A`)).ends_with("S has 3 rows, but A has 2 rows")
   expect checked("(S + I(3)) * A").ends_with("S has 3 columns, but A has 2 rows")
 }
 
