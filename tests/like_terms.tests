@@ -1,0 +1,44 @@
+// Terms that differ only in their scalars, as a caller sees them.
+import matrixplan { Operand, plan }
+
+const operands: List<Operand> = [
+  Operand("A", 1000, 1000),
+  Operand("B", 1000, 1000),
+  Operand("D", 1000, 1000, [:diagonal]),
+  Operand("R", 1000, 1000, [:diagonal, :positive_definite]),
+  Operand("U", 1000, 10),
+  Operand("K", 10, 10),
+  Operand("v", 1000, 1),
+  Operand("s", 1, 1),
+  Operand("t", 1, 1),
+]
+
+fn planned(formula: Str) -> (Text, Int) {
+  after = plan(formula, operands, across_sums: true).after
+  ("{after.expression}", Int(after.cost))
+}
+
+fn count(formula: Str) -> Int { planned(formula).1 }
+
+test planned {
+  "s*D + t*D"             => ("(s + t) * D", 1001)
+  "s*D + t*D + D"         => ("(s + t + 1) * D", 1002)
+  "s*I(1000) + t*I(1000)" => ("(s + t) * I(1000)", 1001)
+  "A - s*A"               => ("(1 - s) * A", 1_000_001)
+  "s*A + B + t*A"         => ("(s + t) * A + B", 2_000_001)
+  "s*A*B + t*A*B"         => ("((s + t) * A) * B", 2_000_000_001)
+  "A*B + s*A"             => ("A * (B + s * I(1000))", 1_999_002_000)
+  "2*D + 3*D"             => ("(2 + 3) * D", 1001)
+}
+
+test "they're gathered in a long sum, and inside a product" {
+  expect planned("s*D + R + t*D - 2*R + D/s + 3*R")
+    == ("(s + t + inv(s)) * D + (1 - 2 + 3) * R", 3005)
+  expect count("inv(s*D + t*D + 2*D + 3*D + D)") == 2004
+  expect count(["s", "t", "2", "3", "4"].map(it => "{it}*A*B*A*B*A").join(" + "))
+    == count("s*A*B*A*B*A") + 4
+}
+
+test "they're gathered beside a sum that's split" {
+  expect count("inv(R + U*U')*(s*A + t*A)") <= count("inv(R + U*U')*((s + t)*A)")
+}
