@@ -3,7 +3,7 @@ import matrixplan { Expression, Operand, Plan, analyze, parse, plan, plan_expres
 import random
 import /src/exact { Matrix, evaluate }
 import /src/samples { Sample, sample, value_with }
-import ./by_hand { formula_with }
+import ./by_hand { formula_with, like_terms }
 
 const operands: List<Operand> = [
   Operand("X", 10000, 200),
@@ -278,6 +278,7 @@ test "so does that of a formula with many sums, whose terms share their operands
   })
 
   expect_sound(formula_with(seed, 1 + seed.floor_mod(8)), by_hand.operands, values)
+  expect_sound(like_terms(seed), by_hand.operands, values)
 }
 
 test "a formula gets the same plan as text or as a tree, and however its operands are listed" {

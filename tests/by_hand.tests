@@ -203,6 +203,39 @@ fn take_out(formula: Expression) -> List<Expression> {
   found
 }
 
+fn matrices_in(term: Term) -> List<Expression> {
+  term.factors.filter(it => not shape(it).is_scalar() and it is not :identity(_))
+}
+
+fn scalars_in(term: Term) -> Term {
+  Term {
+    ..term,
+    factors: [Expression.number("1")] + term.factors.filter(it => shape(it).is_scalar()),
+  }
+}
+
+// Takes all the matrices out of terms that have the same ones, which leaves a sum of scalars.
+fn gather(formula: Expression) -> List<Expression> {
+  all = terms(formula, false)
+  Shape { rows, columns } = shape(formula)
+  var found = List<Expression>()
+  for subset in 0..(1 << all.size) {
+    chosen = List.filled_by(all.size, at => at).filter(at => ((subset >> at) & 1) == 1)
+    if chosen.size < 2 or Set.of(chosen.map(at => matrices_in(all[at]))).size > 1 { continue }
+
+    common = [Expression.identity(rows)] + matrices_in(all[chosen[0]]) + [:identity(columns)]
+    inner = added(chosen.map(at => scalars_in(all[at])))
+    for product in [times(inner, multiplied(common)), times(multiplied(common), inner)] {
+      var row = copy all
+      row[chosen[0]].factors = [product]
+      for at in chosen[1..].reversed() { _ = row.remove(at) }
+      found.push(added(row))
+    }
+  }
+
+  found
+}
+
 fn without_parentheses(formula: Expression) -> Expression {
   match formula {
     :transpose(inner) => :transpose(without_parentheses(inner))
@@ -228,7 +261,7 @@ pub fn by_hand(formula: Expression, limit: Int, seed: Int) -> List<Expression> {
 
   // Dropping parentheses that the formula was written with isn't multiplying out.
   if without_parentheses(formula) == formula { found.extend(found.map(without_parentheses)) }
-  found.keys() + anywhere(formula, take_out)
+  found.keys() + anywhere(formula, take_out) + anywhere(formula, gather)
 }
 
 pub fn cheaper_by_hand(formula: Expression, limit: Int, seed: Int) -> List<Text> {
@@ -247,6 +280,31 @@ test "the model multiplies out on either side, and takes out a matrix or a scala
 test "with up to three signs, nothing counts less by hand" (seed: Int) {
   set_time_limit(120s)
   expect cheaper_by_hand(formula_with(seed, 1 + seed.floor_mod(3)), 60, seed) == []
+}
+
+// A sum of two to four terms, most of which are one product with scalars at random places.
+pub fn like_terms(seed: Int) -> Expression {
+  var maker = Maker { rng: random.new(seed), products_left: 3 }
+  (rows, columns) = (maker.size(), maker.size())
+  common = factors(maker.formula(rows, columns, 0))
+  var all = List<Term>()
+  for _ in 0..maker.rng.between(2, 4) {
+    var term = Term { is_negative: maker.rng.chance(0.3), factors: common }
+    if maker.rng.chance(0.25) { term.factors = [maker.formula(rows, columns, 0)] }
+    for _ in 0..maker.rng.below(3) {
+      term.factors.insert(maker.rng.between(0, term.factors.size), leaf(edit maker.rng, 1, 1))
+    }
+
+    all.push(term)
+  }
+
+  sum = added(all)
+  if maker.rng.chance(0.7) { sum } else { times(leaf(edit maker.rng, 44, rows), sum) }
+}
+
+test "nor does it for terms that differ only in their scalars" (seed: Int) {
+  set_time_limit(120s)
+  expect cheaper_by_hand(like_terms(seed), 1, seed) == []
 }
 
 test "a sum in a 1×1 product is multiplied out over a scalar at that product's end" {
