@@ -45,7 +45,9 @@
 - A scalar is a sum's neighbour even when a matrix stands between them, and a scalar next to a sum may be left out of the multiplying. These are tried a step at a time.
 - What's multiplied out may join the sum around it without parentheses, and a `-1` that's multiplied in may turn a term's sign over. A sum may be multiplied out in part, so `inv(A) * (A + B + C)` becomes `I(n) + A \ (B + C)`. Parentheses in a sum that isn't rearranged stay.
 - Terms that begin, or end, with the same factors may have them taken out on that side. Factors are the same if they'd cancel with each other's inverses, so `S'` is `S` if that's symmetric, and `2.0` is `2`.
-- A scalar can be taken out from anywhere in its term, and never hides a common factor. That goes for a 1×1 product, and for a scalar inside an inverted product. A term with no matrix left leaves an identity, so `u + u + u` becomes `u * (1 + 1 + 1)`.
+- A scalar can be taken out from anywhere in its term, and never hides a common factor. That goes for a 1×1 product, and for a scalar inside an inverted product.
+- If taking out a factor leaves no gathered term with a matrix, what's left is a sum of scalars, with 1 for a term that has none. So `s * D + D` becomes `(s + 1) * D`, and `s * I(n) + t * I(n)` becomes `(s + t) * I(n)`. That goes for only some of a sum's terms too.
+- If one of the gathered terms has a matrix left, the others leave an identity, as in `A * (B + s * I(n))`.
 - Terms keep their signs, and change order only to come together. They then stand somewhere from the first one's place to the last one's.
 - Each sum is decided for itself. What results is planned by the rules above, and may have fewer known properties than the formula.
 - A rearrangement that would nest too deeply is passed over.

@@ -10,7 +10,7 @@ import ./src/operands as declarations { Declared, declare }
 import ./src/parser
 import ./src/planning { checked, is_best_proposal, is_plan_for }
 import ./src/problem
-import ./src/rearranging { rearranged, with_sums_split }
+import ./src/rearranging { rearranged, with_scalars_gathered, with_sums_split }
 import ./src/shapes
 import ./src/spot_check { agrees }
 
@@ -83,8 +83,9 @@ pub fn plan_expression(formula: Expression, operands: [Operand], across_sums: Bo
   usual = planning.within_sums(formula, declared)
   if not across_sums { return usual }
 
-  unsplit = cheaper_of(usual, rearranged(usual, declared), declared)
-  cheaper_of(unsplit, with_sums_split(unsplit, declared), declared)
+  searched = cheaper_of(usual, rearranged(usual, declared), declared)
+  unsplit = cheaper_of(searched, with_scalars_gathered(searched, declared), declared)
+  cheaper_of(unsplit, with_sums_split(searched, declared), declared)
 }
 
 fn cheaper_of(take kept: Plan, proposal: Expression?, declared: Declared) -> Plan {
@@ -119,9 +120,14 @@ spec fn usual_plan(formula: Expression, operands: [Operand]) -> Plan fails Probl
 // The plan with the option, but without the Woodbury identity.
 spec fn unsplit_plan(formula: Expression, operands: [Operand]) -> Plan fails Problem {
   (usual, declared) = (usual_plan(formula, operands), declare(operands))
-  proposal = rearranged(usual, declared) else return usual
-  after = checked(proposal, usual.before, declared) catch _ { return usual }
-  if after.cost < usual.after.cost { Plan { before: usual.before, after } } else { usual }
+  searched = with_proposal(usual, rearranged(usual, declared), declared)
+  with_proposal(searched, with_scalars_gathered(searched, declared), declared)
+}
+
+spec fn with_proposal(kept: Plan, proposal: Expression?, declared: Declared) -> Plan {
+  formula = proposal else return kept
+  after = checked(formula, kept.before, declared) catch _ { return kept }
+  if after.cost < kept.after.cost { Plan { before: kept.before, after } } else { kept }
 }
 
 spec fn is_justified(refusal: Problem, formula: Expression, operands: [Operand]) -> Bool {

@@ -21,13 +21,31 @@ pub data Group { side: Side, members: List<Member> }
 // Equal keys mean equal values.
 data Key { side: Side, scalars: List<Text>, matrices: List<Text> }
 
+fn Key.of(side: Side, scalars: [Int], matrices: [Int], names: [Text]) -> Key {
+  Key {
+    side,
+    scalars: scalars.map(at => names[at]).sorted(),
+    matrices: matrices.map(at => names[at]),
+  }
+}
+
 // Every group of two or more terms whose common factor has at most `longest` matrices.
 pub fn groups_of(terms: [Term], longest: Size, declared: Declared) -> List<Group> {
+  grouped(terms, declared, reading => splits_of(reading, longest, declared))
+}
+
+// Every group of two or more terms that differ only in their scalars. Their rests are scalars.
+pub fn like_terms(terms: [Term], declared: Declared) -> List<Group> {
+  if terms.size < 2 { return [] }
+  grouped(terms, declared, reading => scalings_of(reading, declared))
+}
+
+fn grouped(terms: [Term], declared: Declared, ways: fn([Piece]) -> List<Split>) -> List<Group> {
   var found = Map<Key, List<Member>>()
   for at, term in terms {
     var seen = Set<Key>()
     for reading in readings_of(term.expression, declared) {
-      splits = splits_of(reading, longest, declared).filter(split => not seen.has(split.key))
+      splits = ways(reading).filter(split => not seen.has(split.key))
       for Split { key, common, rest } in take splits {
         member = Member {
           at,
@@ -66,29 +84,16 @@ data Split { key: Key, common: Expression, rest: Expression }
 
 // Matrices come off one end, along with no scalar, any one scalar, or the scalars nearest that end.
 fn splits_of(pieces: [Piece], longest: Size, declared: Declared) -> List<Split> {
-  var names = List<Text>()
-  for piece in pieces {
-    // It can only be refused for being too deep.
-    (_, chain) = analysis.analyze(piece.expression, declared) catch _ { return [] }
-    names.push(spelled(chain))
-  }
-
+  names = names_of(pieces, declared) else return []
   var found = List<Split>()
   for side in Side.all {
-    places =
-      List.filled_by(pieces.size, at => if side == :left { at } else { pieces.size - 1 - at })
-    matrices = places.filter(at => not pieces[at].is_scalar())
-    for scalars in choices_of(places.filter(at => pieces[at].is_scalar())) {
+    (scalars, matrices) = places_from(side, pieces)
+    for chosen in choices_of(scalars) {
       for count in 0..=min(longest, matrices.size) {
-        taken = scalars + matrices[..count]
+        taken = chosen + matrices[..count]
         if taken.is_empty() { continue }
 
-        key = Key {
-          side,
-          scalars: scalars.map(at => names[at]).sorted(),
-          matrices: matrices[..count].map(at => names[at]),
-        }
-
+        key = Key.of(side, chosen, matrices[..count], names)
         (common, rest) = split(pieces, taken, side, declared)
         found.push(Split { key, common, rest })
       }
@@ -96,6 +101,43 @@ fn splits_of(pieces: [Piece], longest: Size, declared: Declared) -> List<Split> 
   }
 
   found
+}
+
+// All the matrices come off, and leave the other scalars or a 1. Those go in front if it's a tie.
+fn scalings_of(pieces: [Piece], declared: Declared) -> List<Split> {
+  names = names_of(pieces, declared) else return []
+  var found = List<Split>()
+  for side in [Side.right, :left] {
+    (scalars, matrices) = places_from(side, pieces)
+    if matrices.is_empty() { break }
+    for chosen in choices_of(scalars) {
+      (common, rest) = parted(pieces, chosen + copy matrices)
+      found.push(Split {
+        key: Key.of(side, chosen, matrices, names),
+        common: product_of(common),
+        rest: if rest.is_empty() { spell_identity(1) } else { product_of(rest) },
+      })
+    }
+  }
+
+  found
+}
+
+fn names_of(pieces: [Piece], declared: Declared) -> List<Text>? {
+  var names = List<Text>()
+  for piece in pieces {
+    // It can only be refused for being too deep.
+    (_, chain) = analysis.analyze(piece.expression, declared) catch _ { return none }
+    names.push(spelled(chain))
+  }
+
+  names
+}
+
+// The places of the scalars and of the matrices, starting from one end.
+fn places_from(side: Side, pieces: [Piece]) -> (List<Int>, List<Int>) {
+  places = List.filled_by(pieces.size, at => if side == :left { at } else { pieces.size - 1 - at })
+  (places.filter(at => pieces[at].is_scalar()), places.filter(at => not pieces[at].is_scalar()))
 }
 
 fn choices_of(scalars: [Int]) -> List<List<Int>> {
@@ -111,11 +153,7 @@ fn split(
   side: Side,
   declared: Declared,
 ) -> (Expression, Expression) {
-  var common = List<Piece>(), rest = List<Piece>()
-  for at, piece in pieces {
-    if taken.has(at) { common.push(piece) } else { rest.push(piece) }
-  }
-
+  var (common, rest) = parted(pieces, taken)
   shape = shape_of_run(common)
   size = if side == :left { shape.columns } else { shape.rows }
   if rest.is_empty() or (size > 1 and rest.all(piece => piece.is_scalar())) {
@@ -125,6 +163,15 @@ fn split(
   (product_of(common), product_of(rest))
 }
 
+fn parted(pieces: [Piece], taken: [Int]) -> (List<Piece>, List<Piece>) {
+  var common = List<Piece>(), rest = List<Piece>()
+  for at, piece in pieces {
+    if taken.has(at) { common.push(piece) } else { rest.push(piece) }
+  }
+
+  (common, rest)
+}
+
 // The one term that a group's members become, given the sum of their rests.
 pub fn Group.merged(self, common: Expression, take rests: Term) -> Term {
   Term { expression, is_negative } = take rests
@@ -132,11 +179,11 @@ pub fn Group.merged(self, common: Expression, take rests: Term) -> Term {
   Term { expression: :binary(:multiply, left, right), is_negative }
 }
 
-// Every way to take one common factor out of two or more terms. That's exponential in the terms.
-pub fn taken_out(sum: Expression, declared: Declared) -> List<Expression> {
+// Every way to take one group's factor out of two or more terms. That's exponential in the terms.
+pub fn taken_out(sum: Expression, groups: [Group]) -> List<Expression> {
   terms = terms_of(sum)
   var found = Set<Expression>()
-  for group in groups_of(terms, Size.largest(), declared) {
+  for group in groups {
     for members in subsets_of(group.members) {
       for merged in mergers_of(Group { side: group.side, members }, sum, terms.size) {
         found.extend(placings_of(merged, members.map(member => member.at), sum, terms))

@@ -1,18 +1,16 @@
 // Takes common factors out of a sum of any length, starting with the one that saves most.
-import ./common_factors { Group, Member, groups_of }
+import ./common_factors { Group }
 import ./cost { Count }
 import ./expression { Expression }
 import ./pricing { Pricer, fits }
 import ./terms { Term, grouped_like, in_a_row, terms_of }
 
-// A later pass can take more out.
-const longest_factor = 4
-
-// Each term loses at most one common factor. The result is at most `room` deep, if the sum is.
-pub fn gathered(sum: Expression, room: Int, edit pricer: Pricer) -> Expression {
+// Each term loses at most one group's factor. The result is at most `room` deep, if the sum is.
+pub fn gathered(sum: Expression, groups: [Group], room: Int, edit pricer: Pricer) -> Expression {
   terms = terms_of(sum)
-  var mergers = groups_of(terms, longest_factor, pricer.declared)
-    .filter_map(group => merger_of(worth_merging(group, terms, edit pricer), terms, edit pricer))
+  var mergers = groups.filter_map(
+    group => merger_of(worth_merging(group, terms, edit pricer), terms, edit pricer)
+  )
   mergers.sort_by(merger => -merger.saving)
 
   var slots = terms.map(term => some(term)), used = Set<Size>()

@@ -2,7 +2,8 @@
 //
 // A formula with few signs has every rearrangement tried. After that, and for any other formula,
 // passes go over the plan from its innermost parts outward, and keep each change that pays.
-import ./exhaustive { every_form }
+import ./common_factors { groups_of, like_terms }
+import ./exhaustive { every_form, every_gathering }
 import ./expression { Expression, max_formula_depth }
 import ./gathering { gathered }
 import ./operands { Declared }
@@ -17,6 +18,7 @@ import ./terms { Term, grouped_like, is_sum, levels_of, signs_in, size_of, terms
 const few_signs = 3
 const small_part = 24
 const max_passes = 8
+const longest_factor = 4
 const max_nesting = 4
 const large_part = 64
 const max_splitting_work = 4 * max_work
@@ -30,10 +32,34 @@ pub fn rearranged(plan: Plan, declared: Declared) -> Expression? {
   if best.cost < plan.after.cost { best.expression } else { none }
 }
 
+// Does the same by gathering terms that differ only in their scalars, in the formula and in its
+// plan. This has a turn of its own, so that its small gains never stand in the way of others.
+pub fn with_scalars_gathered(plan: Plan, declared: Declared) -> Expression? {
+  formula = plan.before.expression
+  if signs_in(formula) == 0 { return none }
+
+  var pricer = Pricer(declared), best = Priced.of(plan.after)
+  for start in [formula, plan.after.expression] { gather_scalars(start, edit best, edit pricer) }
+  if best.cost < plan.after.cost { best.expression } else { none }
+}
+
+fn gather_scalars(start: Expression, edit best: Priced, edit pricer: Pricer) {
+  if signs_in(start) <= few_signs {
+    for form in every_gathering(start, pricer.declared) {
+      _ = pricer.offer(edit best, form, max_formula_depth)
+    }
+  }
+
+  top = Place { room: max_formula_depth, nesting: 0, pass: :scalars }
+  next = improved(start, top, edit pricer)
+  if next != start { _ = pricer.offer(edit best, next, max_formula_depth) }
+}
+
 // Does the same by the Woodbury identity. Each formula that it gives has a search of its own.
 pub fn with_sums_split(plan: Plan, declared: Declared) -> Expression? {
+  splits = splits_of(plan, declared)
   var best = Priced.of(plan.after), work = 0
-  for split in splits_of(plan, declared) {
+  for split in splits {
     if work > max_splitting_work { break }
     var pricer = Pricer(declared)
     found = searched(split.formula, split.plan, edit pricer)
@@ -41,6 +67,10 @@ pub fn with_sums_split(plan: Plan, declared: Declared) -> Expression? {
     work += pricer.work
   }
 
+  var starts = splits.map(split => split.formula).filter(it => signs_in(it) <= few_signs)
+  if best.cost < plan.after.cost { starts.push(best.expression) }
+  var pricer = Pricer(declared)
+  for start in starts { gather_scalars(start, edit best, edit pricer) }
   if best.cost < plan.after.cost { best.expression } else { none }
 }
 
@@ -52,7 +82,12 @@ fn searched(formula: Expression, take usual: Priced, edit pricer: Pricer) -> Pri
   }
 
   for pass in 0..max_passes {
-    top = Place { room: max_formula_depth, nesting: 0, may_stop: pass > 0 }
+    top = Place {
+      room: max_formula_depth,
+      nesting: 0,
+      pass: if pass == 0 { :first } else { :later },
+    }
+
     next = improved(best.expression, top, edit pricer)
     if not pricer.offer(edit best, next, max_formula_depth) { break }
   }
@@ -71,9 +106,15 @@ fn offer_every_form(
   best.cost < earlier
 }
 
-// `room` is how deep a part may be, and `nesting` is how many sums and products it's in. The
-// first pass may not stop early, so that no term's gain depends on the terms before it.
-data Place { room: Int, nesting: Int, may_stop: Bool }
+// `room` is how deep a part may be, and `nesting` is how many sums and products it's in.
+data Place { room: Int, nesting: Int, pass: Pass }
+
+type Pass =
+  // It may not stop early, so that no term's gain depends on the terms before it.
+  | first
+  | later
+  // It only gathers terms that differ in their scalars.
+  | scalars
 
 fn Place.below(self, levels: Int) -> Place { Place { ..self, room: @room - levels } }
 
@@ -81,13 +122,16 @@ fn Place.below(self, levels: Int) -> Place { Place { ..self, room: @room - level
 // allow(may-not-terminate): each call is for a term or a factor of the part.
 fn improved(part: Expression, place: Place, edit pricer: Pricer) -> Expression {
   (signs, size) = (signs_in(part), size_of(part))
-  if signs == 0 or (place.may_stop and pricer.work > max_work) { return part }
+  if signs == 0 or (place.pass == :later and pricer.work > max_work) { return part }
 
   // Pricing every level of a deep formula would take time in the square of its size.
   inside = Place { ..place, nesting: place.nesting + 1 }
-  if place.nesting >= max_nesting and size > large_part {
+  is_deep = place.nesting >= max_nesting and size > large_part
+  if is_deep or place.pass == :scalars {
     if not is_sum(part) { return with_factors_improved(part, inside, edit pricer) }
-    return grouped_like(part, improved_terms(part, inside, edit pricer)).signed()
+    sum = grouped_like(part, improved_terms(part, inside, edit pricer)).signed()
+    if is_deep { return sum }
+    return gathered(sum, like_terms(terms_of(sum), pricer.declared), place.room, edit pricer)
   }
 
   var best = pricer.counted(part) else return part
@@ -102,7 +146,8 @@ fn improved(part: Expression, place: Place, edit pricer: Pricer) -> Expression {
       _ = pricer.offer(edit best, grouped_like(part, choice).signed(), place.room)
     }
 
-    shorter = gathered(best.expression, place.room, edit pricer)
+    groups = groups_of(terms_of(best.expression), longest_factor, pricer.declared)
+    shorter = gathered(best.expression, groups, place.room, edit pricer)
     _ = pricer.offer(edit best, shorter, place.room)
   } else {
     product = with_factors_improved(part, inside, edit pricer)

@@ -12,6 +12,7 @@ const operands: List<Operand> = [
   Operand("B", 1000, 1000),
   Operand("C", 1000, 1000),
   Operand("D", 1000, 1000, [:diagonal]),
+  Operand("P", 1000, 1000, [:positive_definite]),
   Operand("Q", 1000, 1000, [:orthogonal]),
   Operand("S", 1000, 1000, [:positive_definite]),
   Operand("U", 1000, 10),
@@ -82,7 +83,7 @@ test "a formula keeps its plan if nothing counts less" {
 }
 
 test "a sum keeps its parentheses if nothing in it is rearranged" {
-  expect keeps_its_plan(each("S + (S + A)", "A + S + S", "A + (D - B)", "A + -B"))
+  expect keeps_its_plan(each("S + (P + A)", "A + S + P", "A + (D - B)", "A + -B"))
 }
 
 test "sums are multiplied out under a transpose, inside an inverse and in a 1×1 product" {

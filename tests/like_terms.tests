@@ -28,6 +28,7 @@ test planned {
   "s*A + B + t*A"         => ("(s + t) * A + B", 2_000_001)
   "s*A*B + t*A*B"         => ("((s + t) * A) * B", 2_000_000_001)
   "A*B + s*A"             => ("A * (B + s * I(1000))", 1_999_002_000)
+  "A + D + B + D*s + D"   => ("A + (1 + s + 1) * D + B", 1_002_002)
   "2*D + 3*D"             => ("(2 + 3) * D", 1001)
 }
 
@@ -40,5 +41,5 @@ test "they're gathered in a long sum, and inside a product" {
 }
 
 test "they're gathered beside a sum that's split" {
-  expect count("inv(R + U*U')*(s*A + t*A)") <= count("inv(R + U*U')*((s + t)*A)")
+  expect count("inv(R + U*U')*(s*A + t*A)") == count("inv(R + U*U')*A") + 1_000_001
 }
