@@ -31,36 +31,47 @@ fn Key.of(side: Side, scalars: [Int], matrices: [Int], names: [Text]) -> Key {
 
 // Every group of two or more terms whose common factor has at most `longest` matrices.
 pub fn groups_of(terms: [Term], longest: Size, declared: Declared) -> List<Group> {
-  grouped(terms, declared, reading => splits_of(reading, longest, declared))
+  grouped(terms, :up_to(longest), declared)
 }
 
 // Every group of two or more terms that differ only in their scalars. Their rests are scalars.
 pub fn like_terms(terms: [Term], declared: Declared) -> List<Group> {
-  if terms.size < 2 { return [] }
-  grouped(terms, declared, reading => scalings_of(reading, declared))
+  if terms.size < 2 { [] } else { grouped(terms, :all, declared) }
 }
 
-fn grouped(terms: [Term], declared: Declared, ways: fn([Piece]) -> List<Split>) -> List<Group> {
-  var found = Map<Key, List<Member>>()
-  for at, term in terms {
-    var seen = Set<Key>()
-    for reading in readings_of(term.expression, declared) {
-      splits = ways(reading).filter(split => not seen.has(split.key))
-      for Split { key, common, rest } in take splits {
-        member = Member {
-          at,
-          common,
-          rest: Term { expression: rest, is_negative: term.is_negative },
-        }
+// How many of a term's matrices are taken out.
+type Taking = up_to(Size) | all
 
-        found.get_or_insert(key, []).push(member)
+// Few splits are shared, so each only has its places until it's known to be.
+data Found { at: Size, reading: Size, taken: List<Int> }
+
+fn grouped(terms: [Term], taking: Taking, declared: Declared) -> List<Group> {
+  readings = terms.map(term => readings_of(term.expression, declared))
+  var found = Map<Key, List<Found>>(), spellings = Map<Expression, Text>()
+  for at, own in readings {
+    var seen = Set<Key>()
+    for reading, pieces in own {
+      names = names_of(pieces, edit spellings, declared) else continue
+      splits = splits_of(pieces, names, taking).filter(split => not seen.has(split.key))
+      for Split { key, taken } in take splits {
+        found.get_or_insert(key, []).push(Found { at, reading, taken })
         seen.add(key)
       }
     }
   }
 
-  found.retain((_, members) => members[0].at != members[members.size - 1].at)
-  found.map((key, members) => Group { side: key.side, members })
+  found.retain((_, shared) => shared[0].at != shared[shared.size - 1].at)
+  found.map((key, shared) => Group {
+    side: key.side,
+    members: shared.map(it => {
+      (common, rest) = split(readings[it.at][it.reading], it.taken, key.side, taking, declared)
+      Member {
+        at: it.at,
+        common,
+        rest: Term { expression: rest, is_negative: terms[it.at].is_negative },
+      }
+    }),
+  })
 }
 
 // The lists of pieces that a term may be read as. A run such as u' * v may be a scalar, or its u'
@@ -80,22 +91,25 @@ fn readings_of(term: Expression, declared: Declared) -> List<List<Piece>> {
   found
 }
 
-data Split { key: Key, common: Expression, rest: Expression }
+data Split { key: Key, taken: List<Int> }
 
 // Matrices come off one end, along with no scalar, any one scalar, or the scalars nearest that end.
-fn splits_of(pieces: [Piece], longest: Size, declared: Declared) -> List<Split> {
-  names = names_of(pieces, declared) else return []
+fn splits_of(pieces: [Piece], names: [Text], taking: Taking) -> List<Split> {
+  // The earlier side wins a tie, and a sum of scalars reads best in front.
+  sides = if taking == :all { [Side.right, :left] } else { [Side.left, :right] }
   var found = List<Split>()
-  for side in Side.all {
+  for side in sides {
     (scalars, matrices) = places_from(side, pieces)
+    (fewest, most) = match taking {
+      :up_to(longest) => (0, min(longest, matrices.size))
+      :all => (max(1, matrices.size), matrices.size)
+    }
+
     for chosen in choices_of(scalars) {
-      for count in 0..=min(longest, matrices.size) {
+      for count in fewest..=most {
         taken = chosen + matrices[..count]
         if taken.is_empty() { continue }
-
-        key = Key.of(side, chosen, matrices[..count], names)
-        (common, rest) = split(pieces, taken, side, declared)
-        found.push(Split { key, common, rest })
+        found.push(Split { key: Key.of(side, chosen, matrices[..count], names), taken })
       }
     }
   }
@@ -103,32 +117,16 @@ fn splits_of(pieces: [Piece], longest: Size, declared: Declared) -> List<Split> 
   found
 }
 
-// All the matrices come off, and leave the other scalars or a 1. Those go in front if it's a tie.
-fn scalings_of(pieces: [Piece], declared: Declared) -> List<Split> {
-  names = names_of(pieces, declared) else return []
-  var found = List<Split>()
-  for side in [Side.right, :left] {
-    (scalars, matrices) = places_from(side, pieces)
-    if matrices.is_empty() { break }
-    for chosen in choices_of(scalars) {
-      (common, rest) = parted(pieces, chosen + copy matrices)
-      found.push(Split {
-        key: Key.of(side, chosen, matrices, names),
-        common: product_of(common),
-        rest: if rest.is_empty() { spell_identity(1) } else { product_of(rest) },
-      })
-    }
-  }
-
-  found
-}
-
-fn names_of(pieces: [Piece], declared: Declared) -> List<Text>? {
+fn names_of(pieces: [Piece], edit known: Map<Expression, Text>, declared: Declared) -> List<Text>? {
   var names = List<Text>()
-  for piece in pieces {
-    // It can only be refused for being too deep.
-    (_, chain) = analysis.analyze(piece.expression, declared) catch _ { return none }
-    names.push(spelled(chain))
+  for Piece { expression, .. } in pieces {
+    if not known.has(expression) {
+      // It can only be refused for being too deep.
+      (_, chain) = analysis.analyze(expression, declared) catch _ { return none }
+      known[expression] = spelled(chain)
+    }
+
+    names.push(known[expression])
   }
 
   names
@@ -151,25 +149,21 @@ fn split(
   pieces: [Piece],
   taken: [Int],
   side: Side,
+  taking: Taking,
   declared: Declared,
 ) -> (Expression, Expression) {
-  var (common, rest) = parted(pieces, taken)
-  shape = shape_of_run(common)
-  size = if side == :left { shape.columns } else { shape.rows }
-  if rest.is_empty() or (size > 1 and rest.all(piece => piece.is_scalar())) {
-    rest.push(piece_of(spell_identity(size), declared))
-  }
-
-  (product_of(common), product_of(rest))
-}
-
-fn parted(pieces: [Piece], taken: [Int]) -> (List<Piece>, List<Piece>) {
   var common = List<Piece>(), rest = List<Piece>()
   for at, piece in pieces {
     if taken.has(at) { common.push(piece) } else { rest.push(piece) }
   }
 
-  (common, rest)
+  shape = shape_of_run(common)
+  size = if taking == :all { 1 } else if side == :left { shape.columns } else { shape.rows }
+  if rest.is_empty() or (size > 1 and rest.all(piece => piece.is_scalar())) {
+    rest.push(piece_of(spell_identity(size), declared))
+  }
+
+  (product_of(common), product_of(rest))
 }
 
 // The one term that a group's members become, given the sum of their rests.

@@ -25,19 +25,25 @@ pub fn are_bases_alike(a: Factor, b: Factor, comparison: Comparison = :same) -> 
 pub fn are_transposes(a: [Factor], b: [Factor]) -> Bool {
   if factors_match(a, b, :mirrored) { return true }
   if a is [only] and only.base is :operand(_) { return false }
-  checksum_of_term(a) == checksum_of_term(b)
+  wanted = checksum_of_term(b)
+  checksum_of_term(a, most: wanted) == wanted
     and spell_product(a).plain == spell_product(b).transposed
 }
 
 // Chains that have the same text are equal, scalars and all.
 pub fn spelled(take chain: Chain) -> Text { spell_term(chain).plain }
 
-// It's the same for factors that are alike, and much quicker than spelling deep ones.
-fn checksum(factor: Factor, is_in_sum: Bool) -> Int {
+// It's the same for factors that are alike, and much quicker than spelling deep ones. Once it's
+// past `most` it needn't be finished, so adding a term to a long sum doesn't read all of that
+// again.
+fn checksum(factor: Factor, is_in_sum: Bool, most: Int = Int.max_value()) -> Int {
   match factor.base {
     :operand(used) => used.name.bytes.sum(byte => Int(byte))
     :number(_) | :identity(_) => 1
-    :sum(_, left, right) => checksum_of_term(left.factors) + checksum_of_term(right.factors)
+    :sum(_, left, right) => {
+      last = checksum_of_term(right.factors)
+      if last > most { last } else { last + checksum_of_term(left.factors, most - last) }
+    }
     :product(inner) => inner.factors.sum(part => if part.is_scalar() and not is_in_sum {
       0
     } else {
@@ -46,7 +52,9 @@ fn checksum(factor: Factor, is_in_sum: Bool) -> Int {
   }
 }
 
-fn checksum_of_term(factors: [Factor]) -> Int { factors.sum(part => checksum(part, true)) }
+fn checksum_of_term(factors: [Factor], most: Int = Int.max_value()) -> Int {
+  factors.sum(part => checksum(part, true, most))
+}
 
 // The texts of a value and of its transpose.
 data Spelling { plain: Text, transposed: Text }
