@@ -8,9 +8,14 @@ import ./terms { Term, grouped_like, in_a_row, terms_of }
 // Each term loses at most one group's factor. The result is at most `room` deep, if the sum is.
 pub fn gathered(sum: Expression, groups: [Group], room: Int, edit pricer: Pricer) -> Expression {
   terms = terms_of(sum)
-  var mergers = groups.filter_map(
-    group => merger_of(worth_merging(group, terms, edit pricer), terms, edit pricer)
-  )
+  var mergers = List<Merger>()
+  for group in groups {
+    if pricer.is_spent() { break }
+    if merger_of(worth_merging(group, terms, edit pricer), terms, edit pricer) is some(merger) {
+      mergers.push(merger)
+    }
+  }
+
   mergers.sort_by(merger => -merger.saving)
 
   var slots = terms.map(term => some(term)), used = Set<Size>()

@@ -92,6 +92,7 @@ fn Search.inverses(edit self, inner: Expression, edit pricer: Pricer) -> List<Ex
 
 fn Search.ways(edit self, run: [Piece], kind: Kind, edit pricer: Pricer) -> Ways {
   if @known.get((run.list(), kind)) is some(ways) { return ways }
+  if pricer.is_spent() { return Ways { plans: [], sums: [] } }
 
   is_in_a_piece = run is [only] and not is_sum(only.expression)
   forms = if is_in_a_piece {

@@ -32,7 +32,11 @@ pub fn offer_every_form(
   edit pricer: Pricer,
 ) -> Bool {
   earlier = best.cost
-  for form in every_form(formula, edit pricer) { _ = pricer.offer(edit best, form, room) }
+  for form in every_form(formula, edit pricer) {
+    if pricer.is_spent() { break }
+    _ = pricer.offer(edit best, form, room)
+  }
+
   best.cost < earlier
 }
 
@@ -52,7 +56,8 @@ fn Place.below(self, levels: Int) -> Place { Place { ..self, room: @room - level
 // allow(may-not-terminate): each call is for a term or a factor of the part.
 pub fn improved(part: Expression, place: Place, edit pricer: Pricer) -> Expression {
   (signs, size) = (signs_in(part), size_of(part))
-  if signs == 0 or (place.pass == :later and pricer.work > max_work) { return part }
+  has_stopped = pricer.is_spent() or (place.pass == :later and pricer.work > max_work)
+  if signs == 0 or has_stopped { return part }
 
   // Pricing every level of a deep formula would take time in the square of its size.
   inside = Place { ..place, nesting: place.nesting + 1 }
@@ -102,6 +107,7 @@ pub fn offer_terms(
 
 // Offers `best` with common factors taken out of its terms.
 pub fn offer_factors(edit best: Priced, room: Int, edit pricer: Pricer) {
+  if pricer.is_spent() { return }
   groups = groups_of(terms_of(best.expression), longest_factor, pricer.declared)
   shorter = gathered(best.expression, groups, room, edit pricer)
   _ = pricer.offer(edit best, shorter, room)

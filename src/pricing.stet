@@ -1,13 +1,16 @@
 // Prices the formulas that a search across sums tries, each as it would be planned by itself.
 import ./analysis { Analysis }
 import ./cost { Count }
-import ./expression { Expression }
+import ./expression { Expression, max_formula_depth }
 import ./facts { Facts }
+import ./grouping
 import ./operands { Declared }
 import ./planning
 import ./problem { Problem }
 import ./shapes { fits_in }
-import ./terms { size_of }
+import ./terms { is_sum, size_of, terms_of }
+
+part estimates
 
 // After this much work, which takes about half a second, a large formula gets a quicker search.
 pub const max_work = 50_000
@@ -27,24 +30,37 @@ pub fn Priced.has_savings_of(self, other: Priced) -> Bool {
 }
 
 pub type Pricer {
+  // The formula's operands, and the sums that estimates have given names to.
   pub readonly declared: Declared,
   // The total size of the formulas that were priced. Unlike the time, it's the same in every run.
   pub readonly work: Int = 0,
+  // A search tries nothing new while the work is past this. If there's a limit, prices are only
+  // estimates after `max_work`.
+  pub limit: Int?,
   plans: Map<Expression, Priced?> = Map(),
+  names: Map<Expression, Text> = Map(),
+  named: Map<Text, Priced> = Map(),
 }
 
-pub fn Pricer.new(take declared: Declared) -> Pricer { Pricer { declared } }
+pub fn Pricer.new(take declared: Declared, limit: Int? = none) -> Pricer {
+  Pricer { declared, limit }
+}
+
+pub fn Pricer.is_spent(self) -> Bool { @limit is some(most) and @work > most }
 
 // The formula's plan, unless it's too deep.
 pub fn Pricer.planned(edit self, formula: Expression) -> Priced? {
   if @plans.get(formula) is some(known) { return known }
-  @work += size_of(formula)
-  plan: Priced? = Priced.of(planning.within_sums(formula, @declared).after) catch refusal {
-    passed_over(refusal)
-  }
-
+  plan = if @limit is not none and @work > max_work { @estimated(formula) } else { @exact(formula) }
   @plans[formula] = plan
   plan
+}
+
+fn Pricer.exact(edit self, formula: Expression) -> Priced? {
+  @work += size_of(formula)
+  Priced.of(planning.within_sums(formula, @declared).after) catch refusal {
+    return passed_over(refusal)
+  }
 }
 
 // The formula just as it's written, which is quicker if its products are planned already.

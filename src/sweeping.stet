@@ -31,7 +31,7 @@ type Sweep { pieces: List<Piece>, room: Int, max_size: Int, stop_at: Int }
 
 // Multiplies a piece out in the best way that pays, if any does, and returns its place afterward.
 fn Sweep.try_sum(edit self, at: Size, edit best: Priced, edit pricer: Pricer) -> Size {
-  if not is_sum(@pieces[at].expression) or pricer.work > @stop_at { return at }
+  if not is_sum(@pieces[at].expression) or pricer.work > @stop_at or pricer.is_spent() { return at }
 
   var kept: (Size, List<Piece>)? = none
   for before in reaches(@pieces[..at].reversed(), piece => piece.shape.rows) {
