@@ -3,13 +3,13 @@ import ./common_factors { groups_of, like_terms }
 import ./exhaustive { every_form }
 import ./expression { Expression, max_formula_depth }
 import ./gathering { gathered }
-import ./pieces { shape_of }
+import ./limits { few_signs, short_product }
+import ./pieces { pieces_of, shape_of }
 import ./pricing { Priced, Pricer, max_work }
 import ./sweeping { sweep }
 import ./terms { Term, grouped_like, is_sum, levels_of, signs_in, size_of, terms_of }
 
 // README.md gives these limits, under "Where the search stops".
-pub const few_signs = 3
 const small_part = 24
 const max_passes = 8
 const longest_factor = 4
@@ -47,6 +47,8 @@ pub type Pass =
   // Unlike a later one, it goes on after `max_work`.
   | first
   | later
+  // It only multiplies sums out.
+  | sweeps
   // It only gathers terms that differ in their scalars.
   | scalars
 
@@ -62,7 +64,7 @@ pub fn improved(part: Expression, place: Place, edit pricer: Pricer) -> Expressi
   // Pricing every level of a deep formula would take time in the square of its size.
   inside = Place { ..place, nesting: place.nesting + 1 }
   is_deep = place.nesting >= max_nesting and size > large_part
-  if is_deep or place.pass == :scalars {
+  if is_deep or place.pass is :sweeps | :scalars {
     inner = if is_sum(part) {
       grouped_like(part, improved_terms(part, inside, edit pricer)).signed()
     } else {
@@ -70,7 +72,8 @@ pub fn improved(part: Expression, place: Place, edit pricer: Pricer) -> Expressi
     }
 
     if is_deep { return inner }
-    groups = like_terms(terms_of(inner), pricer.declared)
+    if place.pass == :sweeps { return swept(inner, place.room, edit pricer) }
+    groups = like_terms(terms_of(inner), pricer.declared, largest: short_product)
     return if groups.is_empty() { inner } else { gathered(inner, groups, place.room, edit pricer) }
   }
 
@@ -111,6 +114,16 @@ pub fn offer_factors(edit best: Priced, room: Int, edit pricer: Pricer) {
   groups = groups_of(terms_of(best.expression), longest_factor, pricer.declared)
   shorter = gathered(best.expression, groups, room, edit pricer)
   _ = pricer.offer(edit best, shorter, room)
+}
+
+fn swept(take part: Expression, room: Int, edit pricer: Pricer) -> Expression {
+  if is_sum(part) or not pieces_of(part, pricer.declared).any(it => is_sum(it.expression)) {
+    return part
+  }
+
+  var best = pricer.planned(part) else return part
+  sweep(edit best, room, edit pricer)
+  best.expression
 }
 
 fn improved_terms(sum: Expression, place: Place, edit pricer: Pricer) -> List<Term?> {

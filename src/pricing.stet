@@ -48,6 +48,9 @@ pub fn Pricer.new(take declared: Declared, limit: Int? = none) -> Pricer {
 
 pub fn Pricer.is_spent(self) -> Bool { @limit is some(most) and @work > most }
 
+// Frees the prices that are known, when the search has moved on to other formulas.
+pub fn Pricer.forget(edit self) { @plans.clear() }
+
 // The formula's plan, unless it's too deep.
 pub fn Pricer.planned(edit self, formula: Expression) -> Priced? {
   if @plans.get(formula) is some(known) { return known }
@@ -83,6 +86,13 @@ pub fn Pricer.offer(edit self, edit best: Priced, formula: Expression, room: Int
   is_better = plan.cost < best.cost and fits(plan.expression, room)
   if is_better { best = plan }
   is_better
+}
+
+// Replaces `best` with a plan whose price may be an estimate, if it really counts less.
+pub fn Pricer.confirm(edit self, edit best: Priced, plan: Priced) {
+  if plan.cost < best.cost and @counted(plan.expression) is some(found) and found.cost < best.cost {
+    best = found
+  }
 }
 
 pub fn fits(formula: Expression, room: Int) -> Bool {

@@ -1,26 +1,44 @@
 // Looks for a formula that counts less than a plan does, by rearranging its sums.
 //
 // A formula with few signs has every rearrangement tried. After that, and for any other formula,
-// passes go over the plan from its innermost parts outward, and keep each change that pays.
+// passes go over the plan and keep each change that pays. Short products are also searched one by
+// one.
 import ./exhaustive { every_gathering }
 import ./expression { Expression, max_formula_depth }
+import ./limits { few_signs, is_long_sum, work_for }
 import ./operands { Declared }
-import ./passes { Place, few_signs, improved, make_passes, offer_every_form }
+import ./passes { Place, improved, make_passes, offer_every_form }
 import ./planning { Plan }
 import ./pricing { Priced, Pricer, max_work }
-import ./splitting { splits_of }
+import ./splitting { Splitter, splits_of }
+import ./termwise { offer_termwise }
 import ./terms { signs_in }
 
-// README.md gives this limit, under "Where the search stops".
+// README.md gives these limits, under "Where the search stops".
 const max_splitting_work = 4 * max_work
+const work_per_operand = 60
 
 // Proposes a plan that has the formula's value, and counts less than `plan.after`.
 pub fn rearranged(plan: Plan, declared: Declared) -> Expression? {
-  if signs_in(plan.before.expression) == 0 { return none }
+  formula = plan.before.expression
+  if signs_in(formula) == 0 { return none }
 
-  var pricer = Pricer(declared)
-  best = searched(plan.before.expression, Priced.of(plan.after), edit pricer)
+  var pricer = pricer_for(formula, declared)
+  var best = searched(formula, Priced.of(plan.after), edit pricer)
+
+  // If a sum may be split, `with_sums_split` goes through the terms, whether it splits them or not.
+  if signs_in(formula) > few_signs {
+    splitter = Splitter(formula, declared)
+    if not splitter.has_sums() { _ = offer_termwise(edit best, formula, splitter) }
+  }
+
   if best.cost < plan.after.cost { best.expression } else { none }
+}
+
+// A long sum can have a limit, since each of its terms also gets a search of its own.
+fn pricer_for(formula: Expression, declared: Declared) -> Pricer {
+  if not is_long_sum(formula) { return Pricer(declared) }
+  Pricer(declared, limit: work_for(formula, work_per_operand))
 }
 
 // Does the same by gathering terms that differ only in their scalars, in the formula and in its
@@ -29,7 +47,7 @@ pub fn with_scalars_gathered(plan: Plan, declared: Declared) -> Expression? {
   formula = plan.before.expression
   if signs_in(formula) == 0 { return none }
 
-  var pricer = Pricer(declared), best = Priced.of(plan.after)
+  var pricer = pricer_for(formula, declared), best = Priced.of(plan.after)
   for start in [formula, plan.after.expression] { gather_scalars(start, edit best, edit pricer) }
   if best.cost < plan.after.cost { best.expression } else { none }
 }
@@ -47,11 +65,20 @@ fn gather_scalars(start: Expression, edit best: Priced, edit pricer: Pricer) {
 
 // Does the same by the Woodbury identity. Each formula that it gives has a search of its own.
 pub fn with_sums_split(plan: Plan, declared: Declared) -> Expression? {
-  splits = splits_of(plan, declared)
-  var best = Priced.of(plan.after), work = 0
+  formula = plan.before.expression
+  if signs_in(formula) == 0 { return none }
+  splitter = Splitter(formula, declared)
+  if not splitter.has_sums() { return none }
+
+  var best = Priced.of(plan.after)
+  termwise = offer_termwise(edit best, formula, splitter)
+
+  // A long sum whose terms took much work can't afford to be searched as a whole too.
+  var work = if is_long_sum(formula) { termwise } else { 0 }
+  splits = if work > max_splitting_work { [] } else { splits_of(plan, declared) }
   for split in splits {
     if work > max_splitting_work { break }
-    var pricer = Pricer(declared)
+    var pricer = pricer_for(formula, declared)
     found = searched(split.formula, split.plan, edit pricer)
     if found.cost < best.cost { best = found }
     work += pricer.work
@@ -59,7 +86,7 @@ pub fn with_sums_split(plan: Plan, declared: Declared) -> Expression? {
 
   var starts = splits.map(split => split.formula).filter(it => signs_in(it) <= few_signs)
   if best.cost < plan.after.cost { starts.push(best.expression) }
-  var pricer = Pricer(declared)
+  var pricer = pricer_for(formula, declared)
   for start in starts { gather_scalars(start, edit best, edit pricer) }
   if best.cost < plan.after.cost { best.expression } else { none }
 }

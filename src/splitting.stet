@@ -25,19 +25,9 @@ pub data Split { formula: Expression, plan: Priced }
 // split in its plan, where two solves may have become one.
 pub fn splits_of(plan: Plan, declared: Declared) -> List<Split> {
   formula = plan.before.expression
-  if signs_in(formula) == 0 { return [] }
-  inverted = inverted_pieces(formula, declared)
-  sums = inverted.map(piece => piece.expression).filter(it => has_thin_term(it, declared))
-  if sums.is_empty() { return [] }
-
-  var splitter = Splitter {
-    pricer: Pricer(declared),
-    invertible: Set.of(inverted.filter_map(operand_in)),
-  }
-
+  var splitter = Splitter(formula, declared)
   var forms = splitter.forms(formula)
-  small_sums = sums.filter(sum => size_of(sum) <= large_sum)
-  splitter.only = Set.of(small_sums.flat_map(sum => spellings_of(sum, declared)))
+  splitter.keep_to_own_sums()
   forms.append(splitter.forms(plan.after.expression))
 
   var splits = List<Split>()
@@ -80,12 +70,31 @@ fn inverted_pieces(
   inside + pieces.filter(piece => piece.shape == shape)
 }
 
-type Splitter {
-  pricer: Pricer,
+pub type Splitter {
+  pub pricer: Pricer,
+  // The formula's inverted sums that have a thin term.
+  sums: List<Expression>,
   invertible: Set<Text>,
   // In a plan, the spellings of the formula's own sums. Rearranging may have made others.
   only: Set<Text>? = none,
   choice: Choice = :by_price,
+}
+
+pub fn Splitter.new(formula: Expression, declared: Declared) -> Splitter {
+  inverted = inverted_pieces(formula, declared)
+  Splitter {
+    pricer: Pricer(declared),
+    sums: inverted.map(piece => piece.expression).filter(it => has_thin_term(it, declared)),
+    invertible: Set.of(inverted.filter_map(operand_in)),
+  }
+}
+
+pub fn Splitter.has_sums(self) -> Bool { not @sums.is_empty() }
+
+// For going on from the formula to its plan.
+pub fn Splitter.keep_to_own_sums(edit self) {
+  small_sums = @sums.filter(sum => size_of(sum) <= large_sum)
+  @only = Set.of(small_sums.flat_map(sum => spellings_of(sum, @pricer.declared)))
 }
 
 type Choice =
@@ -114,9 +123,23 @@ fn Splitter.numbered(edit self, formula: Expression, number: Int) -> Expression?
   if @choice == :numbered(0) { form } else { none }
 }
 
-fn Splitter.split(edit self, formula: Expression, choice: Choice) -> Expression {
+// A term's plan with the sums split that pay, or with all of them if that counts less.
+pub fn Splitter.likeliest(edit self, term: Expression, room: Int) -> Priced? {
+  if not @has_sums() { return none }
+  [@split(term, :by_price, room), @split(term, :every_sum, room)]
+    .filter(form => form != term)
+    .filter_map(form => @pricer.planned(form))
+    .min_by(plan => plan.cost)
+}
+
+fn Splitter.split(
+  edit self,
+  formula: Expression,
+  choice: Choice,
+  room: Int = max_formula_depth,
+) -> Expression {
   @choice = choice
-  @in_part(formula, Place { room: max_formula_depth, nesting: 0 })
+  @in_part(formula, Place { room, nesting: 0 })
 }
 
 // `room` is how deep a part may be, and `nesting` is how many inverted sums with a thin term it's
@@ -214,6 +237,8 @@ fn cheaper_way(pieces: [Piece], at: Size, ways: [Expression], edit pricer: Price
     if pricer.offer(edit best, between(left, way, right, pricer.declared), max_formula_depth) {
       found = way
     }
+
+    if pricer.is_spent() { break }
   }
 
   if found is not none { return found }
@@ -227,6 +252,8 @@ fn cheaper_way(pieces: [Piece], at: Size, ways: [Expression], edit pricer: Price
     for product in products {
       if pricer.offer(edit best, product, max_formula_depth) { found = way }
     }
+
+    if pricer.is_spent() { break }
   }
 
   found

@@ -185,3 +185,17 @@ test "sums that only pay together are split, even if there are too many choices 
   inverse = "inv(R - U*C*V')"
   expect count("{inverse}' * {inverse} - {inverse}") < 200_000_000
 }
+
+// Twenty terms are too many to try every choice of what to split.
+test "solves that have become one are split once, however long their sum is" {
+  (terms, more) = numbered(" + inv(R + U*V')*A*inv(R + U*U')*w#", 20, Operand("w", 1000, 1))
+  sum = more.map(it => copy it.name).join(" + ")
+  expect count(terms.trim_prefix(" + "), more)
+    <= count("inv(R + U*V')*A*inv(R + U*U')*({sum})", more)
+}
+
+test "a diagonal matrix that's zero at the stand-ins doesn't cost the other terms their gains" {
+  (terms, more) = numbered(" + inv(R + U*V')*w#*s + A*w#", 5, Operand("w", 1000, 1))
+  zero = "inv((s - s)*R + V*V')*v"
+  expect count(zero + terms, more) <= count(zero) + count("w" + terms, more)
+}

@@ -1,0 +1,115 @@
+// Searches the terms of a sum one by one, each with its own share of the work. So what a term gains
+// doesn't depend on where it stands, and the time for the whole sum has a limit.
+import ./expression { Expression, max_formula_depth }
+import ./limits { has_short_term, is_long_sum, is_short, work_for }
+import ./passes { Pass, Place, improved, make_passes, offer_factors, offer_terms }
+import ./pricing { Priced, Pricer, max_work }
+import ./splitting { Splitter }
+import ./spot_check { can_check }
+import ./terms { Term, is_sum, levels_of, signs_in, size_of, terms_of }
+
+// README.md gives these limits, under "Where the search stops". Each is the work for one operand.
+const term_work = 160
+const gathering_work = 20
+const first_pass_work = 50
+
+fn holds_long_sum(part: Expression) -> Bool {
+  is_long_sum(part) or match part {
+    :operand(_) | :number(_) | :identity(_) => false
+    :transpose(inner) | :inverse(inner) => holds_long_sum(inner)
+    :binary(_, left, right) => holds_long_sum(left) or holds_long_sum(right)
+  }
+}
+
+// `share` is the work for each of a term's operands.
+data Search { share: Int }
+
+// `best` is the formula's plan so far. Terms have their sums split where that pays. Returns the
+// work that it took.
+pub fn offer_termwise(edit best: Priced, formula: Expression, take splitter: Splitter) -> Int {
+  if not has_short_term(formula) and not holds_long_sum(formula) { return 0 }
+  share = work_for(formula, term_work) / size_of(formula)
+
+  // If many solves have become one, the sums are better split in the plan.
+  plan = copy best.expression
+  is_gathered =
+    splitter.has_sums() and is_long_sum(formula) and 4 * size_of(plan) <= 3 * size_of(formula)
+  if is_gathered { splitter.keep_to_own_sums() }
+  Search { share }.offer(edit best, if is_gathered { plan } else { formula }, edit splitter)
+  splitter.pricer.work
+}
+
+fn Search.offer(self, edit best: Priced, sum: Expression, edit splitter: Splitter) {
+  levels = levels_of(sum)
+  var terms = List<Term?>()
+  for at, Term { expression, is_negative } in terms_of(sum) {
+    better = @in_term(expression, max_formula_depth - levels[at], edit splitter)
+    terms.push(Term { expression: better, is_negative })
+  }
+
+  if terms == terms_of(sum).map(term => some(term)) { return }
+
+  edit pricer = splitter.pricer
+  var found = pricer.counted(sum) else return
+  offer_terms(edit found, sum, terms, max_formula_depth, edit pricer)
+  pricer.limit = pricer.work + work_for(sum, gathering_work)
+  offer_factors(edit found, max_formula_depth, edit pricer)
+  make_passes(edit found, :later, edit pricer)
+  if can_check(found.expression, sum, pricer.declared) { pricer.confirm(edit best, found) }
+}
+
+// The result is at most `room` deep, if the term is.
+fn Search.in_term(self, term: Expression, room: Int, edit splitter: Splitter) -> Expression {
+  if signs_in(term) == 0 { return term }
+  (start, allowed) = (splitter.pricer.work, @share * size_of(term))
+  splitter.pricer.limit = start + allowed
+  var forms = [term].list()
+  if not is_short(term) { forms.push(@in_inner_terms(term, edit splitter)) }
+  plans = [splitter.likeliest(term, room), splitter.pricer.planned(term)].filter_map(it => it)
+
+  // The first terms get the full search, which is paid for apart from their shares.
+  limit = max(max(start, 2 * max_work) + allowed, splitter.pricer.work + allowed / 2)
+  splitter.pricer.limit = limit
+  for plan in plans {
+    forms.push(after_a_pass(plan.expression, room, limit, edit splitter.pricer))
+  }
+
+  edit pricer = splitter.pricer
+  var best = pricer.counted(term) else return term
+  for form in forms {
+    // A split may have no value at the stand-ins that check a plan.
+    if can_check(form, term, pricer.declared) { _ = pricer.offer(edit best, form, room) }
+  }
+
+  pricer.forget()
+  best.expression
+}
+
+// Multiplying out gains the most, so that's all that is done if there's little work left.
+fn after_a_pass(term: Expression, room: Int, limit: Int, edit pricer: Pricer) -> Expression {
+  pass: Pass = if pricer.work + first_pass_work * size_of(term) <= limit { :first } else { :sweeps }
+  improved(term, Place { pass, room, nesting: 1 }, edit pricer)
+}
+
+// Searches the short terms of each sum that's inside a part.
+// allow(may-not-terminate): each call is for a term or a factor of the part.
+fn Search.in_inner_terms(
+  self,
+  part: Expression,
+  edit splitter: Splitter,
+  is_term: Bool = false,
+) -> Expression {
+  if is_term and not is_sum(part) and is_short(part) {
+    return @in_term(part, max_formula_depth, edit splitter)
+  }
+
+  match part {
+    :operand(_) | :number(_) | :identity(_) => part
+    :transpose(inner) => :transpose(@in_inner_terms(inner, edit splitter))
+    :inverse(inner) => :inverse(@in_inner_terms(inner, edit splitter))
+    :binary(operator, left, right) => {
+      first = @in_inner_terms(left, edit splitter, operator.is_sum)
+      :binary(operator, first, @in_inner_terms(right, edit splitter, operator.is_sum))
+    }
+  }
+}
