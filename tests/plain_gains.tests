@@ -1,5 +1,6 @@
 // A plain gain comes from multiplying out one sum in a term, split or not, over its neighbours.
-import matrixplan { Operand, plan }
+import matrixplan { Expression, Operand, analyze, plan }
+import random { Rng }
 
 // Each name is also declared with a number from 0 to 199.
 fn operands() -> List<Operand> {
@@ -7,7 +8,9 @@ fn operands() -> List<Operand> {
     Operand("A", 1000, 1000),
     Operand("D", 1000, 1000, [:diagonal]),
     Operand("R", 1000, 1000, [:diagonal, :positive_definite]),
+    Operand("K", 10, 10),
     Operand("U", 1000, 10),
+    Operand("s", 1, 1),
     Operand("u", 1000, 1),
     Operand("v", 1000, 1),
   ]
@@ -38,4 +41,81 @@ test "it also does in a sum that's inside a product" {
 test "each of 200 terms keeps its plain gain once it's split" {
   set_time_limit(120s)
   expect count(repeated("inv(R# + U#*U#')*D#*A#", 200)) <= 8_463_466_000
+}
+
+// A factor, and the two terms of each sum that it can be written as by hand.
+data Factor { text: Text, sums: List<(Text, Text)> = [] }
+
+fn sum(first: Str, second: Str) -> Factor {
+  Factor { text: "({first} - {second})", sums: [(first, second)] }
+}
+
+// The inverse of m - u*v, which is split at each of `cuts`.
+fn inverted(m: Str, cuts: [(Str, Int, Str)]) -> Factor {
+  sums = cuts.map(((u, width, v)) => {
+    ("inv({m})", "inv({m})*-1*{u}*inv(I({width}) + {v}*inv({m})*-1*{u})*{v}*inv({m})")
+  })
+
+  Factor { text: "inv({m} - {cuts[0].0}*{cuts[0].2})", sums }
+}
+
+// Five of these have at most 25 operands. They all have a #, so no two terms share a factor.
+fn drawn(edit rng: Rng) -> Factor {
+  match rng.below(11) {
+    0 => sum("D#", "u#*v#'")
+    1 => sum("R#", "U#*inv(U#'*U#)*U#'")
+    2 => sum("A#", "s#*D#")
+    3 => inverted("R#", [("U#", 10, "U#'")])
+    4 => inverted("s#*R#", [("u#", 1, "v#'")])
+    5 => inverted("R#", [("U#", 10, "K#*U#'"), ("U#*K#", 10, "U#'")])
+    6 => Factor { text: "s#" }
+    7 | 8 => Factor { text: "A#" }
+    else => Factor { text: "D#" }
+  }
+}
+
+// The product with each of its sums multiplied out over each run of its neighbours.
+fn by_hand(factors: [Factor]) -> List<Text> {
+  texts = factors.map(factor => copy factor.text)
+  var found = List<Text>()
+  for at, factor in factors {
+    for (first, second) in factor.sums {
+      for start in 0..=at {
+        for end in at + 1..=factors.size {
+          sides =
+            [first, second].map(it => (texts[start..at] + [it] + texts[at + 1..end]).join("*"))
+          found.push((texts[..start] + ["({sides[0]} - {sides[1]})"] + texts[end..]).join("*"))
+        }
+      }
+    }
+  }
+
+  found
+}
+
+// A term that's multiplied out is in parentheses, unless it's the first.
+fn terms_in(take formula: Expression, count: Size) -> List<Expression> {
+  if count == 1 { return [formula] }
+  :binary(:add, left, right) = take formula else panic("the terms have been regrouped")
+  terms_in(left, count - 1) + [right]
+}
+
+test "in a sum of 200 random short products, no plain gain by hand beats any term's plan" {
+  set_time_limit(120s)
+  var rng = random.new(each(0..2)), products = List<List<Factor>>()
+  for _ in 0..200 {
+    var factors = List.filled_by(rng.between(2, 4), _ => drawn(edit rng))
+    factors.insert(rng.between(0, factors.size), Factor { text: ["A#", "D#"][rng.below(2)] })
+    products.push(factors)
+  }
+
+  all = operands()
+  texts = List.filled_by(200, at => products[at].map(it => it.text.replace("#", "{at}")).join("*"))
+  after = plan(texts.join(" + "), all, across_sums: true).after
+  for at, term in terms_in(after.expression, 200) {
+    own = all.filter(it => it.name[1..] == "{at}")
+    found = analyze(term, own).cost
+    forms = by_hand(products[at]).map(form => form.replace("#", "{at}"))
+    expect forms.filter(form => plan(form, own).after.cost < found) == []
+  }
 }
