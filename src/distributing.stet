@@ -18,27 +18,13 @@ pub fn Neighbours.distributed(self, sum: Expression, declared: Declared) -> Expr
 // Each choice of neighbours is priced with the whole formula, so there mustn't be too many.
 const longest_run = 6
 
-// Each sum multiplied out over each run of its neighbours. Scalars commute, so that's also done
-// without the run's scalars, without one of them, and with one from further off.
+// Each sum multiplied out over each run of its neighbours, and over each variation on that.
 pub fn multiplied_once(product: Expression, declared: Declared) -> List<Expression> {
   pieces = pieces_of(product, declared)
-  places = List.filled_by(pieces.size, at => at)
-  scalars = places.filter(at => pieces[at].is_scalar())
   var found = List<Expression>()
-  for sum in places.filter(at => is_sum(pieces[at].expression)) {
-    var choices = Set<List<Int>>()
-    for start in max(0, sum - longest_run)..=sum {
-      for end in sum + 1..=min(pieces.size, sum + 1 + longest_run) {
-        run = places[start..end]
-        choices.add(run.list())
-        choices.add(run.filter(at => at == sum or not scalars.has(at)))
-        for scalar in scalars.filter(at => at != sum) {
-          choices.add(places.filter(at => (start <= at < end) != (at == scalar)))
-        }
-      }
-    }
-
-    for chosen in choices {
+  for sum, piece in pieces {
+    if not is_sum(piece.expression) { continue }
+    for chosen in Set.of(runs_around(pieces, sum).flat_map(run => variations(pieces, sum, run))) {
       if chosen.size > 1 { found.push(multiplied_over(pieces, sum, chosen, declared)) }
     }
   }
@@ -46,7 +32,33 @@ pub fn multiplied_once(product: Expression, declared: Declared) -> List<Expressi
   found
 }
 
-fn multiplied_over(pieces: [Piece], sum: Size, chosen: [Int], declared: Declared) -> Expression {
+// The places of each unbroken run that has the sum, which includes the sum by itself.
+pub fn runs_around(pieces: [Piece], sum: Size) -> List<List<Int>> {
+  var runs = List<List<Int>>()
+  for start in max(0, sum - longest_run)..=sum {
+    for end in sum + 1..=min(pieces.size, sum + 1 + longest_run) {
+      runs.push(List.filled_by(end - start, at => start + at))
+    }
+  }
+
+  runs
+}
+
+// Scalars commute. So this is the run, and the run without its scalars, without one of them, and
+// with one from further off.
+pub fn variations(pieces: [Piece], sum: Size, run: [Int]) -> List<List<Int>> {
+  places = List.filled_by(pieces.size, at => at)
+  scalars = places.filter(at => at != sum and pieces[at].is_scalar())
+  [run.list(), run.filter(at => not scalars.has(at))].list()
+    + scalars.map(scalar => places.filter(at => run.has(at) != (at == scalar)))
+}
+
+pub fn multiplied_over(
+  pieces: [Piece],
+  sum: Size,
+  chosen: [Int],
+  declared: Declared,
+) -> Expression {
   var inside = Neighbours { left: [], right: [] }, outside = Neighbours { left: [], right: [] }
   for at, piece in pieces {
     edit sides = if chosen.has(at) { inside } else { outside }

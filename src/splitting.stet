@@ -132,6 +132,12 @@ pub fn Splitter.likeliest(edit self, term: Expression, room: Int) -> Priced? {
     .min_by(plan => plan.cost)
 }
 
+// A product's pieces with the sums split that pay, and all the ways that there are to split each.
+pub fn Splitter.by_piece(edit self, product: Expression) -> (List<Piece>, List<List<Expression>>) {
+  @choice = :by_price
+  @in_pieces(@opened_pieces(product), Place { room: max_formula_depth, nesting: 0 })
+}
+
 fn Splitter.split(
   edit self,
   formula: Expression,
@@ -164,22 +170,36 @@ fn Splitter.in_part(edit self, part: Expression, place: Place) -> Expression {
 
 // A product in which nothing is split stays as it's written.
 fn Splitter.in_product(edit self, product: Expression, place: Place) -> Expression {
-  written = pieces_of(product, @pricer.declared).flat_map(piece => @opened(piece))
-  var pieces = copy written
-  for at in reverse 0..pieces.size {
-    pieces[at].expression = @in_piece(written[at].expression, place.below(pieces.size - max(at, 1)))
-    if @chosen(pieces, at, place) is some(inverse) { pieces[at].expression = inverse }
-  }
-
+  written = @opened_pieces(product)
+  (pieces, _) = @in_pieces(written, place)
   if pieces == written { return product }
   changed = product_of(pieces)
   if fits(changed, place.room) { changed } else { product }
+}
+
+fn Splitter.in_pieces(
+  edit self,
+  take pieces: List<Piece>,
+  place: Place,
+) -> (List<Piece>, List<List<Expression>>) {
+  var ways = List.filled(pieces.size, List<Expression>())
+  for at in reverse 0..pieces.size {
+    pieces[at].expression = @in_piece(pieces[at].expression, place.below(pieces.size - max(at, 1)))
+    ways[at] = @ways(pieces[at].expression, place)
+    if @chosen(pieces, at, ways[at]) is some(inverse) { pieces[at].expression = inverse }
+  }
+
+  (pieces, ways)
 }
 
 fn Splitter.in_piece(edit self, piece: Expression, place: Place) -> Expression {
   :inverse(inner) = piece else return @in_part(piece, place)
   nesting = if has_thin_term(inner, @pricer.declared) { place.nesting + 1 } else { place.nesting }
   :inverse(@in_part(inner, Place { room: place.room - 1, nesting }))
+}
+
+fn Splitter.opened_pieces(self, product: Expression) -> List<Piece> {
+  pieces_of(product, @pricer.declared).flat_map(piece => @opened(piece))
 }
 
 // Turns inv(A * (B + C)) into inv(B + C) and inv(A), if that shows a sum that can be split.
@@ -193,17 +213,23 @@ fn Splitter.opened(self, piece: Piece) -> List<Piece> {
   factors.reversed().map(it => Piece { ..it, expression: :inverse(it.expression) })
 }
 
-// What the piece at this place becomes, if it's an inverted sum that's to be split.
-fn Splitter.chosen(edit self, pieces: [Piece], at: Size, place: Place) -> Expression? {
-  :inverse(sum) = pieces[at].expression else return none
-  if place.nesting >= max_nesting and size_of(sum) > large_sum { return none }
-  var ways = inverses_of(sum, @invertible, @pricer.declared)
-  if ways.is_empty() { return none }
+// The ways to split a piece, if it's an inverted sum that may be split.
+fn Splitter.ways(self, piece: Expression, place: Place) -> List<Expression> {
+  :inverse(sum) = piece else return []
+  if place.nesting >= max_nesting and size_of(sum) > large_sum { return [] }
+  ways = inverses_of(sum, @invertible, @pricer.declared)
+  if ways.is_empty() { return [] }
   if @only is some(own) and not spellings_of(sum, @pricer.declared).any(it => own.has(it)) {
-    return none
+    return []
   }
 
-  ways.truncate(max_choices - 1)
+  ways
+}
+
+// What the piece at this place becomes, if it's to be split in one of these ways.
+fn Splitter.chosen(edit self, pieces: [Piece], at: Size, all: [Expression]) -> Expression? {
+  if all.is_empty() { return none }
+  ways = all.first_items(max_choices - 1)
   match @choice {
     :numbered(digits) => {
       @choice = :numbered(digits / (ways.size + 1))

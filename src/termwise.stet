@@ -3,6 +3,7 @@
 import ./expression { Expression, max_formula_depth }
 import ./limits { has_short_term, is_long_sum, is_short, work_for }
 import ./passes { Pass, Place, improved, make_passes, offer_factors, offer_terms }
+import ./plain_gains { plain_forms }
 import ./pricing { Priced, Pricer, max_work }
 import ./splitting { Splitter }
 import ./spot_check { can_check }
@@ -21,8 +22,8 @@ fn holds_long_sum(part: Expression) -> Bool {
   }
 }
 
-// `share` is the work for each of a term's operands.
-data Search { share: Int }
+// `share` is the work for each of a term's operands. Without passes, it only gets its plain gains.
+data Search { share: Int, makes_passes: Bool }
 
 // `best` is the formula's plan so far. Terms have their sums split where that pays. Returns the
 // work that it took.
@@ -34,8 +35,12 @@ pub fn offer_termwise(edit best: Priced, formula: Expression, take splitter: Spl
   plan = copy best.expression
   is_gathered =
     splitter.has_sums() and is_long_sum(formula) and 4 * size_of(plan) <= 3 * size_of(formula)
-  if is_gathered { splitter.keep_to_own_sums() }
-  Search { share }.offer(edit best, if is_gathered { plan } else { formula }, edit splitter)
+  Search { share, makes_passes: not is_gathered }.offer(edit best, formula, edit splitter)
+  if is_gathered {
+    splitter.keep_to_own_sums()
+    Search { share, makes_passes: true }.offer(edit best, plan, edit splitter)
+  }
+
   splitter.pricer.work
 }
 
@@ -52,9 +57,13 @@ fn Search.offer(self, edit best: Priced, sum: Expression, edit splitter: Splitte
   edit pricer = splitter.pricer
   var found = pricer.counted(sum) else return
   offer_terms(edit found, sum, terms, max_formula_depth, edit pricer)
-  pricer.limit = pricer.work + work_for(sum, gathering_work)
-  offer_factors(edit found, max_formula_depth, edit pricer)
-  make_passes(edit found, :later, edit pricer)
+
+  if @makes_passes {
+    pricer.limit = pricer.work + work_for(sum, gathering_work)
+    offer_factors(edit found, max_formula_depth, edit pricer)
+    make_passes(edit found, :later, edit pricer)
+  }
+
   if can_check(found.expression, sum, pricer.declared) { pricer.confirm(edit best, found) }
 }
 
@@ -64,14 +73,21 @@ fn Search.in_term(self, term: Expression, room: Int, edit splitter: Splitter) ->
   (start, allowed) = (splitter.pricer.work, @share * size_of(term))
   splitter.pricer.limit = start + allowed
   var forms = [term].list()
-  if not is_short(term) { forms.push(@in_inner_terms(term, edit splitter)) }
-  plans = [splitter.likeliest(term, room), splitter.pricer.planned(term)].filter_map(it => it)
+  if is_short(term) {
+    forms.append(plain_forms(term, edit splitter))
+  } else {
+    forms.push(@in_inner_terms(term, edit splitter))
+  }
 
-  // The first terms get the full search, which is paid for apart from their shares.
-  limit = max(max(start, 2 * max_work) + allowed, splitter.pricer.work + allowed / 2)
-  splitter.pricer.limit = limit
-  for plan in plans {
-    forms.push(after_a_pass(plan.expression, room, limit, edit splitter.pricer))
+  if @makes_passes {
+    plans = [splitter.likeliest(term, room), splitter.pricer.planned(term)].filter_map(it => it)
+
+    // The first terms get the full search, which is paid for apart from their shares.
+    limit = max(max(start, 2 * max_work) + allowed, splitter.pricer.work + allowed / 2)
+    splitter.pricer.limit = limit
+    for plan in plans {
+      forms.push(after_a_pass(plan.expression, room, limit, edit splitter.pricer))
+    }
   }
 
   edit pricer = splitter.pricer
