@@ -199,3 +199,15 @@ test "a diagonal matrix that's zero at the stand-ins doesn't cost the other term
   zero = "inv((s - s)*R + V*V')*v"
   expect count(zero + terms, more) <= count(zero) + count("w" + terms, more)
 }
+
+test "two sums in one short product are both split and multiplied out" {
+  expect count("inv(R + U*U')*D*inv(R + U*U')") == 32_127_835
+  formula = "A*inv(I(1000) + U*U')*(inv(R + U*U') - D)"
+  expect count(each(formula, "({formula})'")) == 82_044_835
+}
+
+// Each count is that of splitting both sums by hand, and multiplying everything out.
+test "that also goes for sums of which neither pays until both are multiplied out" {
+  expect count("S*inv(s*R + u*u')*inv(s*R + u*u')") <= 13_041_001
+  expect count("inv(I(1000) + u*u')*inv(u*v' + R)*s*A*(I(1000) - u*v')") <= 29_049_002
+}
