@@ -264,6 +264,15 @@ pub fn by_hand(formula: Expression, limit: Int, seed: Int) -> List<Expression> {
   found.keys() + anywhere(formula, take_out) + anywhere(formula, gather)
 }
 
+// Multiplies everything out in a random order, with and without the parentheses that come of it.
+pub fn all_multiplied_out(take formula: Expression, edit rng: Rng) -> [Expression; 2] {
+  loop {
+    steps = anywhere(formula, multiply_out)
+    if steps.is_empty() { return [without_parentheses(formula), formula] }
+    formula = steps[rng.below(steps.size)]
+  }
+}
+
 pub fn cheaper_by_hand(formula: Expression, limit: Int, seed: Int) -> List<Text> {
   count = plan_expression(formula, operands, across_sums: true).after.cost
   by_hand(formula, limit, seed)

@@ -98,6 +98,34 @@ test "using the identity by hand, and then multiplying out, doesn't count less" 
   expect cheaper_by_hand(seed) == []
 }
 
+// Short products with at most one sign, in which X and Y stand for inverted sums.
+const with_two_sums: List<Text> = [
+  "X*D*Y",
+  "S*X*X",
+  "X*X*s*L",
+  "X*Y*(D - L)",
+  "L*X*(Y - R)",
+  "X*Y*s*B*(I(44) - u*v')",
+  "X'*(A + B)*X",
+  "u'*X*Y*A",
+  "inv(X)*Y",
+]
+
+test "nor does splitting two sums of a short product, and multiplying everything out" {
+  set_time_limit(120s)
+  at = each(0..with_two_sums.size)
+  var rng = random.new(with_two_sums.size * each(0..3) + at)
+  (x, y) = (inverted_sum(edit rng, diagonals[rng.below(4)]), inverted_sum(edit rng, "R"))
+  formula = parse(with_two_sums[at].replace("X", "({x.0})").replace("Y", "({y.0})"))
+  split = parse(with_two_sums[at].replace("X", "({x.1})").replace("Y", "({y.1})"))
+  found = count(formula)
+  for _ in 0..3 {
+    for other in by_hand.all_multiplied_out(split, edit rng) {
+      expect found <= plan_expression(other, operands).after.cost
+    }
+  }
+}
+
 test "a sum is split as it's written, before its transpose or an inverse around it is opened" {
   (around, diagonal, u, v) = each(
     ("2 * #'", "s*I(44)", "s*U*M", "U'"),
