@@ -16,7 +16,14 @@ pub fn multiplied_out(formula: Expression, edit pricer: Pricer) -> List<Expressi
   search.forms(pieces_of(formula, pricer.declared), :any, edit pricer)
 }
 
-type Search { known: Map<(List<Piece>, Kind), Ways> = Map() }
+// The same, among the ways that leave no sum as a factor. There are far fewer.
+pub fn fully_multiplied_out(formula: Expression, edit pricer: Pricer) -> List<Expression> {
+  var search = Search { is_full: true }
+  search.ways(pieces_of(formula, pricer.declared), :any, edit pricer).plans
+    .map(plan => plan.expression)
+}
+
+type Search { is_full: Bool = false, known: Map<(List<Piece>, Kind), Ways> = Map() }
 
 // Which products are wanted. An inverse only splits over square factors, so inside one, X' * X +
 // X' * Y may be worth more than the cheaper X' * (X + Y).
@@ -92,11 +99,14 @@ fn Search.inverses(edit self, inner: Expression, edit pricer: Pricer) -> List<Ex
 
 fn Search.ways(edit self, run: [Piece], kind: Kind, edit pricer: Pricer) -> Ways {
   if @known.get((run.list(), kind)) is some(ways) { return ways }
+
   if pricer.is_spent() { return Ways { plans: [], sums: [] } }
 
   is_in_a_piece = run is [only] and not is_sum(only.expression)
   forms = if is_in_a_piece {
     @forms(run, kind, edit pricer)
+  } else if @is_full and run.any(piece => is_sum(piece.expression)) {
+    []
   } else {
     @products(run, kind, edit pricer)
   }
@@ -109,7 +119,7 @@ fn Search.ways(edit self, run: [Piece], kind: Kind, edit pricer: Pricer) -> Ways
     found.append(@followed_by(firsts, halves.is_difference, halves.second, edit pricer))
   }
 
-  plans = unbeaten(found)
+  plans = @unbeaten(found)
   sums = plans.filter(plan => not products.has(plan)).map(plan => plan.expression)
   ways = Ways { plans, sums }
   @known[(run.list(), kind)] = ways
@@ -145,16 +155,17 @@ fn Search.followed_by(
     }
   }
 
-  unbeaten(found)
+  @unbeaten(found)
 }
 
-// Ties are kept, since one of them may be the mirror image of another term or factor.
-fn unbeaten(plans: [Priced]) -> List<Priced> {
+// Ties are kept, since one of them may be the mirror image of another term or factor. But the terms
+// of a full sum can be added in too many orders for that.
+fn Search.unbeaten(self, plans: [Priced]) -> List<Priced> {
   var kept = List<Priced>()
   for plan in plans {
-    if not plans.any(other => other.cost < plan.cost and other.has_savings_of(plan)) {
-      kept.push_unique(plan)
-    }
+    is_beaten = plans.any(other => other.cost < plan.cost and other.has_savings_of(plan))
+    is_tied = @is_full and kept.any(other => other.cost == plan.cost and other.facts == plan.facts)
+    if not is_beaten and not is_tied { kept.push_unique(plan) }
   }
 
   kept

@@ -5,8 +5,9 @@
 // one.
 import ./exhaustive { every_gathering }
 import ./expression { Expression, max_formula_depth }
-import ./limits { few_signs, is_long_sum, work_for }
+import ./limits { few_signs, is_long_sum, is_short, work_for }
 import ./operands { Declared }
+import ./pairs { offer_pairs }
 import ./passes { Place, improved, make_passes, offer_every_form }
 import ./planning { Plan }
 import ./pricing { Priced, Pricer, max_work }
@@ -82,6 +83,10 @@ pub fn with_sums_split(plan: Plan, declared: Declared) -> Expression? {
     found = searched(split.formula, split.plan, edit pricer)
     if found.cost < best.cost { best = found }
     work += pricer.work
+  }
+
+  if signs_in(formula) <= few_signs and is_short(formula) {
+    offer_pairs(edit best, formula, declared)
   }
 
   var starts = splits.map(split => split.formula).filter(it => signs_in(it) <= few_signs)

@@ -78,6 +78,8 @@ pub type Splitter {
   // In a plan, the spellings of the formula's own sums. Rearranging may have made others.
   only: Set<Text>? = none,
   choice: Choice = :by_price,
+  // How many ways there are for each sum that the last split came to.
+  met: List<Size> = [],
 }
 
 pub fn Splitter.new(formula: Expression, declared: Declared) -> Splitter {
@@ -104,6 +106,11 @@ type Choice =
   | by_price
   // Two sums may only pay together, as in inv(W) * inv(W).
   | every_sum
+  // Just these are split.
+  | picked(List<Pick>)
+
+// A sum and one of its ways, each counted from 0.
+data Pick { sum: Size, way: Size }
 
 // Every choice of sums and of ways to split them, unless there are too many.
 fn Splitter.forms(edit self, formula: Expression) -> List<Expression> {
@@ -121,6 +128,31 @@ fn Splitter.forms(edit self, formula: Expression) -> List<Expression> {
 fn Splitter.numbered(edit self, formula: Expression, number: Int) -> Expression? {
   form = @split(formula, :numbered(number))
   if @choice == :numbered(0) { form } else { none }
+}
+
+// Every choice of two sums, and of ways to split them.
+pub fn Splitter.pairs(edit self, formula: Expression) -> List<Expression> {
+  var forms = List<Expression>()
+  for first in @picks_after([], formula) {
+    for second in @picks_after([first], formula) {
+      forms.push(@split(formula, :picked([first, second])))
+    }
+  }
+
+  forms
+}
+
+// Splitting one sum can change those that are met after it, as in inv(inv(R + U * V')).
+fn Splitter.picks_after(edit self, picks: [Pick], formula: Expression) -> List<Pick> {
+  _ = @split(formula, :picked(picks))
+  var found = List<Pick>()
+  for sum, ways in @met {
+    if picks.all(pick => pick.sum < sum) {
+      found.append(List.filled_by(ways, way => Pick { sum, way }))
+    }
+  }
+
+  found
 }
 
 // A term's plan with the sums split that pay, or with all of them if that counts less.
@@ -144,7 +176,7 @@ fn Splitter.split(
   choice: Choice,
   room: Int = max_formula_depth,
 ) -> Expression {
-  @choice = choice
+  (@choice, @met) = (choice, [])
   @in_part(formula, Place { room, nesting: 0 })
 }
 
@@ -229,6 +261,7 @@ fn Splitter.ways(self, piece: Expression, place: Place) -> List<Expression> {
 // What the piece at this place becomes, if it's to be split in one of these ways.
 fn Splitter.chosen(edit self, pieces: [Piece], at: Size, all: [Expression]) -> Expression? {
   if all.is_empty() { return none }
+  @met.push(all.size)
   ways = all.first_items(max_choices - 1)
   match @choice {
     :numbered(digits) => {
@@ -238,6 +271,7 @@ fn Splitter.chosen(edit self, pieces: [Piece], at: Size, all: [Expression]) -> E
     }
     :by_price => cheaper_way(pieces, at, ways, edit @pricer)
     :every_sum => ways[0]
+    :picked(picks) => all[(try picks.first_where(pick => pick.sum == @met.size - 1)).way]
   }
 }
 

@@ -211,3 +211,8 @@ test "that also goes for sums of which neither pays until both are multiplied ou
   expect count("S*inv(s*R + u*u')*inv(s*R + u*u')") <= 13_041_001
   expect count("inv(I(1000) + u*u')*inv(u*v' + R)*s*A*(I(1000) - u*v')") <= 29_049_002
 }
+
+// Splitting the inner sum of the last factor makes a new one to split.
+test "two sums are split beside an inverse of an inverse" {
+  expect count("inv(R - U*C*U')*v*v'*inv(R + U*V')*inv(inv(R - W*W'))*v") < 10_000_000
+}
