@@ -73,7 +73,7 @@ fn inverted_pieces(
 pub type Splitter {
   pub pricer: Pricer,
   // The formula's inverted sums that have a thin term.
-  sums: List<Expression>,
+  pub readonly sums: List<Expression>,
   invertible: Set<Text>,
   // In a plan, the spellings of the formula's own sums. Rearranging may have made others.
   only: Set<Text>? = none,

@@ -1,7 +1,7 @@
 // Searches the terms of a sum one by one, each with its own share of the work. So what a term gains
 // doesn't depend on where it stands, and the time for the whole sum has a limit.
 import ./expression { Expression, max_formula_depth }
-import ./limits { has_short_term, is_long_sum, is_short, work_for }
+import ./limits { few_signs, has_short_term, is_long_sum, is_short, work_for }
 import ./passes { Pass, Place, improved, make_passes, offer_factors, offer_terms }
 import ./plain_gains { plain_forms }
 import ./pricing { Priced, Pricer, max_work }
@@ -35,7 +35,14 @@ pub fn offer_termwise(edit best: Priced, formula: Expression, take splitter: Spl
   plan = copy best.expression
   is_gathered =
     splitter.has_sums() and is_long_sum(formula) and 4 * size_of(plan) <= 3 * size_of(formula)
-  Search { share, makes_passes: not is_gathered }.offer(edit best, formula, edit splitter)
+
+  // With few signs and one sum to split, the searches of the whole formula make passes enough.
+  is_simple = signs_in(formula) <= few_signs and splitter.sums.size == 1
+  Search { share, makes_passes: not is_gathered and not is_simple }.offer(
+    edit best,
+    formula,
+    edit splitter,
+  )
   if is_gathered {
     splitter.keep_to_own_sums()
     Search { share, makes_passes: true }.offer(edit best, plan, edit splitter)

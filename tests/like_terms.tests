@@ -41,5 +41,5 @@ test "they're gathered in a long sum, and inside a product" {
 }
 
 test "they're gathered beside a sum that's split" {
-  expect count("inv(R + U*U')*(s*A + t*A)") == 41_324_332
+  expect count("inv(R + U*U')*(s*A + t*A)") == count("inv(R + U*U')*A") + 1_000_001
 }
