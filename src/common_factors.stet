@@ -7,7 +7,7 @@ import ./pieces {
   Piece, opened_pieces_of, piece_of, pieces_of, product_of, shape_of_run, with_scalars_closed,
 }
 import ./spelling { spelled }
-import ./terms { Term, grouped_like, in_a_row, size_of, terms_of }
+import ./terms { Term, grouped_like, in_a_row, terms_of }
 
 pub type Side = left | right
 
@@ -31,18 +31,18 @@ fn Key.of(side: Side, scalars: [Int], matrices: [Int], names: [Text]) -> Key {
 
 // Every group of two or more terms whose common factor has at most `longest` matrices.
 pub fn groups_of(terms: [Term], longest: Size, declared: Declared) -> List<Group> {
-  grouped(terms, :up_to(longest), Size.largest(), declared)
+  grouped(terms, :up_to(longest), declared, _ => true)
 }
 
-// Every group of two or more terms that differ only in their scalars, among those with at most
-// `largest` operands. Their rests are scalars.
+// Every group of two or more terms that differ only in their scalars, among those that are wanted.
+// Their rests are scalars.
 pub fn like_terms(
   terms: [Term],
   declared: Declared,
-  largest: Size = Size.largest(),
+  is_wanted: fn(Expression) -> Bool,
 ) -> List<Group> {
-  if terms.count(term => size_of(term.expression) <= largest) < 2 { return [] }
-  grouped(terms, :all, largest, declared)
+  if terms.count(term => is_wanted(term.expression)) < 2 { return [] }
+  grouped(terms, :all, declared, is_wanted)
 }
 
 // How many of a term's matrices are taken out.
@@ -51,11 +51,16 @@ type Taking = up_to(Size) | all
 // Few splits are shared, so each only has its places until it's known to be.
 data Found { at: Size, reading: Size, taken: List<Int> }
 
-fn grouped(terms: [Term], taking: Taking, largest: Size, declared: Declared) -> List<Group> {
-  readings = terms.map(term => if size_of(term.expression) > largest {
-    List<List<Piece>>()
-  } else {
+fn grouped(
+  terms: [Term],
+  taking: Taking,
+  declared: Declared,
+  is_wanted: fn(Expression) -> Bool,
+) -> List<Group> {
+  readings = terms.map(term => if is_wanted(term.expression) {
     readings_of(term.expression, declared)
+  } else {
+    List<List<Piece>>()
   })
 
   var found = Map<Key, List<Found>>(), spellings = Map<Expression, Text>()

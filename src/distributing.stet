@@ -24,7 +24,8 @@ pub fn multiplied_once(product: Expression, declared: Declared) -> List<Expressi
   var found = List<Expression>()
   for sum, piece in pieces {
     if not is_sum(piece.expression) { continue }
-    for chosen in Set.of(runs_around(pieces, sum).flat_map(run => variations(pieces, sum, run))) {
+    runs = runs_around(pieces, sum, longest_run)
+    for chosen in Set.of(runs.flat_map(run => variations(pieces, sum, run))) {
       if chosen.size > 1 { found.push(multiplied_over(pieces, sum, chosen, declared)) }
     }
   }
@@ -32,11 +33,11 @@ pub fn multiplied_once(product: Expression, declared: Declared) -> List<Expressi
   found
 }
 
-// The places of each unbroken run that has the sum, which includes the sum by itself.
-pub fn runs_around(pieces: [Piece], sum: Size) -> List<List<Int>> {
+// The places of each unbroken run that has the sum, and up to `reach` pieces on either side.
+pub fn runs_around(pieces: [Piece], sum: Size, reach: Size) -> List<List<Int>> {
   var runs = List<List<Int>>()
-  for start in max(0, sum - longest_run)..=sum {
-    for end in sum + 1..=min(pieces.size, sum + 1 + longest_run) {
+  for start in max(0, sum - reach)..=sum {
+    for end in sum + 1..=min(pieces.size, sum + 1 + reach) {
       runs.push(List.filled_by(end - start, at => start + at))
     }
   }

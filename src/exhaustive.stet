@@ -19,7 +19,7 @@ pub fn every_form(formula: Expression, edit pricer: Pricer) -> List<Expression> 
 // Every way to gather terms that differ only in their scalars, in one step.
 pub fn every_gathering(formula: Expression, declared: Declared) -> List<Expression> {
   starts_of(formula, declared).flat_map(start => {
-    anywhere(start, part => taken_out(part, like_terms(terms_of(part), declared)))
+    anywhere(start, part => taken_out(part, like_terms(terms_of(part), declared, _ => true)))
   })
 }
 

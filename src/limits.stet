@@ -4,10 +4,22 @@ import ./expression { Expression }
 import ./terms { is_sum, signs_in, size_of, terms_of }
 
 pub const few_signs = 3
-pub const short_product = 25
+const short_product = 25
 const full_sum = 200 * short_product
 
-pub fn is_short(product: Expression) -> Bool { size_of(product) <= short_product }
+// Numbers and identities aren't counted, so long as there aren't too many of those as well.
+pub fn is_short(product: Expression) -> Bool {
+  size_of(product) <= 2 * short_product and names_in(product) <= short_product
+}
+
+fn names_in(formula: Expression) -> Int {
+  match formula {
+    :operand(_) => 1
+    :number(_) | :identity(_) => 0
+    :transpose(inner) | :inverse(inner) => names_in(inner)
+    :binary(_, left, right) => names_in(left) + names_in(right)
+  }
+}
 
 pub fn has_short_term(sum: Expression) -> Bool {
   terms_of(sum).any(term => is_short(term.expression))

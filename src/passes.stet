@@ -3,7 +3,7 @@ import ./common_factors { groups_of, like_terms }
 import ./exhaustive { every_form }
 import ./expression { Expression, max_formula_depth }
 import ./gathering { gathered }
-import ./limits { few_signs, short_product }
+import ./limits { few_signs, is_short }
 import ./pieces { pieces_of, shape_of }
 import ./pricing { Priced, Pricer, max_work }
 import ./sweeping { sweep }
@@ -73,7 +73,7 @@ pub fn improved(part: Expression, place: Place, edit pricer: Pricer) -> Expressi
 
     if is_deep { return inner }
     if place.pass == :sweeps { return swept(inner, place.room, edit pricer) }
-    groups = like_terms(terms_of(inner), pricer.declared, largest: short_product)
+    groups = like_terms(terms_of(inner), pricer.declared, is_short)
     return if groups.is_empty() { inner } else { gathered(inner, groups, place.room, edit pricer) }
   }
 

@@ -59,14 +59,21 @@ fn among(pieces: [Piece], ways: [List<Expression>], edit pricer: Pricer) -> List
       ([piece.expression].list() + ways[at]).filter_map(it => as_sum(it, pricer.declared))
     ).keys()
     first = sums.first() else continue
-    runs = runs_around(pieces, at).filter(run => run.size > 1)
-    run = cheapest(pieces, at, [first], runs, edit pricer)?.run else continue
+    run = cheapest(pieces, at, [first], likeliest_runs(pieces, at), edit pricer)?.run else continue
     moved = (variations(pieces, at, run) + variations(pieces, at, [at])).filter(it => it.size > 1)
     chosen = cheapest(pieces, at, [first], Set.of(moved).keys(), edit pricer)?.run else continue
     if cheapest(pieces, at, sums, [chosen], edit pricer) is some(best) { found.push(best.form) }
   }
 
   found
+}
+
+// A run that stops near the sum, or near an end of the product, comes before one that doesn't.
+fn likeliest_runs(pieces: [Piece], at: Size) -> List<List<Int>> {
+  runs_around(pieces, at, pieces.size).filter(run => run.size > 1).sorted_by(run => {
+    (first, last) = (run[0], run[run.size - 1])
+    min(first, at - first) + min(last - at, pieces.size - 1 - last)
+  })
 }
 
 // A transposed sum is the sum of its terms' transposes.

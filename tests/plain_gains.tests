@@ -38,6 +38,18 @@ test "it also does in a sum that's inside a product" {
   expect count("2*({repeated(reflections, 23)} + {projection})") <= 156_438_297 + 1_000_000
 }
 
+// The first has 8 matrices in one factor. The second has 25 operands, and some numbers too.
+test "so does a term whose factors are long" {
+  set_time_limit(120s)
+  diagonal = each(
+    "D*D1*D2*D3*D4*D5*D6*D7",
+    "2*D*D1 + 2*D2*D3*D4 - D5*D6*D7*D8*D9*D10 - 3*D11*D12*D13*D14*D15*D16*D17*D18*D19",
+  )
+
+  term = projection.replace("*D*", "*({diagonal})*")
+  expect count("{repeated(reflections, 23)} + {term}") < 157_000_000
+}
+
 test "each of 200 terms keeps its plain gain once it's split" {
   set_time_limit(120s)
   expect count(repeated("inv(R# + U#*U#')*D#*A#", 200)) <= 8_463_466_000
