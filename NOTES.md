@@ -1,5 +1,9 @@
 # Notes
 
+## Open questions
+- **Which gives way in a sum of 200, if a term has too many plain gains to try within ten seconds?** The gains do, and the likeliest are tried first. It takes a term such as the inverse of a product of 20 matrices, of which three are sums.
+- **Do the ten seconds also hold for a sum that's inside a product, as in `B * (…)`?** They're taken to be for a formula that is the sum. Inside a product its terms keep their plain gains, but it can take 20 seconds.
+
 ## Rules that must always hold
 1. The plan's result has the same shape as my formula's.
 2. Whenever my formula has a value, the plan has the same one in exact arithmetic. So it never swaps factors without a law, and never inverts something that might be singular when my formula doesn't.
@@ -51,7 +55,9 @@
 - Terms keep their signs, and change order only to come together. They then stand somewhere from the first one's place to the last one's.
 - Each sum is decided for itself. What results is planned by the rules above, and may have fewer known properties than the formula.
 - A rearrangement that would nest too deeply is passed over.
-- A product of 30 sums, or a sum of 200 short products, with inverted sums or not, is planned within ten seconds. A gain as plain as that in `(I - X * inv(X' * X) * X') * y` isn't lost because other terms are added.
+- A short product has up to five factors, and up to 25 operands in all, counting each use.
+- A product of 30 sums, or a sum of 200 short products, with inverted sums or not, is planned within ten seconds.
+- A plain gain comes from multiplying out one sum in a term, split or not, over its neighbours, as in `(I - X * inv(X' * X) * X') * y`. In a sum of up to 200 short products, every term keeps such a gain wherever it stands, unless the whole sum counts less without it.
 
 ## Other rules of the Woodbury identity
 - It's for a sum or a difference of two terms, in either order, that my formula inverts or solves with anywhere. That includes a factor of an inverted product of square matrices, as in `inv(s * (R + U * V'))`. A sum that only gets two terms by being rearranged isn't split.
@@ -62,4 +68,5 @@
 - A scalar in M needs no property. If it were zero the sum would be singular, and my formula would have no value.
 - A split is passed over if M is zero at the stand-in values that check a plan, as `(s - s) * R` is.
 - A difference's sign goes where it counts least. It may be a `-1` in M or U, or turn over the identity's own signs, as in `w + u * ((1 - v' * u) \ (v' * w))`.
+- If my whole formula is a short product with two sums that may be split, and at most one other sign, I can't get a lower count by splitting both by hand, multiplying everything out, and planning that without `across_sums`.
 - What results is planned as any formula is with `across_sums`, and each copy of M, U or V counts.
