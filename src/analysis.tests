@@ -2,7 +2,7 @@ import random
 import ./exact { evaluate }
 import ./operands { Operand, declare }
 import ./parser { parse }
-import ./samples { Sample, sample, value_with }
+import ./samples { Sample, sample, values_for }
 
 fn analyzed(text: Str) -> Analysis {
   declared = declare([
@@ -113,8 +113,7 @@ test "all that's inferred from two operands is true, whatever their properties" 
   ]
 
   for _ in 0..3 {
-    values =
-      Map.of(operands, it => (it.name, value_with(edit rng, it.rows, it.rows, it.properties)))
+    values = values_for(edit rng, operands)
     for text in formulas {
       value = evaluate(parse(text), values) catch exact.Singular(_) { continue }
       reported = analyze(parse(text), declare(operands)).0.properties

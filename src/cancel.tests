@@ -6,7 +6,7 @@ import ./expression { Expression }
 import ./grouping { cheapest }
 import ./operands { Operand, declare }
 import ./parser { parse }
-import ./samples { misspelled, value_with }
+import ./samples { misspelled, values_for }
 
 // The operands of scalars have small letters, and all others have capitals.
 const pool: List<Operand> = [
@@ -138,10 +138,7 @@ fn matrices_in(plan: Expression) -> List<Char> {
 }
 
 fn expect_same_value(edit rng: Rng, formula: Expression, plan: Expression) {
-  values = Map.of(
-    pool,
-    it => (it.name, value_with(edit rng, it.rows % 10, it.columns % 10, it.properties)),
-  )
+  values = values_for(edit rng, pool)
   value = evaluate(formula, values) catch _ { return }
   expect evaluate(plan, values) == value
 }

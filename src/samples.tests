@@ -99,10 +99,10 @@ fn Maker.leaf(edit self, rows: Int, columns: Int) -> Expression {
     properties.push(Property.all[@rng.below(Property.all.size)])
   }
 
-  name = "M{@operands.size}"
-  @operands.push(Operand(name, rows, columns, properties))
-  @values[name] = value_with(edit @rng, rows % 10, columns % 10, properties)
-  :operand(name)
+  operand = Operand("M{@operands.size}", rows, columns, properties)
+  @operands.push(operand)
+  @values[operand.name] = value_for(edit @rng, operand)
+  :operand(operand.name)
 }
 
 // Makes one small change somewhere in the formula, after which its shapes may not fit.
@@ -125,8 +125,14 @@ pub fn misspelled(edit rng: Rng, formula: Expression) -> Expression {
   }
 }
 
+// A random value for each operand, with its properties.
+pub fn values_for(edit rng: Rng, operands: [Operand]) -> Map<Text, Matrix> {
+  Map.of(operands, it => (it.name, value_for(edit rng, it)))
+}
+
 // Tries one kind of matrix after another, from the most general, until one has the properties.
-pub fn value_with(edit rng: Rng, rows: Int, columns: Int, properties: [Property]) -> Matrix {
+fn value_for(edit rng: Rng, operand: Operand) -> Matrix {
+  (rows, columns, properties) = (operand.rows % 10, operand.columns % 10, operand.properties)
   full = matrix(rows, columns, (_, _) => fraction(rng.between(-9, 9)))
   if properties.is_empty() { return full }
 

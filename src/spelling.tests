@@ -4,7 +4,7 @@ import ./analysis { analyze }
 import ./exact { Matrix, evaluate }
 import ./operands { Operand, declare }
 import ./parser { parse }
-import ./samples { value_with }
+import ./samples { values_for }
 
 // These names run together, share a checksum, or are words that a spelling has.
 const pool: List<Operand> = [
@@ -37,7 +37,7 @@ const families: List<Text> = [
 
 test "sums are spelled alike only if they're equal, as they stand or mirrored" {
   var rng = random.new(1)
-  values = Map.of(pool, it => (it.name, value_with(edit rng, it.rows, it.columns, it.properties)))
+  values = values_for(edit rng, pool)
   var sums = List<(Text, Factor, Matrix)>()
   for text in families.join(";").split(';') {
     formula = parse(text)

@@ -1,8 +1,8 @@
 import random
-import ./exact { evaluate, fraction, matrix }
+import ./exact { evaluate, fraction }
 import ./operands { Operand, declare }
 import ./parser { parse }
-import ./samples { value_with }
+import ./samples { values_for }
 import ./shapes
 
 const matrices: List<Operand> = [
@@ -73,12 +73,12 @@ test "a diagonal matrix that might be singular isn't inverted" {
 // A third of the entries are zero, so many of these sums and their terms are singular.
 test "each way has the inverse's exact value, whenever there is one" (seed: Int) {
   var rng = random.new(seed)
-  values = Map.of(matrices, it => {
-    value = value_with(edit rng, it.rows, it.columns, it.properties)
-    cells = value.cells.map(cell => if rng.chance(0.3) { fraction(0) } else { cell })
-    is_free = it.properties == [] or it.properties == [:diagonal]
-    (it.name, if is_free { exact.Matrix { ..value, cells } } else { value })
-  })
+  var values = values_for(edit rng, matrices)
+  for free in matrices.filter(it => it.properties == [] or it.properties == [:diagonal]) {
+    for edit cell in values[free.name].cells {
+      if rng.chance(0.3) { cell = fraction(0) }
+    }
+  }
 
   diagonals = ["R", "I(4)", "s*I(4)", "Q/s", "-R*Q", "inv(D)", "(u'*A*u)*R", "2*(P + R)"]
   products = ["U*V", "s*U*C*V", "u*s*u'", "A*U*z*(V*u)'*V", "(U*V)'/s", "u*u'*u*u'"]

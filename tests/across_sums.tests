@@ -2,7 +2,7 @@
 import matrixplan { Expression, Operand, Plan, analyze, parse, plan, plan_expression }
 import random
 import /src/exact { Matrix, evaluate }
-import /src/samples { Sample, sample, value_with }
+import /src/samples { Sample, sample, values_for }
 import ./by_hand { formula_with, like_terms }
 
 const operands: List<Operand> = [
@@ -274,10 +274,7 @@ test "a plan across sums has the formula's exact value, and never counts more" (
 test "so does that of a formula with many sums, whose terms share their operands" (seed: Int) {
   set_time_limit(120s)
   var rng = random.new(seed)
-  values = Map.of(by_hand.operands, it => {
-    (it.name, value_with(edit rng, it.rows % 10, it.columns % 10, it.properties))
-  })
-
+  values = values_for(edit rng, by_hand.operands)
   expect_sound(formula_with(seed, 1 + seed.floor_mod(8)), by_hand.operands, values)
   expect_sound(like_terms(seed), by_hand.operands, values)
 }

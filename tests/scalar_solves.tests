@@ -1,7 +1,7 @@
 // A scalar that's divided by a matrix, as a caller sees it.
 import matrixplan { Expression, Operand, Plan, analyze, plan, plan_expression }
 import random
-import /src/samples { value_with }
+import /src/samples { values_for }
 import ./across_sums { expect_sound }
 import ./by_hand { formula_with }
 
@@ -69,10 +69,7 @@ fn drawn(edit rng: random.Rng, size: Int) -> Expression {
 test "anything 1×1 over a square matrix is counted and planned as that product is" (seed: Int) {
   set_time_limit(120s)
   var rng = random.new(seed)
-  values = Map.of(by_hand.operands, it => {
-    (it.name, value_with(edit rng, it.rows % 10, it.columns % 10, it.properties))
-  })
-
+  values = values_for(edit rng, by_hand.operands)
   (matrix, scalar) = (drawn(edit rng, 44), drawn(edit rng, 1))
   (solve, product) = solves(matrix, scalar)[rng.below(2)]
   for across_sums in [false, true] {

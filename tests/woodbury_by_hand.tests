@@ -3,7 +3,7 @@
 import matrixplan { Expression, analyze, parse, plan_expression }
 import random { Rng }
 import /src/exact { fraction }
-import /src/samples { value_with }
+import /src/samples { values_for }
 import ./across_sums { expect_sound }
 import ./by_hand { formula_with, operands }
 
@@ -142,10 +142,7 @@ test "a sum is split as it's written, before its transpose or an inverse around 
 test "a plan with inverted sums has the formula's exact value" (seed: Int) {
   set_time_limit(120s)
   var rng = random.new(seed)
-  var values = Map.of(operands, it => {
-    (it.name, value_with(edit rng, it.rows % 10, it.columns % 10, it.properties))
-  })
-
+  var values = values_for(edit rng, operands)
   if rng.chance(0.5) { values["D"].cells[0] = fraction(0) }
   if rng.chance(0.2) { values["s"].cells[0] = fraction(0) }
 
