@@ -4,50 +4,11 @@ import random
 import /src/exact { Matrix, evaluate }
 import /src/samples { Sample, sample, values_for }
 import ./by_hand { formula_with, like_terms }
-
-const operands: List<Operand> = [
-  Operand("X", 10000, 200),
-  Operand("y", 10000, 1),
-  Operand("A", 1000, 1000),
-  Operand("B", 1000, 1000),
-  Operand("C", 1000, 1000),
-  Operand("D", 1000, 1000, [:diagonal]),
-  Operand("P", 1000, 1000, [:positive_definite]),
-  Operand("Q", 1000, 1000, [:orthogonal]),
-  Operand("S", 1000, 1000, [:positive_definite]),
-  Operand("U", 1000, 10),
-  Operand("V", 1000, 10),
-  Operand("u", 1000, 1),
-  Operand("v", 1000, 1),
-  Operand("w", 1000, 1),
-  Operand("s", 1, 1),
-  Operand("t", 1, 1),
-]
+import ./support/formulas { numbered, operands }
+import ./support/plans { count, counts, keeps_its_plan, plan_of, planned }
 
 const residuals = "(I(10000) - X*inv(X'*X)*X')*y"
 const bfgs = "(I(1000) - s*u*v')*S*(I(1000) - s*v*u') + s*u*u'"
-
-fn planned(formula: Str, more: [Operand] = []) -> Text {
-  "{plan(formula, operands + more, across_sums: true).after.expression}"
-}
-
-fn count(formula: Str, more: [Operand] = []) -> Int {
-  Int(plan(formula, operands + more, across_sums: true).after.cost)
-}
-
-fn usual_count(formula: Str) -> Int { Int(plan(formula, operands).after.cost) }
-
-fn counts(formula: Str) -> (Int, Int) { (count(formula), usual_count(formula)) }
-
-fn keeps_its_plan(formula: Str) -> Bool {
-  plan(formula, operands, across_sums: true) == plan(formula, operands)
-}
-
-// Terms to add that have nothing in common, and their operands.
-fn terms_like(model: Operand, size: Size) -> (Text, List<Operand>) {
-  more = List.filled_by(size, at => Operand { ..model, name: "{model.name}{at}" })
-  (more.map(operand => " + {operand.name}").join(""), more)
-}
 
 test "least-squares residuals are multiplied out" {
   expect planned(residuals) == `y - X * ((X' * X) \ (X' * y))`
@@ -168,43 +129,42 @@ test "factors are taken out again and again" {
 
 test "a gain isn't lost because other terms are added" {
   size = each(4, 300)
-  (others, more) = terms_like(Operand("y", 10000, 1), size)
-  expect count(residuals + others, more) == count(residuals) + size * 10000
-  expect count("y0{others.trim_prefix(" + y0")} - {residuals}", more)
-    == count(residuals + others, more)
-  expect count("X' * ({residuals}{others})", more) < count(residuals + others, more) + 4_000_000
+  others = numbered("y#", size)
+  sum = "{residuals} + {others}"
+  expect count(sum) == count(residuals) + size * 10000
+  expect count("{others} - {residuals}") == count(sum)
+  expect count("X' * ({sum})") < count(sum) + 4_000_000
   expect count("{bfgs} + A + B + C") == count(bfgs) + 3_000_000
 }
 
 test "a long sum is multiplied out only as far as that pays" {
-  (others, more) = terms_like(Operand("H", 10000, 10000), 300)
-  formula = "(I(10000) - X*inv(X'*X)*X'{others})*y"
-  expect planned(formula, more) == `y - X * ((X' * X) \ (X' * y)) + (` + others[3..] + ") * y"
+  others = numbered("H#", 300)
+  formula = "(I(10000) - X*inv(X'*X)*X' + {others})*y"
+  expect planned(formula) == `y - X * ((X' * X) \ (X' * y)) + (` + others + ") * y"
   expect planned("inv(A)*(B + A + C)") == `A \ (B + C) + I(1000)`
 }
 
 test "a sum is multiplied out over a long sum" {
-  (others, more) = terms_like(Operand("y", 10000, 1), 100)
-  formula = "(I(10000) - X*inv(X'*X)*X')*(y{others})"
-  expect count(formula, more) == count(residuals) + 2 * 100 * 10000
+  others = numbered("y#", 100)
+  formula = "(I(10000) - X*inv(X'*X)*X')*(y + {others})"
+  expect count(formula) == count(residuals) + 2 * 100 * 10000
 }
 
 test "a product of 30 sums is multiplied out from whichever end has the vector" {
   set_time_limit(120s)
-  more = List.filled_by(30, at => Operand("v{at}", 1000, 1))
-  product = more.map(it => "(I(1000) - {it.name}*{it.name}')").join("*")
+  product = numbered("(I(1000) - v#*v#')", 30, "*")
   (formula, most) =
     each(("{product}*u", 75_000_000), ("u'*{product}", 75_000_000), ("{product}*A", 9_000_000_000))
 
-  expect count(formula, more) < most < plan(formula, operands + more).after.cost
+  (found, usual) = counts(formula)
+  expect found < most < usual
 }
 
 // The 60 terms use up the work that's allowed for a thorough search.
 test "a gain isn't lost after terms that are hard to search" {
   set_time_limit(120s)
-  more = List.filled_by(60, at => Operand("Y{at}", 10000, 1000))
-  hard = more.map(it => "{it.name}*(A + B)*(D + U*V')*(A - C)*(B*v)").join(" + ")
-  expect count("{hard} + {residuals}", more) <= count(hard, more) + count(residuals) + 10000
+  hard = numbered("Y#*(A + B)*(D + U*V')*(A - C)*(B*v)", 60)
+  expect count("{hard} + {residuals}") <= count(hard) + count(residuals) + 10000
 }
 
 test "several common factors are taken out of a long sum" {
@@ -216,29 +176,28 @@ test "several common factors are taken out of a long sum" {
 
 test "two solves become one at the depth limit" {
   set_time_limit(120s)
-  (others, more) = terms_like(Operand("w", 1000, 1), 1997)
-  expect planned(`A \ u - A \ v` + others, more) == `A \ (u - v)` + others
+  others = numbered(" + w#", 1997, "")
+  expect planned(`A \ u - A \ v` + others) == `A \ (u - v)` + others
 }
 
 // Multiplying the first term out saves little, and each addition after it would lose its symmetry.
 test "a gain isn't lost because another term's would make the whole sum dearer" {
   small = [Operand("S", 10, 10, [:symmetric]), Operand("u", 10, 1), Operand("v", 10, 1)]
   first = "(I(10) + u * v') * (I(10) + v * u')"
-  alone = plan(first, small, across_sums: true)
+  alone = plan_of(first, small)
   expect alone.before.properties.has(:symmetric) and alone.after.properties == []
 
-  (others, more) = terms_like(small[0], 200)
-  after = plan("{first}{others} + u * v' * (S + u * v')", small + more, across_sums: true).after
-  expect "{after.expression}" == "{first}{others} + u * (v' * S + (v' * u) * v')"
+  others = numbered("S#", 200)
+  after = plan_of("{first} + {others} + u * v' * (S + u * v')", small).after
+  expect "{after.expression}" == "{first} + {others} + u * (v' * S + (v' * u) * v')"
 }
 
 test "a rearrangement that would nest too deeply is passed over, and others aren't" {
   set_time_limit(120s)
   (kept, deeper) = ("(D + U * V') * (A * (B * v))", "D * (A * (B * v)) + U * (V' * (A * (B * v)))")
-  (others, more) = terms_like(Operand("w", 1000, 1), 1994)
-  expect planned(kept + others, more) == deeper + others
-  expect planned("{kept}{others} + (D + V * U') * u", more)
-    == "{kept}{others} + (D * u + V * (U' * u))"
+  others = numbered(" + w#", 1994, "")
+  expect planned(kept + others) == deeper + others
+  expect planned("{kept}{others} + (D + V * U') * u") == "{kept}{others} + (D * u + V * (U' * u))"
 }
 
 test "refusals are the same with the option" {

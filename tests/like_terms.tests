@@ -1,26 +1,7 @@
 // Terms that differ only in their scalars, as a caller sees them.
-import matrixplan { Operand, plan }
+import ./support/plans { count, planned_and_counted }
 
-const operands: List<Operand> = [
-  Operand("A", 1000, 1000),
-  Operand("B", 1000, 1000),
-  Operand("D", 1000, 1000, [:diagonal]),
-  Operand("R", 1000, 1000, [:diagonal, :positive_definite]),
-  Operand("U", 1000, 10),
-  Operand("K", 10, 10),
-  Operand("v", 1000, 1),
-  Operand("s", 1, 1),
-  Operand("t", 1, 1),
-]
-
-fn planned(formula: Str) -> (Text, Int) {
-  after = plan(formula, operands, across_sums: true).after
-  ("{after.expression}", Int(after.cost))
-}
-
-fn count(formula: Str) -> Int { planned(formula).1 }
-
-test planned {
+test planned_and_counted {
   "s*D + t*D"             => ("(s + t) * D", 1001)
   "s*D + t*D + D"         => ("(s + t + 1) * D", 1002)
   "s*I(1000) + t*I(1000)" => ("(s + t) * I(1000)", 1001)
@@ -33,7 +14,7 @@ test planned {
 }
 
 test "they're gathered in a long sum, and inside a product" {
-  expect planned("s*D + R + t*D - 2*R + D/s + 3*R")
+  expect planned_and_counted("s*D + R + t*D - 2*R + D/s + 3*R")
     == ("(s + t + inv(s)) * D + (1 - 2 + 3) * R", 3005)
   expect count("inv(s*D + t*D + 2*D + 3*D + D)") == 2004
   expect count(["s", "t", "2", "3", "4"].map(it => "{it}*A*B*A*B*A").join(" + "))

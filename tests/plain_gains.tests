@@ -1,41 +1,21 @@
 // A plain gain comes from multiplying out one sum in a term, split or not, over its neighbours.
-import matrixplan { Expression, Operand, analyze, plan }
+import matrixplan { Expression, analyze, plan }
 import random { Rng }
-
-// Each name is also declared with a number from 0 to 199.
-fn operands() -> List<Operand> {
-  models = [
-    Operand("A", 1000, 1000),
-    Operand("D", 1000, 1000, [:diagonal]),
-    Operand("R", 1000, 1000, [:diagonal, :positive_definite]),
-    Operand("K", 10, 10),
-    Operand("U", 1000, 10),
-    Operand("s", 1, 1),
-    Operand("u", 1000, 1),
-    Operand("v", 1000, 1),
-  ]
-
-  models.flat_map(it => [it] + List.filled_by(200, at => Operand { ..it, name: "{it.name}{at}" }))
-}
-
-fn count(formula: Str) -> Int { Int(plan(formula, operands(), across_sums: true).after.cost) }
-
-fn repeated(term: Str, times: Size) -> Text {
-  List.filled_by(times, at => term.replace("#", "{at}")).join(" + ")
-}
+import ./support/formulas { numbered, operands_for, with_number }
+import ./support/plans { count, plan_of }
 
 const projection = "(I(1000) - U*inv(U'*U)*U')*D*A"
 const reflections = "(I(1000) - u#*u#')*(I(1000) - v#*v#')*(D# + R#)"
 
 test "a term keeps its plain gain after other terms, as it does before them" {
   set_time_limit(120s)
-  others = repeated(reflections, 23)
+  others = numbered(reflections, 23)
   expect count(each("{others} + {projection}", "{projection} + {others}")) <= 156_438_297
 }
 
 test "it also does in a sum that's inside a product" {
   set_time_limit(120s)
-  expect count("2*({repeated(reflections, 23)} + {projection})") <= 156_438_297 + 1_000_000
+  expect count("2*({numbered(reflections, 23)} + {projection})") <= 156_438_297 + 1_000_000
 }
 
 // The first has 8 matrices in one factor. The second has 25 operands, and some numbers too.
@@ -47,12 +27,12 @@ test "so does a term whose factors are long" {
   )
 
   term = projection.replace("*D*", "*({diagonal})*")
-  expect count("{repeated(reflections, 23)} + {term}") < 157_000_000
+  expect count("{numbered(reflections, 23)} + {term}") < 157_000_000
 }
 
 test "each of 200 terms keeps its plain gain once it's split" {
   set_time_limit(120s)
-  expect count(repeated("inv(R# + U#*U#')*D#*A#", 200)) <= 8_463_466_000
+  expect count(numbered("inv(R# + U#*U#')*D#*A#", 200)) <= 8_463_466_000
 }
 
 // A factor, and the two terms of each sum that it can be written as by hand.
@@ -79,7 +59,7 @@ fn drawn(edit rng: Rng) -> Factor {
     2 => sum("A#", "s#*D#")
     3 => inverted("R#", [("U#", 10, "U#'")])
     4 => inverted("s#*R#", [("u#", 1, "v#'")])
-    5 => inverted("R#", [("U#", 10, "K#*U#'"), ("U#*K#", 10, "U#'")])
+    5 => inverted("R#", [("U#", 10, "M#*U#'"), ("U#*M#", 10, "U#'")])
     6 => Factor { text: "s#" }
     7 | 8 => Factor { text: "A#" }
     else => Factor { text: "D#" }
@@ -121,13 +101,12 @@ test "in a sum of 200 random short products, no plain gain by hand beats any ter
     products.push(factors)
   }
 
-  all = operands()
-  texts = List.filled_by(200, at => products[at].map(it => it.text.replace("#", "{at}")).join("*"))
-  after = plan(texts.join(" + "), all, across_sums: true).after
+  texts = List.filled_by(200, at => with_number(products[at].map(it => copy it.text).join("*"), at))
+  after = plan_of(texts.join(" + ")).after
   for at, term in terms_in(after.expression, 200) {
-    own = all.filter(it => it.name[1..] == "{at}")
+    own = operands_for(texts[at])
     found = analyze(term, own).cost
-    forms = by_hand(products[at]).map(form => form.replace("#", "{at}"))
+    forms = by_hand(products[at]).map(form => with_number(form, at))
     expect forms.filter(form => plan(form, own).after.cost < found) == []
   }
 }

@@ -1,26 +1,18 @@
 // A scalar that's divided by a matrix, as a caller sees it.
-import matrixplan { Expression, Operand, Plan, analyze, plan, plan_expression }
+import matrixplan { Expression, Operand, Plan, analyze, plan_expression }
 import random
 import /src/samples { values_for }
 import ./across_sums { expect_sound }
 import ./by_hand { formula_with }
-
-const operands: List<Operand> = [
-  Operand("A", 1000, 1000),
-  Operand("D", 1000, 1000, [:diagonal]),
-  Operand("L", 1000, 1000, [:lower_triangular]),
-  Operand("U", 1000, 10),
-  Operand("v", 1000, 1),
-  Operand("s", 1, 1),
-]
+import ./support/plans { plan_of }
 
 // The count as written, the plan and its count.
-fn planned(formula: Str) -> (Int, Text, Int) {
-  Plan { before, after } = plan(formula, operands, across_sums: each(false, true))
+fn before_and_after(formula: Str) -> (Int, Text, Int) {
+  Plan { before, after } = plan_of(formula, across_sums: each(false, true))
   (Int(before.cost), "{after.expression}", Int(after.cost))
 }
 
-test planned {
+test before_and_after {
   "s / A"       => (1_999_001_000, "s * inv(A)", 1_999_001_000)
   "1 / D"       => (2000, "inv(D)", 1000)
   "s / L"       => (334_334_000, "(s * I(1000)) / L", 333_834_500)
@@ -28,7 +20,7 @@ test planned {
 }
 
 fn refusal(formula: Str) -> Text {
-  "{plan(formula, operands, across_sums: each(false, true)).after.expression}" catch e { "{e}" }
+  "{plan_of(formula, across_sums: each(false, true)).after.expression}" catch e { "{e}" }
 }
 
 test refusal {

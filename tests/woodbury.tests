@@ -1,43 +1,7 @@
 // The Woodbury identity, as a caller sees it.
 import matrixplan { Operand, Plan, plan }
-
-const operands: List<Operand> = [
-  Operand("A", 1000, 1000),
-  Operand("D", 1000, 1000, [:diagonal]),
-  Operand("R", 1000, 1000, [:diagonal, :positive_definite]),
-  Operand("S", 1000, 1000, [:positive_definite]),
-  Operand("U", 1000, 10),
-  Operand("V", 1000, 10),
-  Operand("W", 1000, 700),
-  Operand("C", 10, 10),
-  Operand("X", 50, 1000),
-  Operand("y", 50, 1),
-  Operand("u", 1000, 1),
-  Operand("v", 1000, 1),
-  Operand("w", 1000, 1),
-  Operand("lam", 1, 1, [:positive_definite]),
-  Operand("s", 1, 1),
-]
-
-fn planned(formula: Str, more: [Operand] = []) -> Text {
-  "{plan(formula, operands + more, across_sums: true).after.expression}"
-}
-
-fn count(formula: Str, more: [Operand] = []) -> Int {
-  Int(plan(formula, operands + more, across_sums: true).after.cost)
-}
-
-fn counts(formula: Str) -> (Int, Int) { (count(formula), Int(plan(formula, operands).after.cost)) }
-
-fn keeps_its_plan(formula: Str) -> Bool {
-  plan(formula, operands, across_sums: true) == plan(formula, operands)
-}
-
-// Copies of the text with a number for each #, and operands with those numbers.
-fn numbered(text: Str, size: Size, model: Operand) -> (Text, List<Operand>) {
-  more = List.filled_by(size, at => Operand { ..model, name: "{model.name}{at}" })
-  (List.filled_by(size, at => text.replace("#", "{at}")).join(""), more)
-}
+import ./support/formulas { numbered }
+import ./support/plans { count, counts, keeps_its_plan, planned }
 
 test "a diagonal matrix plus a thin product is solved with by its small sum" {
   expect planned("inv(R + U*V')*v") == `R \ (v - U * ((I(10) + (V' / R) * U) \ (V' * (R \ v))))`
@@ -50,11 +14,12 @@ test "a width of 1 counts" {
 }
 
 test "ridge regression with more columns than rows" {
-  expect counts("inv(X'*X + lam*I(1000))*X'*y") == (2_944_700, 385_482_000)
+  wide = [Operand("X", 50, 1000), Operand("y", 50, 1)]
+  expect counts("inv(X'*X + lam*I(1000))*X'*y", wide) == (2_944_700, 385_482_000)
 }
 
 test "a product of three is cut at a narrowest place" {
-  expect counts("v'*inv(U*C*U' + R)*v") == (166_839, 687_358_499)
+  expect counts("v'*inv(U*M*U' + R)*v") == (166_839, 687_358_499)
 }
 
 test "an inverse that isn't solved with is split too" {
@@ -97,7 +62,7 @@ test "a sum is split wherever it's inverted" {
     "(R + U*V')^-T*v",
     "inv((R + U*V')')*v",
     "inv(s*(R + U*V')*D)*v",
-    "inv(U'*inv(R + U*V')*v*v'*U + C)",
+    "inv(U'*inv(R + U*V')*v*v'*U + M)",
     "w - (u'*inv(R + U*V')*v)*w",
     "inv(R + U*inv(I(10) + U'*u*v'*U)*V')*v",
   )
@@ -113,27 +78,25 @@ test "a diagonal matrix that's zero at the stand-ins doesn't end the call" {
 
 test "a gain isn't lost because other terms are added" {
   size = each(4, 300)
-  (others, more) = numbered(" + w#", size, Operand("w", 1000, 1))
-  expect count("inv(R + U*V')*v{others}", more) == 252_705 + 1000 * size
-  expect count("inv(R + U*V')*(v{others})", more) <= 252_705 + 2000 * size
+  others = numbered("w#", size)
+  expect count("inv(R + U*V')*v + {others}") == 252_705 + 1000 * size
+  expect count("inv(R + U*V')*(v + {others})") <= 252_705 + 2000 * size
 }
 
 test "each of many sums is decided for itself" {
   set_time_limit(120s)
   term = "inv(R# + U*V')*v + inv(R# + W*W')*u + inv(R# - W*W')*A*D*S*S*D*A*S*D*A*w"
-  (terms, more) =
-    numbered(" + {term}", 5, Operand("R", 1000, 1000, [:diagonal, :positive_definite]))
-  expect count("w{terms}", more) <= 5 * (count(term.replace("#", "")) + 1000)
+  expect count("w + {numbered(term, 5)}") <= 5 * (count(term.replace("#", "")) + 1000)
 
-  (wide, _) = numbered(" + inv(R# + W*W')", 5, more[0])
-  expect planned("inv(R + U*U'){wide}", more).ends_with(wide.replace("*", " * "))
-  expect count("inv(R + U*U'){wide}", more) < count("S{wide}", more) + 20_000_000
+  wide = numbered(" + inv(R# + W*W')", 5, "")
+  expect planned("inv(R + U*U'){wide}").ends_with(wide.replace("*", " * "))
+  expect count("inv(R + U*U'){wide}") < count("S{wide}") + 20_000_000
 }
 
 test "every sum in a long product is split" {
   set_time_limit(120s)
-  (product, more) = numbered("inv(R + U#*V')*", 30, Operand("U", 1000, 10))
-  expect count("{product}v", more) < 30 * 23_000_000
+  product = numbered("inv(R + U#*V')", 30, "*")
+  expect count("{product}*v") < 30 * 23_000_000
 }
 
 // Each split copies the sums inside it, and that's nearly free beside the largest one's solve.
@@ -154,10 +117,10 @@ test "sums that are nested in each other don't make a huge plan" {
 
 test "a split that would nest too deeply is passed over, and others aren't" {
   set_time_limit(120s)
-  (others, more) = numbered(" + w#", 1994, Operand("w", 1000, 1))
+  others = numbered(" + w#", 1994, "")
   kept = `(R + V * U') \ u`
-  expect planned("{kept}{others} + inv(R + U*V')*v", more).starts_with(kept + others)
-  expect count("{kept}{others} + inv(R + U*V')*v", more) == 687_166_500 + 252_705 + 1995 * 1000
+  expect planned("{kept}{others} + inv(R + U*V')*v").starts_with(kept + others)
+  expect count("{kept}{others} + inv(R + U*V')*v") == 687_166_500 + 252_705 + 1995 * 1000
 }
 
 test "a difference has its sign where that counts least" {
@@ -172,8 +135,8 @@ test "a sum is split once its solves have become one" {
 }
 
 test "a sum is split once its neighbours have been rearranged" {
-  expect count("(U*U'*D + inv(R + U*C*U')*(A + inv(S)))*U")
-    <= count(`U*(U'*D*U) + inv(R + U*C*U')*(A*U + S \ U)`)
+  expect count("(U*U'*D + inv(R + U*M*U')*(A + inv(S)))*U")
+    <= count(`U*(U'*D*U) + inv(R + U*M*U')*(A*U + S \ U)`)
 }
 
 test "a sum that only gets two terms by being rearranged isn't split" {
@@ -182,22 +145,20 @@ test "a sum that only gets two terms by being rearranged isn't split" {
 }
 
 test "sums that only pay together are split, even if there are too many choices to try" {
-  inverse = "inv(R - U*C*V')"
+  inverse = "inv(R - U*M*V')"
   expect count("{inverse}' * {inverse} - {inverse}") < 200_000_000
 }
 
 // Twenty terms are too many to try every choice of what to split.
 test "solves that have become one are split once, however long their sum is" {
-  (terms, more) = numbered(" + inv(R + U*V')*A*inv(R + U*U')*w#", 20, Operand("w", 1000, 1))
-  sum = more.map(it => copy it.name).join(" + ")
-  expect count(terms.trim_prefix(" + "), more)
-    <= count("inv(R + U*V')*A*inv(R + U*U')*({sum})", more)
+  (solves, sum) = ("inv(R + U*V')*A*inv(R + U*U')", numbered("w#", 20))
+  expect count(numbered("{solves}*w#", 20)) <= count("{solves}*({sum})")
 }
 
 test "a diagonal matrix that's zero at the stand-ins doesn't cost the other terms their gains" {
-  (terms, more) = numbered(" + inv(R + U*V')*w#*s + A*w#", 5, Operand("w", 1000, 1))
+  terms = numbered("inv(R + U*V')*w#*s + A*w#", 5)
   zero = "inv((s - s)*R + V*V')*v"
-  expect count(zero + terms, more) <= count(zero) + count("w" + terms, more)
+  expect count("{zero} + {terms}") <= count(zero) + count("w + {terms}")
 }
 
 test "two sums in one short product are both split and multiplied out" {
@@ -214,5 +175,5 @@ test "that also goes for sums of which neither pays until both are multiplied ou
 
 // Splitting the inner sum of the last factor makes a new one to split.
 test "two sums are split beside an inverse of an inverse" {
-  expect count("inv(R - U*C*U')*v*v'*inv(R + U*V')*inv(inv(R - W*W'))*v") < 10_000_000
+  expect count("inv(R - U*M*U')*v*v'*inv(R + U*V')*inv(inv(R - W*W'))*v") < 10_000_000
 }
