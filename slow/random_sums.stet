@@ -1,9 +1,8 @@
 // Plans sums of 200 short products that are drawn at random, each within ten seconds. It takes a
 // few minutes, so run it by hand: stet build slow/random_sums.stet && tmp/random_sums [SEED]
-import matrixplan { Operand }
 import random { Rng }
+import /tests/support/timing { Trial }
 
-const time_limit = 10s
 const draws = 40
 
 // A factor and its number of operands. Each ? becomes the term's number, or nothing.
@@ -37,41 +36,7 @@ fn short_product(edit rng: Rng) -> Text {
   (chosen + [["v#", "U#", "D#", "A#"][rng.below(4)]]).join("*")
 }
 
-fn operands() -> List<Operand> {
-  var all: List<Operand> = [Operand("K", 10, 10, [:positive_definite]), Operand("M", 10, 10)]
-  for at in 0..=200 {
-    suffix = if at < 200 { "{at}" } else { "" }
-    all.push(Operand("D{suffix}", 1000, 1000, [:diagonal]))
-    all.push(Operand("R{suffix}", 1000, 1000, [:diagonal, :positive_definite]))
-    for name in ["s", "t"] { all.push(Operand("{name}{suffix}", 1, 1)) }
-    for (name, columns) in [
-      ("A", 1000),
-      ("B", 1000),
-      ("W", 700),
-      ("U", 10),
-      ("V", 10),
-      ("u", 1),
-      ("v", 1),
-    ] {
-      all.push(Operand("{name}{suffix}", 1000, columns))
-    }
-  }
-
-  all
-}
-
 fn main() -> u8 {
-  var rng = random.new(Env.args().first()?.to_int() else 0), late = 0
-  for _ in 0..draws {
-    term = short_product(edit rng)
-    formula = List.filled_by(200, at => term.replace("#", "{at}")).join(" + ")
-    start = Clock.monotonic()
-    plan = matrixplan.plan(formula, operands(), across_sums: true)
-    took = Clock.monotonic() - start
-    Console.print("{took} for 200 of {term}, which count {plan.after.cost}")
-    if took > time_limit { late += 1 }
-  }
-
-  Console.print("{late} of {draws} were late")
-  if late == 0 { 0 } else { 1 }
+  var rng = random.new(Env.args().first()?.to_int() else 0)
+  timing.run(List.filled_by(draws, _ => Trial.sum_of_200(short_product(edit rng))))
 }

@@ -1,7 +1,5 @@
 // Plans sums of 200 short products that are hard to search, each within ten seconds.
-import matrixplan { Operand }
-
-const time_limit = 10s
+import /tests/support/timing { Trial }
 
 // A term, in which # stands for its number, and the most that the sum may count.
 const terms: List<(Text, Int)> = [
@@ -15,32 +13,6 @@ const terms: List<(Text, Int)> = [
   ),
 ]
 
-fn operands() -> List<Operand> {
-  var all: List<Operand> = [
-    Operand("s", 1, 1),
-    Operand("t", 1, 1),
-    Operand("K", 10, 10, [:positive_definite]),
-    Operand("R", 1000, 1000, [:diagonal, :positive_definite]),
-  ]
-
-  for at in 0..200 {
-    all.push(Operand("R{at}", 1000, 1000, [:diagonal, :positive_definite]))
-    for name in ["U", "V"] { all.push(Operand("{name}{at}", 1000, 10)) }
-    for name in ["u", "v"] { all.push(Operand("{name}{at}", 1000, 1)) }
-  }
-
-  all
-}
-
 fn main() -> u8 {
-  for (term, most) in terms {
-    formula = List.filled_by(200, at => term.replace("#", "{at}")).join(" + ")
-    start = Clock.monotonic()
-    plan = matrixplan.plan(formula, operands(), across_sums: true)
-    took = Clock.monotonic() - start
-    Console.print("200 of {term} count {plan.after.cost}, and took {took}")
-    if took > time_limit or plan.after.cost > most { return 1 }
-  }
-
-  0
+  timing.run(terms.map(((term, most)) => Trial.sum_of_200(term, most)))
 }
