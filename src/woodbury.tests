@@ -61,7 +61,7 @@ test cuts {
   "(u' * u) * A"          => []
 }
 
-test "no other sum is split" {
+test "only a diagonal matrix and a thin product have ways to be split" {
   expect inverses(each("R + S", "S + U*V", "R + R + U*V", "R + (U*V - u*u')", "U*V + u*u'")) == []
 }
 

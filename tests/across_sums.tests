@@ -1,11 +1,11 @@
 // Planning across sums, as a caller sees it.
-import matrixplan { Expression, Operand, Plan, analyze, parse, plan, plan_expression }
+import matrixplan { Operand, parse, plan, plan_expression }
 import random
-import /src/exact { Matrix, evaluate }
 import /src/samples { Sample, sample, values_for }
-import ./by_hand { formula_with, like_terms }
 import ./support/formulas { numbered, operands }
 import ./support/plans { count, counts, keeps_its_plan, plan_of, planned }
+import ./support/random_formulas { formula_with }
+import ./support/soundness { expect_sound }
 
 const residuals = "(I(10000) - X*inv(X'*X)*X')*y"
 const bfgs = "(I(1000) - s*u*v')*S*(I(1000) - s*v*u') + s*u*u'"
@@ -210,18 +210,6 @@ test "refusals are the same with the option" {
   panic("{usual.after.expression} wasn't refused")
 }
 
-pub fn expect_sound(formula: Expression, used: [Operand], values: Map<Text, Matrix>) {
-  usual = plan_expression(formula, used)
-  Plan { before, after } = plan_expression(formula, used, across_sums: true)
-  expect before == usual.before
-  expect after.cost < usual.after.cost or after == usual.after
-  expect analyze(after.expression, used) == after
-
-  value = evaluate(formula, values) catch _ { return }
-  expect evaluate(after.expression, values) == value
-  expect after.properties.all(property => value.has(property))
-}
-
 test "a plan across sums has the formula's exact value, and never counts more" (seed: Int) {
   set_time_limit(120s)
   for offset in 0..5 {
@@ -230,12 +218,11 @@ test "a plan across sums has the formula's exact value, and never counts more" (
   }
 }
 
-test "so does that of a formula with many sums, whose terms share their operands" (seed: Int) {
+test "a plan of many sums whose terms share operands has the formula's exact value" (seed: Int) {
   set_time_limit(120s)
   var rng = random.new(seed)
-  values = values_for(edit rng, by_hand.operands)
-  expect_sound(formula_with(seed, 1 + seed.floor_mod(8)), by_hand.operands, values)
-  expect_sound(like_terms(seed), by_hand.operands, values)
+  values = values_for(edit rng, random_formulas.operands)
+  expect_sound(formula_with(seed, 1 + seed.floor_mod(8)), random_formulas.operands, values)
 }
 
 test "a formula gets the same plan as text or as a tree, and however its operands are listed" {

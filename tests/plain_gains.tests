@@ -13,13 +13,13 @@ test "a term keeps its plain gain after other terms, as it does before them" {
   expect count(each("{others} + {projection}", "{projection} + {others}")) <= 156_438_297
 }
 
-test "it also does in a sum that's inside a product" {
+test "a term keeps its plain gain in a sum that's inside a product" {
   set_time_limit(120s)
   expect count("2*({numbered(reflections, 23)} + {projection})") <= 156_438_297 + 1_000_000
 }
 
 // The first has 8 matrices in one factor. The second has 25 operands, and some numbers too.
-test "so does a term whose factors are long" {
+test "a term whose factors are long keeps its plain gain" {
   set_time_limit(120s)
   diagonal = each(
     "D*D1*D2*D3*D4*D5*D6*D7",

@@ -2,9 +2,9 @@
 import matrixplan { Expression, Operand, Plan, analyze, plan_expression }
 import random
 import /src/samples { values_for }
-import ./across_sums { expect_sound }
-import ./by_hand { formula_with }
 import ./support/plans { plan_of }
+import ./support/random_formulas { formula_with, operands }
+import ./support/soundness { expect_sound }
 
 // The count as written, the plan and its count.
 fn before_and_after(formula: Str) -> (Int, Text, Int) {
@@ -53,7 +53,7 @@ test "a solve of any two shapes is accepted just as its product with an inverse 
 fn drawn(edit rng: random.Rng, size: Int) -> Expression {
   loop {
     formula = formula_with(rng.below(1 << 40), rng.below(2))
-    shape = analyze(formula, by_hand.operands).shape
+    shape = analyze(formula, operands).shape
     if shape.rows == size and shape.columns == size { return formula }
   }
 }
@@ -61,16 +61,16 @@ fn drawn(edit rng: random.Rng, size: Int) -> Expression {
 test "anything 1×1 over a square matrix is counted and planned as that product is" (seed: Int) {
   set_time_limit(120s)
   var rng = random.new(seed)
-  values = values_for(edit rng, by_hand.operands)
+  values = values_for(edit rng, operands)
   (matrix, scalar) = (drawn(edit rng, 44), drawn(edit rng, 1))
   (solve, product) = solves(matrix, scalar)[rng.below(2)]
   for across_sums in [false, true] {
-    found = plan_expression(solve, by_hand.operands, across_sums)
-    wanted = plan_expression(product, by_hand.operands, across_sums)
+    found = plan_expression(solve, operands, across_sums)
+    wanted = plan_expression(product, operands, across_sums)
     expect found.before.cost == wanted.before.cost
     expect found.before.properties == wanted.before.properties
     expect found.after.cost <= wanted.after.cost
   }
 
-  expect_sound(solve, by_hand.operands, values)
+  expect_sound(solve, operands, values)
 }

@@ -27,7 +27,7 @@ test "an inverse that isn't solved with is split too" {
   expect counts("inv(R + U*U')") == (10_341_330, 1_009_510_500)
 }
 
-test "no other inverted sum is split" {
+test "an inverted sum isn't split unless it's a diagonal matrix and a thin product" {
   expect planned("inv(R + S)*v") == `(R + S) \ v`
   expect count("inv(R + S)*v") == 335_832_500
   expect planned("inv(S + U*V')*v") == `(S + U * V') \ v`
@@ -44,7 +44,7 @@ test "a diagonal matrix that might be singular isn't inverted" {
   expect keeps_its_plan(each("inv(D + U*V')*v", "inv(s*D*R - u*v')", "inv(D + U*V')*(D*v)"))
 }
 
-test "it's inverted if the formula has no value otherwise" {
+test "a diagonal matrix is inverted if the formula has no value otherwise" {
   formula = each(
     "inv(s*I(1000) + U*V')*v",
     "inv(U*V' - 2*R)*v",
@@ -168,7 +168,7 @@ test "two sums in one short product are both split and multiplied out" {
 }
 
 // Each count is that of splitting both sums by hand, and multiplying everything out.
-test "that also goes for sums of which neither pays until both are multiplied out" {
+test "two sums are split though neither pays until both are multiplied out" {
   expect count("S*inv(s*R + u*u')*inv(s*R + u*u')") <= 13_041_001
   expect count("inv(I(1000) + u*u')*inv(u*v' + R)*s*A*(I(1000) - u*v')") <= 29_049_002
 }

@@ -4,8 +4,9 @@ import matrixplan { Expression, analyze, parse, plan_expression }
 import random { Rng }
 import /src/exact { fraction }
 import /src/samples { values_for }
-import ./across_sums { expect_sound }
-import ./by_hand { formula_with, operands }
+import ./support/by_hand
+import ./support/random_formulas { formula_with, operands }
+import ./support/soundness { expect_sound }
 
 const diagonals: List<Text> = ["R", "I(44)", "s*I(44)", "R/t", "-2*R*R", "inv(D)"]
 
@@ -111,7 +112,7 @@ const with_two_sums: List<Text> = [
   "inv(X)*Y",
 ]
 
-test "nor does splitting two sums of a short product, and multiplying everything out" {
+test "splitting two sums of a short product by hand, and multiplying out, doesn't count less" {
   set_time_limit(120s)
   at = each(0..with_two_sums.size)
   var rng = random.new(with_two_sums.size * each(0..3) + at)

@@ -1,93 +1,15 @@
-// Rearranges random formulas as one would by hand, and expects no count below the plan's. Nothing
-// here calls the search across sums, or reads a formula with its helpers.
-import matrixplan { Expression, Operand, Operator, Shape, analyze, plan_expression }
+// A model that rearranges random formulas as one would by hand. Nothing in it calls the search
+// across sums, or reads a formula with the search's helpers.
+import matrixplan { Expression, Operator, Shape, analyze, plan_expression }
 import random { Rng }
-
-pub const operands: List<Operand> = [
-  Operand("A", 44, 44),
-  Operand("B", 44, 44),
-  Operand("D", 44, 44, [:diagonal]),
-  Operand("L", 44, 44, [:lower_triangular]),
-  Operand("Q", 44, 44, [:orthogonal]),
-  Operand("S", 44, 44, [:symmetric]),
-  Operand("R", 44, 44, [:diagonal, :positive_definite]),
-  Operand("W", 44, 33),
-  Operand("U", 44, 3),
-  Operand("V", 44, 3),
-  Operand("M", 3, 3),
-  Operand("u", 44, 1),
-  Operand("v", 44, 1),
-  Operand("z", 3, 1),
-  Operand("s", 1, 1),
-  Operand("t", 1, 1),
-]
-
-// A formula with this many + and - signs. There are few operands, so terms often share them.
-pub fn formula_with(seed: Int, signs: Int) -> Expression {
-  var maker = Maker { rng: random.new(seed) }
-  loop {
-    maker.products_left = 4 * signs + 4
-    (rows, columns) = (maker.size(), maker.size())
-    formula = maker.formula(rows, columns, signs)
-
-    // Mirroring doubles a product, and the full search of a long one takes minutes.
-    if operands_in(formula) <= 16 + 8 * signs { return formula }
-  }
-}
-
-fn operands_in(formula: Expression) -> Int {
-  match formula {
-    :transpose(inner) | :inverse(inner) => operands_in(inner)
-    :binary(_, a, b) => operands_in(a) + operands_in(b)
-    else => 1
-  }
-}
-
-type Maker { rng: Rng, products_left: Int = 0 }
-
-fn Maker.size(edit self) -> Int { [44, 44, 44, 3, 1][@rng.below(5)] }
-
-fn Maker.formula(edit self, rows: Int, columns: Int, signs: Int) -> Expression {
-  is_full = @products_left <= 0
-  if signs == 0 and (is_full or @rng.chance(0.6)) { return leaf(edit @rng, rows, columns) }
-  if signs > 0 and (is_full or @rng.chance(0.5)) {
-    before = @rng.below(signs)
-    operator: Operator = if @rng.chance(0.5) { :add } else { :subtract }
-    first = @formula(rows, columns, before)
-    return :binary(operator, first, @formula(rows, columns, signs - 1 - before))
-  }
-
-  @products_left -= 1
-  (share, inner) = (@rng.below(signs + 1), @size())
-  match @rng.below(10) {
-    0 => :transpose(@formula(columns, rows, signs))
-    1 => :binary(:solve_left, @formula(rows, rows, share), @formula(rows, columns, signs - share))
-    2 => times(@formula(1, 1, share), @formula(rows, columns, signs - share))
-    3 if rows == columns => {
-      outer = @formula(inner, rows, signs / 2)
-      times(times(:transpose(outer), @formula(inner, inner, signs % 2)), outer)
-    }
-    else => times(@formula(rows, inner, share), @formula(inner, columns, signs - share))
-  }
-}
-
-fn leaf(edit rng: Rng, rows: Int, columns: Int) -> Expression {
-  if rows < columns { return :transpose(leaf(edit rng, columns, rows)) }
-  if rows == 1 and rng.chance(0.3) { return :number(["2", "-1"][rng.below(2)]) }
-  if rows == columns and rng.chance(0.15) { return :identity(rows) }
-  fitting = operands.filter(it => it.rows == rows and it.columns == columns)
-  operand: Expression = :operand(fitting[min(rng.below(fitting.size), rng.below(9))].name)
-  if rows == columns and rng.chance(0.2) { :inverse(operand) } else { operand }
-}
-
-fn times(a: Expression, b: Expression) -> Expression { :binary(:multiply, a, b) }
+import ./random_formulas { operands, times }
 
 fn shape(formula: Expression) -> Shape {
   analyze(formula, operands).shape catch refusal { panic("{refusal}") }
 }
 
 // A 1×1 product that only fits as a scalar stays whole.
-fn factors(formula: Expression) -> List<Expression> {
+pub fn factors(formula: Expression) -> List<Expression> {
   match formula {
     :binary(:solve_left, a, b) => factors(times(:inverse(a), b))
     :binary(:solve_right, a, b) => factors(times(a, :inverse(b)))
@@ -148,7 +70,7 @@ fn multiply_out(formula: Expression) -> List<Expression> {
   found
 }
 
-data Term { is_negative: Bool, factors: List<Expression> }
+pub data Term { is_negative: Bool, factors: List<Expression> }
 
 fn terms(formula: Expression, is_negative: Bool) -> List<Term> {
   match formula {
@@ -159,7 +81,7 @@ fn terms(formula: Expression, is_negative: Bool) -> List<Term> {
 }
 
 // The first term's sign is left for the caller.
-fn added(all: [Term]) -> Expression {
+pub fn added(all: [Term]) -> Expression {
   last = all[all.size - 1]
   if all.size == 1 { return multiplied(last.factors) }
   operator: Operator = if last.is_negative == all[0].is_negative { :add } else { :subtract }
@@ -273,6 +195,7 @@ pub fn all_multiplied_out(take formula: Expression, edit rng: Rng) -> [Expressio
   }
 }
 
+// The rearrangements by hand that count less than the formula's plan across sums.
 pub fn cheaper_by_hand(formula: Expression, limit: Int, seed: Int) -> List<Text> {
   count = plan_expression(formula, operands, across_sums: true).after.cost
   by_hand(formula, limit, seed)
@@ -284,45 +207,4 @@ test "the model multiplies out on either side, and takes out a matrix or a scala
   expect by_hand(matrixplan.parse("A*(B + D)*v"), 99, 0).size == 5
   expect take_out(matrixplan.parse("s*A*u - A*v*s")).map(it => "{it}")
     == ["s * (A * u - A * v)", "(A * u - A * v) * s", "A * (s * u - v * s)"]
-}
-
-test "with up to three signs, nothing counts less by hand" (seed: Int) {
-  set_time_limit(120s)
-  expect cheaper_by_hand(formula_with(seed, 1 + seed.floor_mod(3)), 60, seed) == []
-}
-
-// A sum of two to four terms, most of which are one product with scalars at random places.
-pub fn like_terms(seed: Int) -> Expression {
-  var maker = Maker { rng: random.new(seed), products_left: 3 }
-  (rows, columns) = (maker.size(), maker.size())
-  common = factors(maker.formula(rows, columns, 0))
-  var all = List<Term>()
-  for _ in 0..maker.rng.between(2, 4) {
-    var term = Term { is_negative: maker.rng.chance(0.3), factors: common }
-    if maker.rng.chance(0.25) { term.factors = [maker.formula(rows, columns, 0)] }
-    for _ in 0..maker.rng.below(3) {
-      term.factors.insert(maker.rng.between(0, term.factors.size), leaf(edit maker.rng, 1, 1))
-    }
-
-    all.push(term)
-  }
-
-  sum = added(all)
-  if maker.rng.chance(0.7) { sum } else { times(leaf(edit maker.rng, 44, rows), sum) }
-}
-
-test "nor does it for terms that differ only in their scalars" (seed: Int) {
-  set_time_limit(120s)
-  expect cheaper_by_hand(like_terms(seed), 1, seed) == []
-}
-
-test "a sum in a 1×1 product is multiplied out over a scalar at that product's end" {
-  formula = matrixplan.parse(`v' * (A - (u*2*u') \ A) * u * 2 * M`)
-  expect cheaper_by_hand(formula, 60, 0) == []
-}
-
-// Cancelling both inverses is dearer than cancelling neither, and multiplying out spares just one.
-test "a sum is multiplied out at a loss if that keeps a factor from cancelling" {
-  side = `(Q * ((V*U') \ (V * (U' * L * Q'))))`
-  expect cheaper_by_hand(matrixplan.parse("{side}' * (B - A) * {side}"), 100, 0) == []
 }
