@@ -17,6 +17,7 @@ test planned_and_counted {
   "A*B + s*A"             => ("A * (B + s * I(1000))", 1_999_002_000)
   "A + D + B + D*s + D"   => ("A + (1 + s + 1) * D + B", 1_002_002)
   "2*D + 3*D"             => ("(2 + 3) * D", 1001)
+  "s/A + t/A"             => ("(s + t) * inv(A)", 1_999_001_001)
 }
 
 test "like terms are gathered in a long sum, and inside a product" {

@@ -35,6 +35,17 @@ test "an inverted sum isn't split unless it's a diagonal matrix and a thin produ
   expect keeps_its_plan(each("inv(R + R + U*V')*v", "inv(R + U*V' + u*v')*v", "inv(R + A*A)*v"))
 }
 
+test "parentheses don't make two terms of three, but a product does" {
+  expect count("inv(1*(R + 2*I(1000)) + U*V')*v") == 258_705
+  three_terms = each("inv(R + 2*I(1000) + U*V')*v", "inv(R + (2*I(1000) + U*V'))*v")
+  expect keeps_its_plan(three_terms)
+  expect count(three_terms) == 687_168_500
+}
+
+test "a sum is split when a scalar is divided by it" {
+  expect count(each("s / (R + U*U')", "s * inv(R + U*U')")) == 10_344_330
+}
+
 test "a sum stays whole if splitting it doesn't count less" {
   expect keeps_its_plan(each("inv(R + W*W')", "inv(R + U*V')*(R + U*V')*v"))
   expect count("inv(R + W*W')*v") < count(`(R + W*W' + D) \ v`) - 100_000_000
