@@ -1,7 +1,7 @@
 // Removes the factors of a product that cancel out.
 import ./chain { Chain, Comparison, Factor, factors_match }
 import ./laws { keeps_order, matrices_of }
-import ./scalars { split, without_scalars }
+import ./scalars { separated, without_scalars }
 import ./spelling { are_alike, are_bases_alike }
 
 // The factors before `seam` are a product that has already been through this.
@@ -42,9 +42,9 @@ fn cancel_once(edit factors: List<Factor>, edit settled: Size) -> Bool {
     }
 
     if scaled_run(factors, matrices, at) is some((start, end)) {
-      left_over = split(copy factors[start..at]).scalars
+      left_over = separated(copy factors[start..at]).scalars
         + inverted_scalars(factors[at])
-        + split(copy factors[at + 1..end]).scalars
+        + separated(copy factors[at + 1..end]).scalars
       proof laws.removing_keeps_order(factors, start, end, left_over)
       factors.replace_range(start, end, left_over)
       settled = min(settled, start)
@@ -100,19 +100,19 @@ fn undone_run(factors: [Factor], at: Size) -> (Size, Size)? {
   :product(inner) = factors[at].base else return none
 
   count = inner.factors.size
-  if count <= at and is_spelled_by(factors[at], inner, factors[at - count..at]) {
+  if count <= at and is_product_of(factors[at], inner, factors[at - count..at]) {
     return (at - count, at + 1)
   }
 
   end = at + 1 + count
-  if end <= factors.size and is_spelled_by(factors[at], inner, factors[at + 1..end]) {
+  if end <= factors.size and is_product_of(factors[at], inner, factors[at + 1..end]) {
     return (at, end)
   }
 
   none
 }
 
-fn is_spelled_by(whole: Factor, inner: Chain, run: [Factor]) -> Bool {
+fn is_product_of(whole: Factor, inner: Chain, run: [Factor]) -> Bool {
   factors_match(run, inner.factors, :same)
     or (whole.facts.is_symmetric and factors_match(run, inner.factors, :mirrored))
 }
@@ -167,6 +167,6 @@ fn inverted_scalars(whole: Factor) -> List<Factor> {
   claim matrices_of(result).is_empty()
 
   :product(inner) = whole.base else panic("a whole matrix is a product")
-  found = split(inner.factors).scalars
+  found = separated(inner.factors).scalars
   if found.is_empty() { [] } else { [Factor.scalar_product(found).inverse()] }
 }

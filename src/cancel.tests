@@ -6,7 +6,7 @@ import ./expression { Expression }
 import ./grouping { cheapest }
 import ./operands { Operand, declare }
 import ./parser { parse }
-import ./samples { misspelled, values_for }
+import ./samples { mutated, values_for }
 
 // The operands of scalars have small letters, and all others have capitals.
 const pool: List<Operand> = [
@@ -226,7 +226,7 @@ test "the value is kept when a product meets something that's nearly its inverse
     if maker.rng.chance(0.5) { part = maker.with_scaled_terms(part, scalar) }
     if maker.rng.chance(0.5) { part = maker.scaled(part, scalar, maker.rng.chance(0.5)) }
 
-    near = misspelled(edit maker.rng, part)
+    near = mutated(edit maker.rng, part)
     formula: Expression = match maker.rng.below(3) {
       0 => :binary(:solve_left, part, near)
       1 => :binary(:solve_right, near, part)

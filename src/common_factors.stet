@@ -1,7 +1,6 @@
 // Finds the factors that terms of a sum have in common, and takes them out.
 import ./analysis
-import ./expression { Expression }
-import ./grouping { spell_identity }
+import ./expression { Expression, identity_of }
 import ./operands { Declared }
 import ./pieces {
   Piece, opened_pieces_of, piece_of, pieces_of, product_of, shape_of_run, with_scalars_closed,
@@ -176,7 +175,7 @@ fn split(
   shape = shape_of_run(common)
   size = if taking == :all { 1 } else if side == :left { shape.columns } else { shape.rows }
   if rest.is_empty() or (size > 1 and rest.all(piece => piece.is_scalar())) {
-    rest.push(piece_of(spell_identity(size), declared))
+    rest.push(piece_of(identity_of(size), declared))
   }
 
   (product_of(common), product_of(rest))

@@ -35,6 +35,11 @@ pub fn Expression.transposed(take self) -> Expression {
   }
 }
 
+// The 1×1 identity is written as a number.
+pub fn identity_of(size: Dimension) -> Expression {
+  if size == 1 { :number("1") } else { :identity(size) }
+}
+
 pub fn is_numeral(text: Str) -> Bool {
   (whole, fraction) = text.trim_prefix("-").cut('.')
   is_digits(whole) and is_digits(fraction else "0")

@@ -13,6 +13,15 @@ pub fn Shape.is_scalar(self) -> Bool { @rows == 1 and @columns == 1 }
 
 pub fn Shape.transposed(self) -> Shape { Shape { rows: @columns, columns: @rows } }
 
+pub const one_by_one = Shape { rows: 1, columns: 1 }
+
+// The factors have to fit. Scalars don't change a product's shape.
+pub fn shape_of_product<T>(factors: [T], shape_of: fn(T) -> Shape) -> Shape {
+  first = factors.first_where(it => not shape_of(it).is_scalar()) else return one_by_one
+  last = factors.last_where(it => not shape_of(it).is_scalar()) else return one_by_one
+  Shape { rows: shape_of(first).rows, columns: shape_of(last).columns }
+}
+
 // Entries are real, and only a square matrix has any of these. The two kinds of positive matrix
 // are symmetric.
 pub type Property =

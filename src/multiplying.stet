@@ -12,18 +12,18 @@ import ./terms { Term, in_a_row, is_sum, signs_in, terms_of }
 
 // The ways to write the formula, among which is the cheapest.
 pub fn multiplied_out(formula: Expression, edit pricer: Pricer) -> List<Expression> {
-  var search = Search {}
-  search.forms(pieces_of(formula, pricer.declared), :any, edit pricer)
+  var multiplier = Multiplier {}
+  multiplier.forms(pieces_of(formula, pricer.declared), :any, edit pricer)
 }
 
 // The same, among the ways that leave no sum as a factor. There are far fewer.
 pub fn fully_multiplied_out(formula: Expression, edit pricer: Pricer) -> List<Expression> {
-  var search = Search { is_full: true }
-  search.ways(pieces_of(formula, pricer.declared), :any, edit pricer).plans
+  var multiplier = Multiplier { is_full: true }
+  multiplier.ways(pieces_of(formula, pricer.declared), :any, edit pricer).plans
     .map(plan => plan.expression)
 }
 
-type Search { is_full: Bool = false, known: Map<(List<Piece>, Kind), Ways> = Map() }
+type Multiplier { is_full: Bool = false, known: Map<(List<Piece>, Kind), Ways> = Map() }
 
 // Which products are wanted. An inverse only splits over square factors, so inside one, X' * X +
 // X' * Y may be worth more than the cheaper X' * (X + Y).
@@ -40,14 +40,19 @@ data Ways { plans: List<Priced>, sums: List<Expression> }
 
 // These aren't compared with each other, since what's around them may regroup or cancel them.
 // allow(may-not-terminate): each call is for a shorter run, or for a part of a piece.
-fn Search.forms(edit self, run: [Piece], kind: Kind, edit pricer: Pricer) -> List<Expression> {
+fn Multiplier.forms(edit self, run: [Piece], kind: Kind, edit pricer: Pricer) -> List<Expression> {
   (@products(run, kind, edit pricer) + @as_one_piece(run, kind, edit pricer)).filter(
     form => kind.admits(form, pricer)
   )
 }
 
 // The ways to write a run as a product of two or more pieces.
-fn Search.products(edit self, run: [Piece], kind: Kind, edit pricer: Pricer) -> List<Expression> {
+fn Multiplier.products(
+  edit self,
+  run: [Piece],
+  kind: Kind,
+  edit pricer: Pricer,
+) -> List<Expression> {
   // up_to[n] has the ways to write the first n pieces.
   var up_to: List<List<Expression>> = [[]]
   for end in 1..=run.size {
@@ -64,7 +69,7 @@ fn Search.products(edit self, run: [Piece], kind: Kind, edit pricer: Pricer) -> 
   up_to.remove(run.size)
 }
 
-fn Search.as_one_piece(
+fn Multiplier.as_one_piece(
   edit self,
   run: [Piece],
   kind: Kind,
@@ -87,7 +92,7 @@ fn Search.as_one_piece(
   sums
 }
 
-fn Search.inverses(edit self, inner: Expression, edit pricer: Pricer) -> List<Expression> {
+fn Multiplier.inverses(edit self, inner: Expression, edit pricer: Pricer) -> List<Expression> {
   run = pieces_of(inner, pricer.declared)
   var forms = Set.of(@forms(run, :any, edit pricer))
   if run.any(has_halves) and not Kind.splitting.admits(inner, pricer) {
@@ -97,7 +102,7 @@ fn Search.inverses(edit self, inner: Expression, edit pricer: Pricer) -> List<Ex
   forms.map(form => Expression.inverse(form))
 }
 
-fn Search.ways(edit self, run: [Piece], kind: Kind, edit pricer: Pricer) -> Ways {
+fn Multiplier.ways(edit self, run: [Piece], kind: Kind, edit pricer: Pricer) -> Ways {
   if @known.get((run.list(), kind)) is some(ways) { return ways }
 
   if pricer.is_spent() { return Ways { plans: [], sums: [] } }
@@ -128,7 +133,7 @@ fn Search.ways(edit self, run: [Piece], kind: Kind, edit pricer: Pricer) -> Ways
 
 // Adds a term to each of `firsts`, or subtracts it. If the term is multiplied out, its own terms
 // may follow without parentheses. That counts less in A + s * D - s * B, for a diagonal D.
-fn Search.followed_by(
+fn Multiplier.followed_by(
   edit self,
   firsts: [Priced],
   is_negative: Bool,
@@ -160,7 +165,7 @@ fn Search.followed_by(
 
 // Ties are kept, since one of them may be the mirror image of another term or factor. But the terms
 // of a full sum can be added in too many orders for that.
-fn Search.unbeaten(self, plans: [Priced]) -> List<Priced> {
+fn Multiplier.unbeaten(self, plans: [Priced]) -> List<Priced> {
   var kept = List<Priced>()
   for plan in plans {
     is_beaten = plans.any(other => other.cost < plan.cost and other.has_savings_of(plan))

@@ -2,11 +2,10 @@
 // and splits no inverse, so it has the neighbours that a sum was written with.
 import ./analysis
 import ./chain { Chain, Factor }
-import ./expression { Expression }
-import ./facts { Shape }
-import ./grouping { spell_identity }
+import ./expression { Expression, identity_of }
+import ./facts { Shape, one_by_one, shape_of_product }
 import ./operands { Declared }
-import ./scalars { split }
+import ./scalars { separated }
 import ./terms { signs_in }
 
 // An operand, a number, an identity, a sum, an inverse, or a 1×1 product that's used as a scalar.
@@ -39,7 +38,7 @@ pub fn simplified(formula: Expression, declared: Declared) -> Expression {
 pub fn opened_pieces_of(formula: Expression, declared: Declared) -> List<Piece> {
   (_, chain) = analysis.analyze(formula, declared) catch _ { return pieces_of(formula, declared) }
   factors = chain.factors.flat_map(factor => {
-    parts = split([factor])
+    parts = separated([factor])
     parts.scalars + parts.matrices
   })
 
@@ -54,7 +53,7 @@ fn written_out(chain: Chain) -> List<Piece> {
   })
 
   if pieces.is_empty() or shape_of_run(pieces) != chain.shape {
-    pieces.push(Piece { expression: spell_identity(chain.shape.rows), shape: chain.shape })
+    pieces.push(Piece { expression: identity_of(chain.shape.rows), shape: chain.shape })
   }
 
   pieces
@@ -115,13 +114,7 @@ pub fn with_scalars_closed(take pieces: List<Piece>, spared: Size? = none) -> Li
   pieces
 }
 
-const one_by_one = Shape { rows: 1, columns: 1 }
-
-pub fn shape_of_run(pieces: [Piece]) -> Shape {
-  first = pieces.first_where(piece => not piece.is_scalar()) else return one_by_one
-  last = pieces.last_where(piece => not piece.is_scalar()) else return one_by_one
-  Shape { rows: first.shape.rows, columns: last.shape.columns }
-}
+pub fn shape_of_run(pieces: [Piece]) -> Shape { shape_of_product(pieces, piece => piece.shape) }
 
 fn Piece.transposed(take self) -> Piece {
   if @is_scalar() { return self }

@@ -1,6 +1,6 @@
 // Cancels scalars with their inverses, however deep in a product either of them stands.
 import ./chain { Factor }
-import ./scalars { scalar_run_start, split }
+import ./scalars { scalar_run_start, separated }
 import ./spelling { are_alike }
 
 // This is for a complete product. Until then, the s in inv(s * X' * X) may yet cancel along with
@@ -8,7 +8,7 @@ import ./spelling { are_alike }
 pub fn cancel_reciprocals(edit factors: List<Factor>) {
   if not factors.any(may_have_partner) { return }
 
-  var found = split(factors).scalars
+  var found = separated(factors).scalars
   while found.pop() is some(scalar) {
     inverse = scalar.inverse()
     partner = found.find_where(other => are_alike(other, inverse)) else continue
@@ -16,7 +16,7 @@ pub fn cancel_reciprocals(edit factors: List<Factor>) {
 
     // Inverting twice notes that the scalar has an inverse, in case a copy of it has to be moved.
     if not (remove(edit factors, inverse) and remove(edit factors, inverse.inverse())) {
-      panic("a scalar that was split from a product wasn't found in it")
+      panic("a scalar that was separated from a product wasn't found in it")
     }
   }
 }
@@ -27,7 +27,7 @@ fn may_have_partner(factor: Factor) -> Bool {
     or (factor.base is :sum(_, _, _) and factor.is_scalar() and factor.is_inverted)
 }
 
-// Removes one copy of a scalar that `split` found, and leaves the other scalars where they are.
+// Removes one copy of a scalar that `separated` found, and leaves the other scalars where they are.
 // allow(may-not-terminate): it descends into nested chains, which are no deeper than the formula.
 fn remove(edit factors: List<Factor>, scalar: Factor) -> Bool {
   if scalar.base is :product(_) {
@@ -51,7 +51,7 @@ fn remove(edit factors: List<Factor>, scalar: Factor) -> Bool {
 fn remove_run(edit factors: List<Factor>, scalar: Factor) -> Bool {
   for end in 1..=factors.size {
     start = scalar_run_start(factors[..end]) else continue
-    var inside = split(copy factors[start..end]).scalars
+    var inside = separated(copy factors[start..end]).scalars
     if inside.pop() is some(run) and are_alike(run, scalar) {
       factors.replace_range(start, end, inside)
       return true

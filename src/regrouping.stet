@@ -1,9 +1,8 @@
 // Regroups the products of a formula as it's written. No inverse cancels and no transpose moves, so
 // this wins for the rare formula that's made dearer by doing that.
 import ./chain { Chain }
-import ./expression { Expression, Operator }
+import ./expression { Expression, Operator, identity_of }
 import ./facts { Facts, Shape }
-import ./grouping { spell_identity }
 import ./operands { Declared }
 import ./search { Profile, cheapest_grouping }
 
@@ -91,7 +90,7 @@ fn drop_identities(edit parts: List<Part>) {
   size = parts.map(part => part.chain.shape.rows).max() else panic("a product has a part")
   parts.retain(part => not part.chain.factors.is_empty())
   if parts.is_empty() or (size > 1 and matrix_shapes(parts).is_empty()) {
-    parts.push(Part { expression: spell_identity(size), chain: Chain.identity(size) })
+    parts.push(Part { expression: identity_of(size), chain: Chain.identity(size) })
   }
 }
 
@@ -116,7 +115,7 @@ fn as_one(take parts: List<Part>) -> Part {
   runs.insert(0, from_first)
 
   grouping = cheapest_grouping(profiles, (start, end) => runs[start][end - start - 2])
-  expression = grouping.spell((at, is_transposed) => {
+  expression = grouping.to_expression((at, is_transposed) => {
     base = bases[at].take() else panic("a grouping has each factor once")
     if is_transposed { base.transposed() } else { base }
   })

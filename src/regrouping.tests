@@ -4,7 +4,7 @@ import ./parser { parse }
 import ./samples { Sample, sample }
 import ./shapes
 
-fn spelled(text: Str) -> Text {
+fn regrouped_text(text: Str) -> Text {
   declared = declare([
     Operand("A", 9, 9),
     Operand("B", 9, 9),
@@ -17,17 +17,17 @@ fn spelled(text: Str) -> Text {
 }
 
 test "every product is regrouped, and no inverse cancels" {
-  expect spelled("A * B * v + inv(A) * v") == `A * (B * v) + A \ v`
-  expect spelled("(A * B * v)' * I(9)") == "(A * (B * v))'"
-  expect spelled("inv(Q) * Q * v") == `Q \ (Q * v)`
-  expect spelled("inv(A / Q * B / Q * A / Q * B)") == `((B * (Q' * (A * (Q' * B)))) \ Q) / A`
-  expect spelled("inv(A * B) * v") == `B \ (A \ v)`
-  expect spelled("(v' * (A * B) * v) * A") == "(((v' * A) * B) * v) * A"
+  expect regrouped_text("A * B * v + inv(A) * v") == `A * (B * v) + A \ v`
+  expect regrouped_text("(A * B * v)' * I(9)") == "(A * (B * v))'"
+  expect regrouped_text("inv(Q) * Q * v") == `Q \ (Q * v)`
+  expect regrouped_text("inv(A / Q * B / Q * A / Q * B)") == `((B * (Q' * (A * (Q' * B)))) \ Q) / A`
+  expect regrouped_text("inv(A * B) * v") == `B \ (A \ v)`
+  expect regrouped_text("(v' * (A * B) * v) * A") == "(((v' * A) * B) * v) * A"
 }
 
 test "an inverse isn't split over transposed products" {
-  expect spelled(`((v * v')' * (v * v')') \ (v * v')'`) == `((v * v') * (v * v')) \ (v * v')`
-  expect spelled(`((A * B)' * (B * A)') \ v`) == `((A * B)' * (B * A)') \ v`
+  expect regrouped_text(`((v * v')' * (v * v')') \ (v * v')'`) == `((v * v') * (v * v')) \ (v * v')`
+  expect regrouped_text(`((A * B)' * (B * A)') \ v`) == `((A * B)' * (B * A)') \ v`
 }
 
 test "a regrouped formula has the same exact value" (seed: Int) {

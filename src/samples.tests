@@ -106,15 +106,15 @@ fn Maker.leaf(edit self, rows: Int, columns: Int) -> Expression {
 }
 
 // Makes one small change somewhere in the formula, after which its shapes may not fit.
-pub fn misspelled(edit rng: Rng, formula: Expression) -> Expression {
+pub fn mutated(edit rng: Rng, formula: Expression) -> Expression {
   goes_deeper = rng.chance(0.7)
   match formula {
-    :transpose(inner) if goes_deeper => :transpose(misspelled(edit rng, inner))
-    :inverse(inner) if goes_deeper => :inverse(misspelled(edit rng, inner))
+    :transpose(inner) if goes_deeper => :transpose(mutated(edit rng, inner))
+    :inverse(inner) if goes_deeper => :inverse(mutated(edit rng, inner))
     :transpose(inner) | :inverse(inner) => inner
     :binary(operator, left, right) => match rng.below(if goes_deeper { 2 } else { 6 }) {
-      0 => :binary(operator, misspelled(edit rng, left), right)
-      1 => :binary(operator, left, misspelled(edit rng, right))
+      0 => :binary(operator, mutated(edit rng, left), right)
+      1 => :binary(operator, left, mutated(edit rng, right))
       2 => :binary(operator, right, left)
       3 => :binary(Operator.all[rng.below(Operator.all.size)], left, right)
       4 => :transpose(formula)

@@ -4,10 +4,10 @@ import ./chain { Factor }
 
 // A product equals its scalars times its matrices. No scalar is left inside any of these factors,
 // except in a sum, so u' * s * v gives the two scalars s and u' * v.
-pub data Split { scalars: List<Factor>, matrices: List<Factor> }
+pub data Separated { scalars: List<Factor>, matrices: List<Factor> }
 
 // allow(may-not-terminate): it descends into nested chains, which are no deeper than the formula.
-pub fn split(take factors: List<Factor>) -> Split {
+pub fn separated(take factors: List<Factor>) -> Separated {
   // Only these are moved past other factors.
   claim every scalar in result.scalars { scalar.is_scalar() }
 
@@ -27,7 +27,7 @@ pub fn split(take factors: List<Factor>) -> Split {
     }
   }
 
-  Split { scalars, matrices }
+  Separated { scalars, matrices }
 }
 
 // Empties a product of its scalars, and returns them as they would stand outside it.
@@ -36,7 +36,7 @@ fn take_scalars(edit product: Factor) -> List<Factor> {
 
   var outside = List<Factor>()
   if edit product.base is :product(inner) {
-    Split { scalars, matrices } = split(inner.factors.take())
+    Separated { scalars, matrices } = separated(inner.factors.take())
     inner.factors = matrices
     for scalar in take scalars {
       is_invertible = scalar.is_invertible or product.is_invertible
@@ -67,7 +67,7 @@ pub fn open_scalar_products(edit factors: List<Factor>) {
   for at in reverse 0..factors.size {
     if edit factors[at].base is :product(inner) { open_scalar_products(edit inner.factors) }
     if factors[at].base is :product(inner) and inner.factors.all(factor => factor.is_scalar()) {
-      factors.replace_range(at, at + 1, split([factors[at]]).scalars)
+      factors.replace_range(at, at + 1, separated([factors[at]]).scalars)
     }
   }
 }

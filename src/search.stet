@@ -26,13 +26,14 @@ pub type Grouping =
   | inverse(Grouping)
   | join(Operator, Grouping, Grouping)
 
-pub fn Grouping.spell(self, base_at: fn(Size, Bool) -> Expression) -> Expression {
+pub fn Grouping.to_expression(self, base_at: fn(Size, Bool) -> Expression) -> Expression {
   match self {
     :base(at) => base_at(at, false)
     :transposed_base(at) => base_at(at, true)
     :identity(size) => :identity(size)
-    :inverse(inner) => :inverse(inner.spell(base_at))
-    :join(operator, left, right) => :binary(operator, left.spell(base_at), right.spell(base_at))
+    :inverse(inner) => :inverse(inner.to_expression(base_at))
+    :join(operator, left, right) =>
+      :binary(operator, left.to_expression(base_at), right.to_expression(base_at))
   }
 }
 

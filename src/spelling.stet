@@ -2,10 +2,10 @@
 // with the scalars of a term sorted and put first, and the two texts are compared.
 import ./chain { Chain, Comparison, Factor, factors_match }
 import ./expression { Digits }
-import ./scalars { Split, split, without_scalars }
+import ./scalars { Separated, separated, without_scalars }
 
 // True means that the two are equal, apart from the scalars in a factor like inv(s * X' * X). A 1×1
-// product has to be one that `split` found.
+// product has to be one that `separated` found.
 pub fn are_alike(a: Factor, b: Factor, comparison: Comparison = :same) -> Bool {
   a.is_inverted == b.is_inverted and are_bases_alike(a, b, comparison)
 }
@@ -117,7 +117,7 @@ fn spell_term(take term: Chain) -> Spelling {
 }
 
 fn spell_product(take factors: List<Factor>) -> Spelling {
-  Split { scalars: found, matrices } = split(factors)
+  Separated { scalars: found, matrices } = separated(factors)
   var names = List<Text>()
   for scalar in take found { names.push(spell(scalar).plain) }
   (scale, run) = (names.sorted().join(" "), spell_run(matrices))

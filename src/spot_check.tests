@@ -1,7 +1,7 @@
 import ./exact { evaluate }
 import ./operands { Operand, declare }
 import ./parser { parse }
-import ./samples { Sample, misspelled, sample }
+import ./samples { Sample, mutated, sample }
 import ./shapes
 
 fn are_equal(plan: Text, formula: Text) -> Bool {
@@ -64,7 +64,7 @@ test "a small change is caught if it changes the exact value" (seed: Int) {
   var rng = random.new(seed)
   for offset in 0..5 {
     Sample { formula, operands, values } = sample(seed *% 5 +% offset)
-    (declared, changed) = (declare(operands), misspelled(edit rng, formula))
+    (declared, changed) = (declare(operands), mutated(edit rng, formula))
     shape = shapes.check(changed, declared) catch :mismatch(_) { continue }
     if shape != shapes.check(formula, declared) { continue }
 

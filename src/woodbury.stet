@@ -4,8 +4,7 @@
 //
 // If M has an inverse, the small sum has one just when the large sum does.
 import ./analysis
-import ./expression { Expression }
-import ./grouping { spell_identity }
+import ./expression { Expression, identity_of }
 import ./inference { has_inverse }
 import ./operands { Declared }
 import ./pieces { Piece, pieces_of, product_of, shape_of_run }
@@ -87,7 +86,7 @@ fn inverses_at(
   is_thin_negative: Bool,
 ) -> List<Expression> {
   (u, v) = (product_of(thin[..cut]), product_of(thin[cut..]))
-  identity = spell_identity(shape_of_run(thin[..cut]).columns)
+  identity = identity_of(shape_of_run(thin[..cut]).columns)
   bare = Parts { inverse: :inverse(diagonal.expression), u, v }
   signed = Parts {
     inverse: :inverse((copy diagonal).signed()),
