@@ -1,5 +1,6 @@
 // Multiplies one sum out over chosen neighbours, and does nothing more to its terms.
 import ./expression { Expression }
+import ./limits { longest_reach }
 import ./operands { Declared }
 import ./pieces { Piece, joined, pieces_of, product_of }
 import ./terms { Term, grouped_like, is_sum, terms_of }
@@ -15,16 +16,13 @@ pub fn Neighbours.distributed(self, sum: Expression, declared: Declared) -> Expr
   grouped_like(sum, terms_of(sum).map(term => some(@times(term, declared)))).signed()
 }
 
-// Each choice of neighbours is priced with the whole formula, so there mustn't be too many.
-const longest_run = 6
-
 // Each sum multiplied out over each run of its neighbours, and over each variation on that.
 pub fn multiplied_once(product: Expression, declared: Declared) -> List<Expression> {
   pieces = pieces_of(product, declared)
   var found = List<Expression>()
   for sum, piece in pieces {
     if not is_sum(piece.expression) { continue }
-    runs = runs_around(pieces, sum, longest_run)
+    runs = runs_around(pieces, sum, longest_reach)
     for chosen in Set.of(runs.flat_map(run => variations(pieces, sum, run))) {
       if chosen.size > 1 { found.push(multiplied_over(pieces, sum, chosen, declared)) }
     }

@@ -4,12 +4,6 @@
 // name, as an operand does. So the plan has the right value, but may not be the cheapest.
 part of pricing
 
-// A name hides that two sums mirror each other or cancel. No short product has two above this size.
-const largest_unnamed = 12
-
-// Naming the sums at every level of a deep formula would take time in the square of its size.
-const largest_outlined = 1000
-
 // allow(may-not-terminate): each call is for a sum inside the formula.
 fn Pricer.estimated(edit self, formula: Expression) -> Priced? {
   size = size_of(formula)
@@ -20,9 +14,9 @@ fn Pricer.estimated(edit self, formula: Expression) -> Priced? {
 
   outline = try @outline(formula, false)
 
-  // Copying the named sums takes some time, and grouping a product takes cubic time.
+  // Copying the named sums takes some time too.
   lengths = terms_of(outline).map(term => size_of(term.expression))
-  @work += size / 6 + lengths.sum(length => length + length.pow(3) / 1000)
+  @work += size / 6 + lengths.sum(length => length + budgets.work_to_group(length))
 
   var plan = try rewritten(outline, @declared)
   plan.cost += @fill_in(edit plan.expression)

@@ -1,15 +1,13 @@
 // Splits two sums of a short product at once. What that gives has too many signs for the usual
 // search of every way, and one split sum often only pays once the other is multiplied out too.
+import ./budgets
 import ./expression { Expression, max_formula_depth }
 import ./multiplying { fully_multiplied_out, multiplied_out }
 import ./operands { Declared }
 import ./passes { make_passes }
-import ./pricing { Priced, Pricer, max_work }
+import ./pricing { Priced, Pricer }
 import ./splitting { Split, Splitter }
 import ./spot_check { can_check }
-
-// README.md gives this limit, under "Where the search stops".
-const max_refining_work = max_work
 
 // Every choice is multiplied out in full, and the best of them is then refined.
 pub fn offer_pairs(edit best: Priced, formula: Expression, declared: Declared) {
@@ -32,13 +30,13 @@ pub fn offer_pairs(edit best: Priced, formula: Expression, declared: Declared) {
 
 // It may be better to multiply out only in part, or to take common factors out again.
 fn refined(split: Split, declared: Declared) -> Priced {
-  var best = copy split.plan, pricer = Pricer(declared, limit: max_refining_work)
+  var best = copy split.plan, pricer = Pricer(declared, :exact_at_first, budgets.refining_a_pair)
   for form in multiplied_out(split.formula, edit pricer) {
     if pricer.is_spent() { break }
     _ = pricer.offer(edit best, form, max_formula_depth)
   }
 
-  pricer = Pricer(declared, limit: max_refining_work)
+  pricer = Pricer(declared, :exact_at_first, budgets.refining_a_pair)
   make_passes(edit best, :first, edit pricer)
   best
 }

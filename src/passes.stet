@@ -1,20 +1,16 @@
 // Goes over a plan from its innermost parts outward, and keeps each rearrangement that pays.
+import ./budgets
 import ./common_factors { groups_of, like_terms }
 import ./exhaustive { every_form }
 import ./expression { Expression, max_formula_depth }
 import ./gathering { gathered }
-import ./limits { few_signs, is_short }
+import ./limits {
+  few_signs, is_compact, is_too_deep_to_price, longest_common_factor, max_passes, small_part,
+}
 import ./pieces { pieces_of, shape_of }
-import ./pricing { Priced, Pricer, max_work }
+import ./pricing { Priced, Pricer }
 import ./sweeping { sweep }
 import ./terms { Term, grouped_like, is_sum, levels_of, signs_in, size_of, terms_of }
-
-// README.md gives these limits, under "Where the search stops".
-const small_part = 24
-const max_passes = 8
-const longest_factor = 4
-const max_nesting = 4
-const large_part = 64
 
 // Makes passes until one gains nothing. `first` is the kind of the first.
 pub fn make_passes(edit best: Priced, first: Pass, edit pricer: Pricer) {
@@ -44,7 +40,7 @@ pub fn offer_every_form(
 pub data Place { pass: Pass, room: Int = max_formula_depth, nesting: Int = 0 }
 
 pub type Pass =
-  // Unlike a later one, it goes on after `max_work`.
+  // Unlike a later one, it goes on after `budgets.later_passes`.
   | first
   | later
   // It only multiplies sums out.
@@ -58,12 +54,12 @@ fn Place.below(self, levels: Int) -> Place { Place { ..self, room: @room - level
 // allow(may-not-terminate): each call is for a term or a factor of the part.
 pub fn improved(part: Expression, place: Place, edit pricer: Pricer) -> Expression {
   (signs, size) = (signs_in(part), size_of(part))
-  has_stopped = pricer.is_spent() or (place.pass == :later and pricer.work > max_work)
+  has_stopped =
+    pricer.is_spent() or (place.pass == :later and not pricer.is_within(budgets.later_passes))
   if signs == 0 or has_stopped { return part }
 
-  // Pricing every level of a deep formula would take time in the square of its size.
   inside = Place { ..place, nesting: place.nesting + 1 }
-  is_deep = place.nesting >= max_nesting and size > large_part
+  is_deep = is_too_deep_to_price(size, place.nesting)
   if is_deep or place.pass is :sweeps | :scalars {
     inner = if is_sum(part) {
       grouped_like(part, improved_terms(part, inside, edit pricer)).signed()
@@ -73,12 +69,12 @@ pub fn improved(part: Expression, place: Place, edit pricer: Pricer) -> Expressi
 
     if is_deep { return inner }
     if place.pass == :sweeps { return swept(inner, place.room, edit pricer) }
-    groups = like_terms(terms_of(inner), pricer.declared, is_short)
+    groups = like_terms(terms_of(inner), pricer.declared, is_compact)
     return if groups.is_empty() { inner } else { gathered(inner, groups, place.room, edit pricer) }
   }
 
   var best = pricer.counted(part) else return part
-  is_small = signs <= few_signs and size <= small_part and pricer.work <= max_work
+  is_small = signs <= few_signs and size <= small_part and pricer.is_within(budgets.small_parts)
   if is_small and offer_every_form(edit best, part, place.room, edit pricer) {
     return best.expression
   }
@@ -111,7 +107,7 @@ pub fn offer_terms(
 // Offers `best` with common factors taken out of its terms.
 pub fn offer_factors(edit best: Priced, room: Int, edit pricer: Pricer) {
   if pricer.is_spent() { return }
-  groups = groups_of(terms_of(best.expression), longest_factor, pricer.declared)
+  groups = groups_of(terms_of(best.expression), longest_common_factor, pricer.declared)
   shorter = gathered(best.expression, groups, room, edit pricer)
   _ = pricer.offer(edit best, shorter, room)
 }

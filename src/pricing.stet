@@ -1,9 +1,11 @@
 // Prices the formulas that a search across sums tries, each as it would be planned by itself.
 import ./analysis { Analysis }
+import ./budgets { Budget }
 import ./cost { Count }
 import ./expression { Expression, max_formula_depth }
 import ./facts { Facts }
 import ./grouping
+import ./limits { largest_outlined, largest_unnamed }
 import ./operands { Declared }
 import ./planning
 import ./problem { Problem }
@@ -11,9 +13,6 @@ import ./shapes { fits_in }
 import ./terms { is_sum, size_of, terms_of }
 
 part estimates
-
-// After this much work, which takes about half a second, a large formula gets a quicker search.
-pub const max_work = 50_000
 
 pub data Priced { expression: Expression, cost: Count, facts: Facts }
 
@@ -29,24 +28,39 @@ pub fn Priced.has_savings_of(self, other: Priced) -> Bool {
     and (@facts.is_symmetric or not other.facts.is_symmetric)
 }
 
+pub type Accuracy =
+  | exact
+  // Prices are only estimates after `budgets.exact_prices`.
+  | exact_at_first
+
 pub type Pricer {
   // The formula's operands, and the sums that estimates have given names to.
   pub readonly declared: Declared,
-  // The total size of the formulas that were priced. Unlike the time, it's the same in every run.
+  accuracy: Accuracy,
+  // The search tries nothing new once this is spent.
+  budget: Budget,
   pub readonly work: Int = 0,
-  // A search tries nothing new while the work is past this. If there's a limit, prices are only
-  // estimates after `max_work`.
-  pub limit: Int?,
   plans: Map<Expression, Priced?> = Map(),
   names: Map<Expression, Text> = Map(),
   named: Map<Text, Priced> = Map(),
 }
 
-pub fn Pricer.new(take declared: Declared, limit: Int? = none) -> Pricer {
-  Pricer { declared, limit }
+pub fn Pricer.new(
+  take declared: Declared,
+  accuracy: Accuracy = :exact,
+  budget: Budget = budgets.unlimited,
+) -> Pricer {
+  Pricer { declared, accuracy, budget }
 }
 
-pub fn Pricer.is_spent(self) -> Bool { @limit is some(most) and @work > most }
+pub fn Pricer.is_within(self, budget: Budget) -> Bool { budget.covers(@work) }
+
+pub fn Pricer.is_spent(self) -> Bool { not @is_within(@budget) }
+
+pub fn Pricer.can_afford(self, more_work: Int) -> Bool { @budget.covers(@work + more_work) }
+
+// For a search that has several jobs, each with a budget of its own.
+pub fn Pricer.start_job(edit self, budget: Budget) { @budget = budget }
 
 // Frees the prices that are known, when the search has moved on to other formulas.
 pub fn Pricer.forget(edit self) { @plans.clear() }
@@ -54,7 +68,8 @@ pub fn Pricer.forget(edit self) { @plans.clear() }
 // The formula's plan, unless it's too deep.
 pub fn Pricer.planned(edit self, formula: Expression) -> Priced? {
   if @plans.get(formula) is some(known) { return known }
-  plan = if @limit is not none and @work > max_work { @estimated(formula) } else { @exact(formula) }
+  is_exact = @accuracy == :exact or @is_within(budgets.exact_prices)
+  plan = if is_exact { @exact(formula) } else { @estimated(formula) }
   @plans[formula] = plan
   plan
 }

@@ -6,7 +6,7 @@ import ./samples { Sample, sample }
 
 // One that has done so much work that it only estimates.
 fn hurried(operands: [Operand]) -> Pricer {
-  Pricer { declared: declare(operands), work: max_work + 1, limit: Int.max_value() }
+  Pricer { ..Pricer(declare(operands), :exact_at_first), work: 1_000_000 }
 }
 
 test "an estimate is a plan with the formula's exact value" (seed: Int) {
@@ -41,9 +41,9 @@ test "an estimate counts each copy of a named sum, and knows its properties" {
   expect pricer.planned(formula)?.cost == exact.planned(formula)?.cost
 }
 
-test "a search stops soon after its limit" {
+test "a search stops soon after its budget is spent" {
   formula = parse("(A + D)*A*A*A*(D + U*U')*A*A*A*(A - D)*A*A*A*v")
-  var pricer = Pricer(declare(matrices), limit: 500)
+  var pricer = Pricer(declare(matrices), :exact_at_first, Budget { end: 500 })
   var best = pricer.planned(formula) else panic("it isn't deep")
   make_passes(edit best, :first, edit pricer)
   expect 500 < pricer.work < 2000

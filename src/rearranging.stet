@@ -3,21 +3,18 @@
 // A formula with few signs has every rearrangement tried. After that, and for any other formula,
 // passes go over the plan and keep each change that pays. Short products are also searched one by
 // one.
+import ./budgets
 import ./exhaustive { every_gathering }
 import ./expression { Expression, max_formula_depth }
-import ./limits { few_signs, is_long_sum, is_short, work_for }
+import ./limits { few_signs, is_long_sum, is_compact }
 import ./operands { Declared }
 import ./pairs { offer_pairs }
 import ./passes { Place, improved, make_passes, offer_every_form }
 import ./planning { Plan }
-import ./pricing { Priced, Pricer, max_work }
+import ./pricing { Priced, Pricer }
 import ./splitting { Splitter, splits_of }
 import ./termwise { offer_termwise }
 import ./terms { signs_in }
-
-// README.md gives these limits, under "Where the search stops".
-const max_splitting_work = 4 * max_work
-const work_per_operand = 60
 
 // Proposes a plan that has the formula's value, and counts less than `plan.after`.
 pub fn rearranged(plan: Plan, declared: Declared) -> Expression? {
@@ -36,10 +33,9 @@ pub fn rearranged(plan: Plan, declared: Declared) -> Expression? {
   if best.cost < plan.after.cost { best.expression } else { none }
 }
 
-// A long sum can have a limit, since each of its terms also gets a search of its own.
 fn pricer_for(formula: Expression, declared: Declared) -> Pricer {
   if not is_long_sum(formula) { return Pricer(declared) }
-  Pricer(declared, limit: work_for(formula, work_per_operand))
+  Pricer(declared, :exact_at_first, budgets.for_long_sum(formula))
 }
 
 // Does the same by gathering terms that differ only in their scalars, in the formula and in its
@@ -76,16 +72,16 @@ pub fn with_sums_split(plan: Plan, declared: Declared) -> Expression? {
 
   // A long sum whose terms took much work can't afford to be searched as a whole too.
   var work = if is_long_sum(formula) { termwise } else { 0 }
-  splits = if work > max_splitting_work { [] } else { splits_of(plan, declared) }
+  splits = if not budgets.all_splits.covers(work) { [] } else { splits_of(plan, declared) }
   for split in splits {
-    if work > max_splitting_work { break }
+    if not budgets.all_splits.covers(work) { break }
     var pricer = pricer_for(formula, declared)
     found = searched(split.formula, split.plan, edit pricer)
     if found.cost < best.cost { best = found }
     work += pricer.work
   }
 
-  if signs_in(formula) <= few_signs and is_short(formula) {
+  if signs_in(formula) <= few_signs and is_compact(formula) {
     offer_pairs(edit best, formula, declared)
   }
 

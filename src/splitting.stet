@@ -2,6 +2,7 @@
 import ./analysis
 import ./distributing { Neighbours }
 import ./expression { Expression, max_formula_depth }
+import ./limits { is_too_deep_to_split, large_sum, max_choices, max_ways, neighbourhood }
 import ./pieces { Piece, piece_of, pieces_of, product_of, shape_of_run }
 import ./planning { Plan }
 import ./pricing { Priced, Pricer, fits }
@@ -10,13 +11,6 @@ import ./spelling { spelled }
 import ./spot_check { can_check }
 import ./terms { Term, grouped_like, is_sum, levels_of, signs_in, size_of, terms_of }
 import ./woodbury { has_thin_term, inverses_of, operand_in }
-
-// README.md gives these limits, under "Where the search stops". Without the last two, a formula's
-// size could double with each sum that's nested in another.
-const max_choices = 16
-const nearby = 32
-const max_nesting = 2
-const large_sum = 64
 
 // A formula with some of its sums split, and its plan without any more rearranging.
 pub data Split { formula: Expression, plan: Priced }
@@ -115,8 +109,8 @@ data Pick { sum: Size, way: Size }
 // Every choice of sums and of ways to split them, unless there are too many.
 fn Splitter.forms(edit self, formula: Expression) -> List<Expression> {
   var forms = List<Expression>()
-  if @numbered(formula, max_choices) is none {
-    for number in 1..max_choices { forms.push(@numbered(formula, number) else break) }
+  if @numbered(formula, max_choices + 1) is none {
+    for number in 1..=max_choices { forms.push(@numbered(formula, number) else break) }
   } else {
     forms = [@split(formula, :by_price), @split(formula, :every_sum)]
   }
@@ -248,7 +242,7 @@ fn Splitter.opened(self, piece: Piece) -> List<Piece> {
 // The ways to split a piece, if it's an inverted sum that may be split.
 fn Splitter.ways(self, piece: Expression, place: Place) -> List<Expression> {
   :inverse(sum) = piece else return []
-  if place.nesting >= max_nesting and size_of(sum) > large_sum { return [] }
+  if is_too_deep_to_split(sum, place.nesting) { return [] }
   ways = inverses_of(sum, @invertible, @pricer.declared)
   if ways.is_empty() { return [] }
   if @only is some(own) and not spellings_of(sum, @pricer.declared).any(it => own.has(it)) {
@@ -262,7 +256,7 @@ fn Splitter.ways(self, piece: Expression, place: Place) -> List<Expression> {
 fn Splitter.chosen(edit self, pieces: [Piece], at: Size, all: [Expression]) -> Expression? {
   if all.is_empty() { return none }
   @met.push(all.size)
-  ways = all.first_items(max_choices - 1)
+  ways = all.first_items(max_ways)
   match @choice {
     :numbered(digits) => {
       @choice = :numbered(digits / (ways.size + 1))
@@ -280,7 +274,7 @@ fn nearest(neighbours: [Piece]) -> List<Piece> {
   var found = List<Piece>(), size = 0
   for piece in neighbours {
     size += size_of(piece.expression)
-    if size > nearby { break }
+    if size > neighbourhood { break }
     found.push(piece)
   }
 

@@ -1,15 +1,11 @@
 // Multiplies out the sums in a product of any length, one at a time and for as long as that pays.
+import ./budgets { Budget }
 import ./distributing { Neighbours }
 import ./expression { Expression }
+import ./limits { largest_swept_sum }
 import ./pieces { Piece, pieces_of, product_of, shape_of_run }
-import ./pricing { Priced, Pricer, max_work }
+import ./pricing { Priced, Pricer }
 import ./terms { Term, grouped_like, in_a_row, is_sum, size_of, terms_of }
-
-// README.md gives these limits, under "Where the search stops". Without the first two, a plan's
-// size could double with each sum.
-const size_allowed = 256
-const growth_allowed = 4
-const work_per_operand = 40
 
 // `best` is a product, and stays at most `room` deep. Its sums are tried from the right and then
 // from the left, since a vector at either end makes each one pay in turn.
@@ -18,8 +14,8 @@ pub fn sweep(edit best: Priced, room: Int, edit pricer: Pricer) {
   var state = Sweep {
     pieces: pieces_of(best.expression, pricer.declared),
     room,
-    max_size: max(size_allowed, growth_allowed * size),
-    stop_at: max(max_work, pricer.work + work_per_operand * size),
+    max_size: largest_swept_sum(size),
+    budget: budgets.for_sweep(pricer.work, size),
   }
 
   var at = state.pieces.size
@@ -27,20 +23,19 @@ pub fn sweep(edit best: Priced, room: Int, edit pricer: Pricer) {
   while at < state.pieces.size { at = state.try_sum(at, edit best, edit pricer) + 1 }
 }
 
-type Sweep { pieces: List<Piece>, room: Int, max_size: Int, stop_at: Int }
+type Sweep { pieces: List<Piece>, room: Int, max_size: Int, budget: Budget }
 
 // Multiplies a piece out in the best way that pays, if any does, and returns its place afterward.
 fn Sweep.try_sum(edit self, at: Size, edit best: Priced, edit pricer: Pricer) -> Size {
-  if not is_sum(@pieces[at].expression) or pricer.work > @stop_at or pricer.is_spent() { return at }
+  has_stopped = pricer.is_spent() or not pricer.is_within(@budget)
+  if has_stopped or not is_sum(@pieces[at].expression) { return at }
 
   var kept: (Size, List<Piece>)? = none
   for before in reaches(@pieces[..at].reversed(), piece => piece.shape.rows) {
     for after in reaches(@pieces[at + 1..], piece => piece.shape.columns) {
       if before + after == 0 { continue }
       (start, end) = (at - before, at + 1 + after)
-
-      // Grouping takes cubic time, which outweighs the rest in a long product.
-      @stop_at -= @pieces.size.pow(3) / 1000
+      @budget.charge(budgets.work_to_group(@pieces.size))
       sum = cheaper_as_sum(@pieces[start..end], before, @max_size, edit pricer) else continue
       next = @pieces[..start] + [sum] + @pieces[end..]
       if pricer.offer(edit best, product_of(next), @room) { kept = (start, next) }

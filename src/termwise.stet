@@ -1,26 +1,14 @@
 // Searches the terms of a sum one by one, each with its own share of the work. So what a term gains
 // doesn't depend on where it stands, and the time for the whole sum has a limit.
+import ./budgets
 import ./expression { Expression, max_formula_depth }
-import ./limits { few_signs, has_short_term, is_long_sum, is_short, work_for }
+import ./limits { few_signs, has_compact_term, holds_long_sum, is_compact, is_long_sum }
 import ./passes { Pass, Place, improved, make_passes, offer_factors, offer_terms }
 import ./plain_gains { plain_forms }
-import ./pricing { Priced, Pricer, max_work }
+import ./pricing { Priced, Pricer }
 import ./splitting { Splitter }
 import ./spot_check { can_check }
 import ./terms { Term, is_sum, levels_of, signs_in, size_of, terms_of }
-
-// README.md gives these limits, under "Where the search stops". Each is the work for one operand.
-const term_work = 160
-const gathering_work = 20
-const first_pass_work = 50
-
-fn holds_long_sum(part: Expression) -> Bool {
-  is_long_sum(part) or match part {
-    :operand(_) | :number(_) | :identity(_) => false
-    :transpose(inner) | :inverse(inner) => holds_long_sum(inner)
-    :binary(_, left, right) => holds_long_sum(left) or holds_long_sum(right)
-  }
-}
 
 // `share` is the work for each of a term's operands. Without passes, it only gets its plain gains.
 data Search { share: Int, makes_passes: Bool }
@@ -28,8 +16,9 @@ data Search { share: Int, makes_passes: Bool }
 // `best` is the formula's plan so far. Terms have their sums split where that pays. Returns the
 // work that it took.
 pub fn offer_termwise(edit best: Priced, formula: Expression, take splitter: Splitter) -> Int {
-  if not has_short_term(formula) and not holds_long_sum(formula) { return 0 }
-  share = work_for(formula, term_work) / size_of(formula)
+  if not has_compact_term(formula) and not holds_long_sum(formula) { return 0 }
+  share = budgets.share_per_operand(formula)
+  splitter.pricer = Pricer(splitter.pricer.declared, :exact_at_first)
 
   // If many solves have become one, the sums are better split in the plan.
   plan = copy best.expression
@@ -66,7 +55,7 @@ fn Search.offer(self, edit best: Priced, sum: Expression, edit splitter: Splitte
   offer_terms(edit found, sum, terms, max_formula_depth, edit pricer)
 
   if @makes_passes {
-    pricer.limit = pricer.work + work_for(sum, gathering_work)
+    pricer.start_job(budgets.for_common_factors(pricer.work, sum))
     offer_factors(edit found, max_formula_depth, edit pricer)
     make_passes(edit found, :later, edit pricer)
   }
@@ -78,9 +67,9 @@ fn Search.offer(self, edit best: Priced, sum: Expression, edit splitter: Splitte
 fn Search.in_term(self, term: Expression, room: Int, edit splitter: Splitter) -> Expression {
   if signs_in(term) == 0 { return term }
   (start, allowed) = (splitter.pricer.work, @share * size_of(term))
-  splitter.pricer.limit = start + allowed
+  splitter.pricer.start_job(budgets.for_plain_gains(start, allowed))
   var forms = [term].list()
-  if is_short(term) {
+  if is_compact(term) {
     forms.append(plain_forms(term, edit splitter))
   } else {
     forms.push(@in_inner_terms(term, edit splitter))
@@ -88,12 +77,9 @@ fn Search.in_term(self, term: Expression, room: Int, edit splitter: Splitter) ->
 
   if @makes_passes {
     plans = [splitter.likeliest(term, room), splitter.pricer.planned(term)].filter_map(it => it)
-
-    // The first terms get the full search, which is paid for apart from their shares.
-    limit = max(max(start, 2 * max_work) + allowed, splitter.pricer.work + allowed / 2)
-    splitter.pricer.limit = limit
+    splitter.pricer.start_job(budgets.for_term_pass(start, splitter.pricer.work, allowed))
     for plan in plans {
-      forms.push(after_a_pass(plan.expression, room, limit, edit splitter.pricer))
+      forms.push(after_a_pass(plan.expression, room, edit splitter.pricer))
     }
   }
 
@@ -109,8 +95,8 @@ fn Search.in_term(self, term: Expression, room: Int, edit splitter: Splitter) ->
 }
 
 // Multiplying out gains the most, so that's all that is done if there's little work left.
-fn after_a_pass(term: Expression, room: Int, limit: Int, edit pricer: Pricer) -> Expression {
-  pass: Pass = if pricer.work + first_pass_work * size_of(term) <= limit { :first } else { :sweeps }
+fn after_a_pass(term: Expression, room: Int, edit pricer: Pricer) -> Expression {
+  pass: Pass = if pricer.can_afford(budgets.work_to_pass_over(term)) { :first } else { :sweeps }
   improved(term, Place { pass, room, nesting: 1 }, edit pricer)
 }
 
@@ -122,7 +108,7 @@ fn Search.in_inner_terms(
   edit splitter: Splitter,
   is_term: Bool = false,
 ) -> Expression {
-  if is_term and not is_sum(part) and is_short(part) {
+  if is_term and not is_sum(part) and is_compact(part) {
     return @in_term(part, max_formula_depth, edit splitter)
   }
 
