@@ -5,12 +5,28 @@ import ./expression { Expression, Operator }
 import ./multiplying { multiplied_out }
 import ./operands { Declared }
 import ./pieces { simplified }
-import ./pricing { Pricer }
+import ./pricing { Priced, Pricer }
 import ./terms { is_sum, signs_in, terms_of }
+
+// Returns whether one of them counted less.
+pub fn offer_every_form(
+  edit best: Priced,
+  formula: Expression,
+  room: Int,
+  edit pricer: Pricer,
+) -> Bool {
+  earlier = best.cost
+  for form in every_form(formula, edit pricer) {
+    if pricer.is_spent() { break }
+    _ = pricer.offer(edit best, form, room)
+  }
+
+  best.cost < earlier
+}
 
 // The search of every way to multiply out judges a run by itself, so single steps are also listed,
 // to be judged in place.
-pub fn every_form(formula: Expression, edit pricer: Pricer) -> List<Expression> {
+fn every_form(formula: Expression, edit pricer: Pricer) -> List<Expression> {
   starts_of(formula, pricer.declared).flat_map(start => {
     multiplied_out(start, edit pricer) + anywhere(start, part => steps_at(part, pricer.declared))
   })

@@ -1,9 +1,18 @@
 // Takes common factors out of a sum of any length, starting with the one that saves most.
-import ./common_factors { Group }
+import ./common_factors { Group, groups_of }
 import ./cost { Count }
 import ./expression { Expression }
-import ./pricing { Pricer, fits }
+import ./limits { longest_common_factor }
+import ./pricing { Priced, Pricer, fits }
 import ./terms { Term, grouped_like, in_a_row, terms_of }
+
+// Offers `best` with common factors taken out of its terms.
+pub fn offer_factors(edit best: Priced, room: Int, edit pricer: Pricer) {
+  if pricer.is_spent() { return }
+  groups = groups_of(terms_of(best.expression), longest_common_factor, pricer.declared)
+  shorter = gathered(best.expression, groups, room, edit pricer)
+  _ = pricer.offer(edit best, shorter, room)
+}
 
 // Each term loses at most one group's factor. The result is at most `room` deep, if the sum is.
 pub fn gathered(sum: Expression, groups: [Group], room: Int, edit pricer: Pricer) -> Expression {

@@ -54,7 +54,9 @@ pub const longest_common_factor = 4
 
 // Whether a pass only rearranges a part's own parts, when it's inside `nesting` sums and products.
 // Pricing every level of a deep formula would take time in the square of its size.
-pub fn is_too_deep_to_price(size: Int, nesting: Int) -> Bool { nesting >= 4 and size > 64 }
+pub fn is_too_deep_to_price(part: Expression, nesting: Int) -> Bool {
+  nesting >= 4 and size_of(part) > 64
+}
 
 // A single step multiplies a sum out over up to this many neighbours on each side. Each choice of
 // them is priced with the whole formula, so there mustn't be too many.

@@ -1,94 +1,119 @@
-// Goes over a plan from its innermost parts outward, and keeps each rearrangement that pays.
-import ./budgets
-import ./common_factors { groups_of, like_terms }
-import ./exhaustive { every_form }
+// Goes over a plan from its innermost parts outward, and keeps each rearrangement that pays by
+// itself. So a pass misses a gain that only comes after a loss.
+import ./budgets { Budget }
+import ./exhaustive { offer_every_form }
 import ./expression { Expression, max_formula_depth }
-import ./gathering { gathered }
-import ./limits {
-  few_signs, is_compact, is_too_deep_to_price, longest_common_factor, max_passes, small_part,
-}
-import ./pieces { pieces_of, shape_of }
+import ./gathering { offer_factors }
+import ./like_terms { with_like_terms_gathered }
+import ./limits { has_few_signs, is_too_deep_to_price, max_passes, small_part }
+import ./pieces { shape_of }
 import ./pricing { Priced, Pricer }
-import ./sweeping { sweep }
-import ./terms { Term, grouped_like, is_sum, levels_of, signs_in, size_of, terms_of }
+import ./sweeping { sweep, swept }
+import ./terms { Term, changed_terms, grouped_like, is_sum, signs_in, size_of, terms_of }
+
+pub type Pass =
+  // These two multiply sums out and take common factors out, and differ only in their budgets.
+  | first
+  | later
+  // It only multiplies sums out.
+  | sweeps
+  // It only gathers terms that differ in nothing but their scalars.
+  | like_terms
+
+// The pricer's own budget holds as well.
+fn Pass.budget(self) -> Budget {
+  match self {
+    :later => budgets.later_passes
+    :first | :sweeps | :like_terms => budgets.unlimited
+  }
+}
+
+// `room` is how deep a part may be, and `nesting` is how many sums and products it's in.
+pub data Place { room: Int = max_formula_depth, nesting: Int = 0 }
 
 // Makes passes until one gains nothing. `first` is the kind of the first.
 pub fn make_passes(edit best: Priced, first: Pass, edit pricer: Pricer) {
   for count in 0..max_passes {
     pass: Pass = if count == 0 { first } else { :later }
-    next = improved(best.expression, Place { pass }, edit pricer)
+    next = pass.over(best.expression, Place {}, edit pricer)
     if not pricer.offer(edit best, next, max_formula_depth) { break }
   }
 }
 
-pub fn offer_every_form(
-  edit best: Priced,
-  formula: Expression,
-  room: Int,
-  edit pricer: Pricer,
-) -> Bool {
-  earlier = best.cost
-  for form in every_form(formula, edit pricer) {
-    if pricer.is_spent() { break }
-    _ = pricer.offer(edit best, form, room)
-  }
+// allow(may-not-terminate): each call is for a term or a factor of the part.
+pub fn Pass.over(self, part: Expression, place: Place, edit pricer: Pricer) -> Expression {
+  if pricer.is_spent() or not pricer.is_within(@budget()) or signs_in(part) == 0 { return part }
+  if is_too_deep_to_price(part, place.nesting) { return @inside(part, place, edit pricer) }
 
-  best.cost < earlier
+  match self {
+    :first | :later => @rearranged(part, place, edit pricer)
+    :sweeps => swept(@inside(part, place, edit pricer), place.room, edit pricer)
+    :like_terms =>
+      with_like_terms_gathered(@inside(part, place, edit pricer), place.room, edit pricer)
+  }
 }
 
-// `room` is how deep a part may be, and `nesting` is how many sums and products it's in.
-pub data Place { pass: Pass, room: Int = max_formula_depth, nesting: Int = 0 }
-
-pub type Pass =
-  // Unlike a later one, it goes on after `budgets.later_passes`.
-  | first
-  | later
-  // It only multiplies sums out.
-  | sweeps
-  // It only gathers terms that differ in their scalars.
-  | scalars
-
-fn Place.below(self, levels: Int) -> Place { Place { ..self, room: @room - levels } }
-
-// One pass over a part of a plan.
-// allow(may-not-terminate): each call is for a term or a factor of the part.
-pub fn improved(part: Expression, place: Place, edit pricer: Pricer) -> Expression {
-  (signs, size) = (signs_in(part), size_of(part))
-  has_stopped =
-    pricer.is_spent() or (place.pass == :later and not pricer.is_within(budgets.later_passes))
-  if signs == 0 or has_stopped { return part }
-
-  inside = Place { ..place, nesting: place.nesting + 1 }
-  is_deep = is_too_deep_to_price(size, place.nesting)
-  if is_deep or place.pass is :sweeps | :scalars {
-    inner = if is_sum(part) {
-      grouped_like(part, improved_terms(part, inside, edit pricer)).signed()
-    } else {
-      with_factors_improved(part, inside, edit pricer)
-    }
-
-    if is_deep { return inner }
-    if place.pass == :sweeps { return swept(inner, place.room, edit pricer) }
-    groups = like_terms(terms_of(inner), pricer.declared, is_compact)
-    return if groups.is_empty() { inner } else { gathered(inner, groups, place.room, edit pricer) }
-  }
-
+fn Pass.rearranged(self, part: Expression, place: Place, edit pricer: Pricer) -> Expression {
   var best = pricer.counted(part) else return part
-  is_small = signs <= few_signs and size <= small_part and pricer.is_within(budgets.small_parts)
-  if is_small and offer_every_form(edit best, part, place.room, edit pricer) {
+  is_small = size_of(part) <= small_part and has_few_signs(part)
+  if is_small
+      and pricer.is_within(budgets.small_parts)
+      and offer_every_form(edit best, part, place.room, edit pricer) {
     return best.expression
   }
 
   if is_sum(part) {
-    offer_terms(edit best, part, improved_terms(part, inside, edit pricer), place.room, edit pricer)
+    offer_terms(edit best, part, @over_terms(part, place, edit pricer), place.room, edit pricer)
     offer_factors(edit best, place.room, edit pricer)
   } else {
-    product = with_factors_improved(part, inside, edit pricer)
+    product = @over_factors(part, place, edit pricer)
     _ = pricer.offer(edit best, product, place.room)
     sweep(edit best, place.room, edit pricer)
   }
 
   best.expression
+}
+
+// Goes over a part's terms or factors, and does nothing more to the part itself.
+fn Pass.inside(self, part: Expression, place: Place, edit pricer: Pricer) -> Expression {
+  if not is_sum(part) { return @over_factors(part, place, edit pricer) }
+  grouped_like(part, @over_terms(part, place, edit pricer)).signed()
+}
+
+fn Pass.over_terms(self, sum: Expression, place: Place, edit pricer: Pricer) -> List<Term?> {
+  changed_terms(sum, place.room, (term, room) => {
+    @over(term, Place { room, nesting: place.nesting + 1 }, edit pricer)
+  })
+}
+
+// Keeps the product's grouping, so that each factor's room is known.
+fn Pass.over_factors(self, product: Expression, place: Place, edit pricer: Pricer) -> Expression {
+  below = Place { ..place, room: place.room - 1 }
+  match product {
+    :operand(_) | :number(_) | :identity(_) => product
+    :transpose(inner) => :transpose(@over_side(inner, false, below, edit pricer))
+    :inverse(inner) => :inverse(@over_side(inner, true, below, edit pricer))
+    :binary(operator, left, right) => :binary(
+      operator,
+      @over_side(left, operator == :solve_left, below, edit pricer),
+      @over_side(right, operator == :solve_right, below, edit pricer),
+    )
+  }
+}
+
+// A side that's more of the same product isn't rearranged by itself.
+fn Pass.over_side(
+  self,
+  side: Expression,
+  is_inverted: Bool,
+  place: Place,
+  edit pricer: Pricer,
+) -> Expression {
+  if is_inverted or is_sum(side) or shape_of(side, pricer.declared).is_scalar() {
+    return @over(side, Place { ..place, nesting: place.nesting + 1 }, edit pricer)
+  }
+
+  @over_factors(side, place, edit pricer)
 }
 
 // Offers the sum with these terms in place of its own.
@@ -104,35 +129,6 @@ pub fn offer_terms(
   }
 }
 
-// Offers `best` with common factors taken out of its terms.
-pub fn offer_factors(edit best: Priced, room: Int, edit pricer: Pricer) {
-  if pricer.is_spent() { return }
-  groups = groups_of(terms_of(best.expression), longest_common_factor, pricer.declared)
-  shorter = gathered(best.expression, groups, room, edit pricer)
-  _ = pricer.offer(edit best, shorter, room)
-}
-
-fn swept(take part: Expression, room: Int, edit pricer: Pricer) -> Expression {
-  if is_sum(part) or not pieces_of(part, pricer.declared).any(it => is_sum(it.expression)) {
-    return part
-  }
-
-  var best = pricer.planned(part) else return part
-  sweep(edit best, room, edit pricer)
-  best.expression
-}
-
-fn improved_terms(sum: Expression, place: Place, edit pricer: Pricer) -> List<Term?> {
-  levels = levels_of(sum)
-  var terms = List<Term?>()
-  for at, Term { expression, is_negative } in terms_of(sum) {
-    better = improved(expression, place.below(levels[at]), edit pricer)
-    terms.push(Term { expression: better, is_negative })
-  }
-
-  terms
-}
-
 // Puts back each term of `sum` that has lost a property. Without its symmetry, say, a term can add
 // more to the counts of the additions after it than it saves.
 fn with_savings_kept(take terms: List<Term?>, sum: Expression, edit pricer: Pricer) -> List<Term?> {
@@ -146,33 +142,4 @@ fn with_savings_kept(take terms: List<Term?>, sum: Expression, edit pricer: Pric
   }
 
   terms
-}
-
-// Keeps the product's grouping, so that each factor's room is known.
-fn with_factors_improved(product: Expression, place: Place, edit pricer: Pricer) -> Expression {
-  below = place.below(1)
-  match product {
-    :operand(_) | :number(_) | :identity(_) => product
-    :transpose(inner) => :transpose(improved_side(inner, false, below, edit pricer))
-    :inverse(inner) => :inverse(improved_side(inner, true, below, edit pricer))
-    :binary(operator, left, right) => :binary(
-      operator,
-      improved_side(left, operator == :solve_left, below, edit pricer),
-      improved_side(right, operator == :solve_right, below, edit pricer),
-    )
-  }
-}
-
-// A side that's more of the same product isn't rearranged by itself.
-fn improved_side(
-  side: Expression,
-  is_inverted: Bool,
-  place: Place,
-  edit pricer: Pricer,
-) -> Expression {
-  if is_inverted or is_sum(side) or shape_of(side, pricer.declared).is_scalar() {
-    return improved(side, place, edit pricer)
-  }
-
-  with_factors_improved(side, place, edit pricer)
 }

@@ -4,12 +4,12 @@
 // passes go over the plan and keep each change that pays. Short products are also searched one by
 // one.
 import ./budgets
-import ./exhaustive { every_gathering }
+import ./exhaustive { every_gathering, offer_every_form }
 import ./expression { Expression, max_formula_depth }
 import ./limits { few_signs, is_long_sum, is_compact }
 import ./operands { Declared }
 import ./pairs { offer_pairs }
-import ./passes { Place, improved, make_passes, offer_every_form }
+import ./passes { Pass, Place, make_passes }
 import ./planning { Plan }
 import ./pricing { Priced, Pricer }
 import ./splitting { Splitter, splits_of }
@@ -56,7 +56,7 @@ fn gather_scalars(start: Expression, edit best: Priced, edit pricer: Pricer) {
     }
   }
 
-  next = improved(start, Place { pass: :scalars }, edit pricer)
+  next = Pass.like_terms.over(start, Place {}, edit pricer)
   if next != start { _ = pricer.offer(edit best, next, max_formula_depth) }
 }
 

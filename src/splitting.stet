@@ -9,7 +9,7 @@ import ./pricing { Priced, Pricer, fits }
 import ./operands { Declared }
 import ./spelling { spelled }
 import ./spot_check { can_check }
-import ./terms { Term, grouped_like, is_sum, levels_of, signs_in, size_of, terms_of }
+import ./terms { changed_terms, grouped_like, is_sum, signs_in, size_of, terms_of }
 import ./woodbury { has_thin_term, inverses_of, operand_in }
 
 // A formula with some of its sums split, and its plan without any more rearranging.
@@ -185,12 +185,7 @@ fn Splitter.in_part(edit self, part: Expression, place: Place) -> Expression {
   if signs_in(part) == 0 { return part }
   if not is_sum(part) { return @in_product(part, place) }
 
-  levels = levels_of(part)
-  var terms = List<Term?>()
-  for at, Term { expression, is_negative } in terms_of(part) {
-    terms.push(Term { expression: @in_part(expression, place.below(levels[at])), is_negative })
-  }
-
+  terms = changed_terms(part, place.room, (term, room) => @in_part(term, Place { ..place, room }))
   grouped_like(part, terms).signed()
 }
 

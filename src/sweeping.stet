@@ -23,6 +23,17 @@ pub fn sweep(edit best: Priced, room: Int, edit pricer: Pricer) {
   while at < state.pieces.size { at = state.try_sum(at, edit best, edit pricer) + 1 }
 }
 
+// A sum, or a product that has no sum as a factor, stays as it is.
+pub fn swept(take part: Expression, room: Int, edit pricer: Pricer) -> Expression {
+  if is_sum(part) or not pieces_of(part, pricer.declared).any(it => is_sum(it.expression)) {
+    return part
+  }
+
+  var best = pricer.planned(part) else return part
+  sweep(edit best, room, edit pricer)
+  best.expression
+}
+
 type Sweep { pieces: List<Piece>, room: Int, max_size: Int, budget: Budget }
 
 // Multiplies a piece out in the best way that pays, if any does, and returns its place afterward.

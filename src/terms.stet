@@ -38,8 +38,24 @@ pub fn terms_of(sum: Expression, is_negative: Bool = false) -> List<Term> {
   [Term { expression: sum, is_negative }]
 }
 
+// Changes each term and keeps its sign, for `grouped_like` to add them up again. `change` is told
+// how deep its term may be, if the sum is to be at most `room` deep.
+pub fn changed_terms(
+  sum: Expression,
+  room: Int,
+  change: fn(Expression, Int) -> Expression,
+) -> List<Term?> {
+  levels = levels_of(sum)
+  var terms = List<Term?>()
+  for at, Term { expression, is_negative } in terms_of(sum) {
+    terms.push(Term { expression: change(expression, room - levels[at]), is_negative })
+  }
+
+  terms
+}
+
 // How many operations stand above each of the terms.
-pub fn levels_of(sum: Expression, above: Int = 0) -> List<Int> {
+fn levels_of(sum: Expression, above: Int = 0) -> List<Int> {
   if sum is :binary(operator, left, right) and operator.is_sum {
     return levels_of(left, above + 1) + levels_of(right, above + 1)
   }

@@ -7,6 +7,12 @@ test "a sum's terms keep their signs, however it's grouped" {
   expect "{in_a_row(terms[1..]).signed()}" == "-1 * B + (C + D) * E - F'"
 }
 
+test "a changed term keeps its sign, and is told how much room it has" {
+  sum = parse("A - (B - C * D)")
+  terms = changed_terms(sum, 10, (_, room) => :identity(room))
+  expect "{grouped_like(sum, terms).signed()}" == "I(9) - (I(8) - I(8))"
+}
+
 fn without(sum: Str, name: Str) -> Text {
   formula = parse(sum)
   var terms = List<Term?>()

@@ -2,13 +2,14 @@
 // doesn't depend on where it stands, and the time for the whole sum has a limit.
 import ./budgets
 import ./expression { Expression, max_formula_depth }
+import ./gathering { offer_factors }
 import ./limits { few_signs, has_compact_term, holds_long_sum, is_compact, is_long_sum }
-import ./passes { Pass, Place, improved, make_passes, offer_factors, offer_terms }
+import ./passes { Pass, Place, make_passes, offer_terms }
 import ./plain_gains { plain_forms }
 import ./pricing { Priced, Pricer }
 import ./splitting { Splitter }
 import ./spot_check { can_check }
-import ./terms { Term, is_sum, levels_of, signs_in, size_of, terms_of }
+import ./terms { changed_terms, is_sum, signs_in, size_of, terms_of }
 
 // `share` is the work for each of a term's operands. Without passes, it only gets its plain gains.
 data Search { share: Int, makes_passes: Bool }
@@ -41,13 +42,7 @@ pub fn offer_termwise(edit best: Priced, formula: Expression, take splitter: Spl
 }
 
 fn Search.offer(self, edit best: Priced, sum: Expression, edit splitter: Splitter) {
-  levels = levels_of(sum)
-  var terms = List<Term?>()
-  for at, Term { expression, is_negative } in terms_of(sum) {
-    better = @in_term(expression, max_formula_depth - levels[at], edit splitter)
-    terms.push(Term { expression: better, is_negative })
-  }
-
+  terms = changed_terms(sum, max_formula_depth, (term, room) => @in_term(term, room, edit splitter))
   if terms == terms_of(sum).map(term => some(term)) { return }
 
   edit pricer = splitter.pricer
@@ -97,7 +92,7 @@ fn Search.in_term(self, term: Expression, room: Int, edit splitter: Splitter) ->
 // Multiplying out gains the most, so that's all that is done if there's little work left.
 fn after_a_pass(term: Expression, room: Int, edit pricer: Pricer) -> Expression {
   pass: Pass = if pricer.can_afford(budgets.work_to_pass_over(term)) { :first } else { :sweeps }
-  improved(term, Place { pass, room, nesting: 1 }, edit pricer)
+  pass.over(term, Place { room, nesting: 1 }, edit pricer)
 }
 
 // Searches the short terms of each sum that's inside a part.
