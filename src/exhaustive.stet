@@ -1,7 +1,8 @@
 // Lists the rearrangements of a formula that has few sums.
-import ./common_factors { groups_of, like_terms, taken_out }
+import ./common_factors { groups_of, taken_out }
 import ./distributing { multiplied_once }
 import ./expression { Expression, Operator }
+import ./like_terms { groups_of_like_terms }
 import ./multiplying { multiplied_out }
 import ./operands { Declared }
 import ./pieces { simplified }
@@ -35,7 +36,10 @@ fn every_form(formula: Expression, edit pricer: Pricer) -> List<Expression> {
 // Every way to gather terms that differ only in their scalars, in one step.
 pub fn every_gathering(formula: Expression, declared: Declared) -> List<Expression> {
   starts_of(formula, declared).flat_map(start => {
-    anywhere(start, part => taken_out(part, like_terms(terms_of(part), declared, _ => true)))
+    anywhere(
+      start,
+      part => taken_out(part, groups_of_like_terms(terms_of(part), declared, _ => true)),
+    )
   })
 }
 

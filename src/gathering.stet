@@ -1,7 +1,8 @@
 // Takes common factors out of a sum of any length, starting with the one that saves most.
-import ./common_factors { Group, groups_of }
+import ./common_factors { groups_of }
 import ./cost { Count }
 import ./expression { Expression }
+import ./groups { Group }
 import ./limits { longest_common_factor }
 import ./pricing { Priced, Pricer, fits }
 import ./terms { Term, grouped_like, in_a_row, terms_of }
