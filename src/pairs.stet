@@ -1,19 +1,20 @@
-// Splits two sums of a short product at once. What that gives has too many signs for the usual
+// Splits two sums of a compact formula at once. What that gives has too many signs for the usual
 // search of every way, and one split sum often only pays once the other is multiplied out too.
 import ./budgets
+import ./choices { Split, pairs_of }
 import ./expression { Expression, max_formula_depth }
+import ./inverted_sums { InvertedSums }
 import ./multiplying { fully_multiplied_out, multiplied_out }
 import ./operands { Declared }
 import ./passes { make_passes }
 import ./pricing { Priced, Pricer }
-import ./splitting { Split, Splitter }
 import ./spot_check { can_check }
 
 // Every choice is multiplied out in full, and the best of them is then refined.
-pub fn offer_pairs(edit best: Priced, formula: Expression, declared: Declared) {
-  var splitter = Splitter(formula, declared), pricer = Pricer(declared)
-  var found = List<Split>()
-  for form in splitter.pairs(formula) {
+pub fn offer_pairs(edit best: Priced, formula: Expression, sums: InvertedSums) {
+  declared = sums.declared
+  var pricer = Pricer(declared), found = List<Split>()
+  for form in pairs_of(formula, sums) {
     if not can_check(form, formula, declared) { continue }
     var plan = pricer.planned(form) else continue
     for sum in fully_multiplied_out(form, edit pricer) {

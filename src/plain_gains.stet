@@ -1,33 +1,39 @@
-// Finds a short product's plain gains, which come from multiplying out one sum over its neighbours.
+// Finds a compact term's plain gains, which come from multiplying out one sum over its neighbours.
+import ./choices { cheaper_way }
 import ./cost { Count }
 import ./distributing { multiplied_over, runs_around, variations }
 import ./expression { Expression }
+import ./inverted_sums { InvertedSums }
 import ./operands { Declared }
 import ./pieces { Piece, pieces_of, product_of }
 import ./pricing { Pricer }
-import ./splitting { Splitter }
+import ./splitting { split_pieces }
 import ./terms { Term, grouped_like, is_sum, signs_in, terms_of }
 
 // For each sum at any depth, split or not, the part with that sum multiplied out in the best way.
 // allow(may-not-terminate): each call is for a term or a factor of the part.
-pub fn plain_forms(part: Expression, edit splitter: Splitter) -> List<Expression> {
+pub fn plain_forms(
+  part: Expression,
+  inverted: InvertedSums,
+  edit pricer: Pricer,
+) -> List<Expression> {
   if signs_in(part) == 0 { return [] }
-  if is_sum(part) { return in_terms(part, edit splitter) }
+  if is_sum(part) { return in_terms(part, inverted, edit pricer) }
 
-  pieces = pieces_of(part, splitter.pricer.declared)
-  var found = among(pieces, pieces.map(_ => List<Expression>()), edit splitter.pricer)
+  pieces = pieces_of(part, pricer.declared)
+  var found = among(pieces, pieces.map(_ => List<Expression>()), edit pricer)
 
   // While one sum is multiplied out, each of the others is split if that pays among its neighbours.
-  (split, ways) = splitter.by_piece(part)
+  (split, ways) = split_pieces(part, inverted, site => cheaper_way(site, edit pricer))
   if split != pieces or ways.any(it => not it.is_empty()) {
-    found.append(among(split, ways, edit splitter.pricer))
+    found.append(among(split, ways, edit pricer))
   }
 
   for at, piece in pieces {
     forms = if piece.expression is :inverse(inner) {
-      plain_forms(inner, edit splitter).map(it => Expression.inverse(it))
+      plain_forms(inner, inverted, edit pricer).map(it => Expression.inverse(it))
     } else {
-      plain_forms(piece.expression, edit splitter)
+      plain_forms(piece.expression, inverted, edit pricer)
     }
 
     for form in take forms { found.push(product_of(replaced(pieces, at, form))) }
@@ -36,11 +42,11 @@ pub fn plain_forms(part: Expression, edit splitter: Splitter) -> List<Expression
   found
 }
 
-fn in_terms(sum: Expression, edit splitter: Splitter) -> List<Expression> {
+fn in_terms(sum: Expression, inverted: InvertedSums, edit pricer: Pricer) -> List<Expression> {
   terms = terms_of(sum)
   var found = List<Expression>()
   for at, term in terms {
-    for expression in plain_forms(term.expression, edit splitter) {
+    for expression in plain_forms(term.expression, inverted, edit pricer) {
       var slots = terms.map(it => some(it))
       slots[at] = Term { expression, is_negative: term.is_negative }
       found.push(grouped_like(sum, slots).signed())

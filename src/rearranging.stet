@@ -4,15 +4,16 @@
 // passes go over the plan and keep each change that pays. Short products are also searched one by
 // one.
 import ./budgets
+import ./choices { splits_of }
 import ./exhaustive { every_gathering, offer_every_form }
 import ./expression { Expression, max_formula_depth }
+import ./inverted_sums { InvertedSums }
 import ./limits { few_signs, is_long_sum, is_compact }
 import ./operands { Declared }
 import ./pairs { offer_pairs }
 import ./passes { Pass, Place, make_passes }
 import ./planning { Plan }
 import ./pricing { Priced, Pricer }
-import ./splitting { Splitter, splits_of }
 import ./termwise { offer_termwise }
 import ./terms { signs_in }
 
@@ -26,8 +27,8 @@ pub fn rearranged(plan: Plan, declared: Declared) -> Expression? {
 
   // If a sum may be split, `with_sums_split` goes through the terms, whether it splits them or not.
   if signs_in(formula) > few_signs {
-    splitter = Splitter(formula, declared)
-    if not splitter.has_sums() { _ = offer_termwise(edit best, formula, splitter) }
+    sums = InvertedSums(formula, declared)
+    if sums.count() == 0 { _ = offer_termwise(edit best, formula, sums) }
   }
 
   if best.cost < plan.after.cost { best.expression } else { none }
@@ -64,15 +65,15 @@ fn gather_scalars(start: Expression, edit best: Priced, edit pricer: Pricer) {
 pub fn with_sums_split(plan: Plan, declared: Declared) -> Expression? {
   formula = plan.before.expression
   if signs_in(formula) == 0 { return none }
-  splitter = Splitter(formula, declared)
-  if not splitter.has_sums() { return none }
+  sums = InvertedSums(formula, declared)
+  if sums.count() == 0 { return none }
 
   var best = Priced.of(plan.after)
-  termwise = offer_termwise(edit best, formula, splitter)
+  termwise = offer_termwise(edit best, formula, sums)
 
   // A long sum whose terms took much work can't afford to be searched as a whole too.
   var work = if is_long_sum(formula) { termwise } else { 0 }
-  splits = if not budgets.all_splits.covers(work) { [] } else { splits_of(plan, declared) }
+  splits = if not budgets.all_splits.covers(work) { [] } else { splits_of(plan, sums) }
   for split in splits {
     if not budgets.all_splits.covers(work) { break }
     var pricer = pricer_for(formula, declared)
@@ -82,7 +83,7 @@ pub fn with_sums_split(plan: Plan, declared: Declared) -> Expression? {
   }
 
   if signs_in(formula) <= few_signs and is_compact(formula) {
-    offer_pairs(edit best, formula, declared)
+    offer_pairs(edit best, formula, sums)
   }
 
   var starts = splits.map(split => split.formula).filter(it => signs_in(it) <= few_signs)
