@@ -10,7 +10,7 @@ import ./src/operands as declarations { Declared, declare }
 import ./src/parser
 import ./src/planning { checked, is_best_proposal, is_plan_for }
 import ./src/problem
-import ./src/rearranging { rearranged, with_scalars_gathered, with_sums_split }
+import ./src/rearranging { propose }
 import ./src/shapes
 import ./src/spot_check { agrees }
 
@@ -83,9 +83,10 @@ pub fn plan_expression(formula: Expression, operands: [Operand], across_sums: Bo
   usual = planning.within_sums(formula, declared)
   if not across_sums { return usual }
 
-  searched = cheaper_of(usual, rearranged(usual, declared), declared)
-  unsplit = cheaper_of(searched, with_scalars_gathered(searched, declared), declared)
-  cheaper_of(unsplit, with_sums_split(searched, declared), declared)
+  // src/stages.stet says what each of these rounds does for which formulas.
+  searched = cheaper_of(usual, propose(:rearranging, usual, declared), declared)
+  unsplit = cheaper_of(searched, propose(:gathering, searched, declared), declared)
+  cheaper_of(unsplit, propose(:splitting, searched, declared), declared)
 }
 
 fn cheaper_of(take kept: Plan, proposal: Expression?, declared: Declared) -> Plan {
@@ -120,8 +121,8 @@ spec fn usual_plan(formula: Expression, operands: [Operand]) -> Plan fails Probl
 // The plan with the option, but without the Woodbury identity.
 spec fn unsplit_plan(formula: Expression, operands: [Operand]) -> Plan fails Problem {
   (usual, declared) = (usual_plan(formula, operands), declare(operands))
-  searched = with_proposal(usual, rearranged(usual, declared), declared)
-  with_proposal(searched, with_scalars_gathered(searched, declared), declared)
+  searched = with_proposal(usual, propose(:rearranging, usual, declared), declared)
+  with_proposal(searched, propose(:gathering, searched, declared), declared)
 }
 
 spec fn with_proposal(kept: Plan, proposal: Expression?, declared: Declared) -> Plan {

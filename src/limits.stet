@@ -44,6 +44,11 @@ pub fn holds_long_sum(part: Expression) -> Bool {
   }
 }
 
+// Whether taking out common factors has made a plan a quarter smaller than its formula.
+pub fn is_much_smaller(plan: Expression, formula: Expression) -> Bool {
+  4 * size_of(plan) <= 3 * size_of(formula)
+}
+
 pub const max_passes = 8
 
 // In a pass, a part of up to this size that has few signs gets every rearrangement tried.

@@ -5,44 +5,43 @@ import ./choices { likeliest_choices }
 import ./expression { Expression, max_formula_depth }
 import ./gathering { offer_factors }
 import ./inverted_sums { InvertedSums }
-import ./limits { few_signs, has_compact_term, holds_long_sum, is_compact, is_long_sum }
+import ./limits { is_compact }
 import ./passes { Pass, Place, make_passes, offer_terms }
 import ./plain_gains { plain_forms }
+import ./planning { Plan }
 import ./pricing { Priced, Pricer }
 import ./spot_check { can_check }
+import ./stages { Effort }
 import ./terms { changed_terms, is_sum, signs_in, size_of, terms_of }
 
-// `share` is the work for each of a term's operands. Without passes, it only gets its plain gains.
-data Search { sums: read InvertedSums, share: Int, makes_passes: Bool }
+// Returns the work that it took.
+pub fn offer_termwise(edit best: Priced, plan: Plan, sums: InvertedSums, effort: Effort) -> Int {
+  formula = plan.before.expression
+  plain = TermSearch {
+    sums,
+    share_per_operand: budgets.share_per_operand(formula),
+    makes_passes: false,
+  }
 
-// `best` is the formula's plan so far. Terms have their sums split where that pays. Returns the
-// work that it took.
-pub fn offer_termwise(edit best: Priced, formula: Expression, sums: InvertedSums) -> Int {
-  if not has_compact_term(formula) and not holds_long_sum(formula) { return 0 }
-  share = budgets.share_per_operand(formula)
+  full = TermSearch { ..plain, makes_passes: true }
   var pricer = Pricer(sums.declared, :exact_at_first)
-
-  // If many solves have become one, the sums are better split in the plan.
-  plan = copy best.expression
-  is_gathered =
-    sums.count() > 0 and is_long_sum(formula) and 4 * size_of(plan) <= 3 * size_of(formula)
-
-  // With few signs and one sum to split, the searches of the whole formula make passes enough.
-  is_simple = signs_in(formula) <= few_signs and sums.count() == 1
-  Search { sums, share, makes_passes: not is_gathered and not is_simple }.offer(
-    edit best,
-    formula,
-    edit pricer,
-  )
-  if is_gathered {
-    own = sums.for_plan()
-    Search { sums: own, share, makes_passes: true }.offer(edit best, plan, edit pricer)
+  match effort {
+    :plain_gains => plain.offer(edit best, formula, edit pricer)
+    :full => full.offer(edit best, formula, edit pricer)
+    :full_in_plan => {
+      plain.offer(edit best, formula, edit pricer)
+      own_sums = sums.for_plan()
+      TermSearch { ..full, sums: own_sums }.offer(edit best, plan.after.expression, edit pricer)
+    }
   }
 
   pricer.work
 }
 
-fn Search.offer(self, edit best: Priced, sum: Expression, edit pricer: Pricer) {
+// Without passes, a term only gets its plain gains.
+data TermSearch { sums: read InvertedSums, share_per_operand: Int, makes_passes: Bool }
+
+fn TermSearch.offer(self, edit best: Priced, sum: Expression, edit pricer: Pricer) {
   terms = changed_terms(sum, max_formula_depth, (term, room) => @in_term(term, room, edit pricer))
   if terms == terms_of(sum).map(term => some(term)) { return }
 
@@ -59,10 +58,11 @@ fn Search.offer(self, edit best: Priced, sum: Expression, edit pricer: Pricer) {
 }
 
 // The result is at most `room` deep, if the term is.
-fn Search.in_term(self, term: Expression, room: Int, edit pricer: Pricer) -> Expression {
+fn TermSearch.in_term(self, term: Expression, room: Int, edit pricer: Pricer) -> Expression {
   if signs_in(term) == 0 { return term }
-  (start, allowed) = (pricer.work, @share * size_of(term))
-  pricer.start_job(budgets.for_plain_gains(start, allowed))
+
+  (start, share) = (pricer.work, @share_per_operand * size_of(term))
+  pricer.start_job(budgets.for_plain_gains(start, share))
   var forms = [term].list()
   if is_compact(term) {
     forms.append(plain_forms(term, @sums, edit pricer))
@@ -71,10 +71,9 @@ fn Search.in_term(self, term: Expression, room: Int, edit pricer: Pricer) -> Exp
   }
 
   if @makes_passes {
-    split =
-      likeliest_choices(term, @sums, room, edit pricer).filter_map(form => pricer.planned(form))
-    plans = [split.min_by(plan => plan.cost), pricer.planned(term)].filter_map(it => it)
-    pricer.start_job(budgets.for_term_pass(start, pricer.work, allowed))
+    // If inner terms were searched, this goes on with the last one's budget.
+    plans = @starts_for_passes(term, room, edit pricer)
+    pricer.start_job(budgets.for_term_pass(start, pricer.work, share))
     for plan in plans { forms.push(after_a_pass(plan.expression, room, edit pricer)) }
   }
 
@@ -88,15 +87,27 @@ fn Search.in_term(self, term: Expression, room: Int, edit pricer: Pricer) -> Exp
   best.expression
 }
 
+// The term's plan with its likeliest choice of splits, and with none.
+fn TermSearch.starts_for_passes(
+  self,
+  term: Expression,
+  room: Int,
+  edit pricer: Pricer,
+) -> List<Priced> {
+  choices = likeliest_choices(term, @sums, room, edit pricer)
+  split = choices.filter_map(form => pricer.planned(form)).min_by(plan => plan.cost)
+  [split, pricer.planned(term)].filter_map(it => it)
+}
+
 // Multiplying out gains the most, so that's all that is done if there's little work left.
 fn after_a_pass(term: Expression, room: Int, edit pricer: Pricer) -> Expression {
   pass: Pass = if pricer.can_afford(budgets.work_to_pass_over(term)) { :first } else { :sweeps }
   pass.over(term, Place { room, nesting: 1 }, edit pricer)
 }
 
-// Searches the short terms of each sum that's inside a part.
+// Searches the compact terms of each sum that's inside a part.
 // allow(may-not-terminate): each call is for a term or a factor of the part.
-fn Search.in_inner_terms(
+fn TermSearch.in_inner_terms(
   self,
   part: Expression,
   edit pricer: Pricer,
