@@ -28,8 +28,11 @@ pub fn propose(round: Round, plan: Plan, declared: Declared) -> Expression? {
         offer_rearranged(edit best, formula, edit pricer)
       }
       :terms(effort) => work_on_terms = offer_termwise(edit best, plan, sums, effort)
-      :like_terms =>
-        offer_gathered(edit best, [formula, plan.after.expression], pricer_for(formula, declared))
+      :like_terms => offer_gathered(
+        edit best,
+        [copy formula, copy plan.after.expression],
+        pricer_for(formula, declared),
+      )
       :each_split => splits = offer_splits(edit best, plan, sums, work_on_terms)
       :pairs => offer_pairs(edit best, formula, sums)
       :like_terms_in_splits => {

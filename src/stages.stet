@@ -1,10 +1,10 @@
 // Says which stages of the search across sums a formula gets, and in what order.
+import ./expression { Expression }
 import ./inverted_sums { InvertedSums }
 import ./limits {
   has_compact_term, has_few_signs, holds_long_sum, is_compact, is_long_sum, is_much_smaller,
 }
 import ./planning { Plan }
-import ./expression { Expression }
 
 // `plan_expression` goes through these in order, and keeps what one proposes if it counts less. The
 // last two each start from the plan that the first left.

@@ -95,8 +95,8 @@ fn TermSearch.starts_for_passes(
   edit pricer: Pricer,
 ) -> List<Priced> {
   choices = likeliest_choices(term, @sums, room, edit pricer)
-  split = choices.filter_map(form => pricer.planned(form)).min_by(plan => plan.cost)
-  [split, pricer.planned(term)].filter_map(it => it)
+  splits = choices.filter_map(form => pricer.planned(form))
+  [splits.min_by(plan => plan.cost), pricer.planned(term)].filter_map(it => it)
 }
 
 // Multiplying out gains the most, so that's all that is done if there's little work left.
