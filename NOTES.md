@@ -21,7 +21,6 @@
 - Every declaration is checked, even of an operand that the formula doesn't use.
 - A 1×1 matrix is a scalar in a product or a solve, but not in a sum, so `A + 1` is a mismatch. For a square A, `s / A` and `A \ s` are each one step, which counts what `s * inv(A)` does.
 - `-A` is `-1 * A`, and counts one operation for each entry.
-- If something that's inverted is singular, the formula has no value, and nothing is promised of the plan, which may have one: `inv(A) * A` becomes the identity.
 - In a mismatch, a sum gets its sizes from its first term, and a scalar gives none to what it scales.
 - The limit on depth goes for the plan too, so a formula is refused if its plan without `across_sums` would be more than 2,000 deep.
 
@@ -34,7 +33,7 @@
 - An operand that's declared as the identity appears in a plan as `I(n)`, or as `1` if it's 1×1.
 
 ### Cancelling
-- A matrix or a product cancels with its inverse only if nothing but scalars stands between them, so a diagonal matrix stops it. Scalars among the product's factors or inside the inverse don't stop it, and they stay where they were.
+- A matrix or a product cancels with its inverse if only scalars stand between them, so a diagonal matrix stops it. Scalars among the product's factors or inside the inverse don't, and they stay where they were.
 - Where there's a choice of what cancels, it's made as if the scalars weren't there, and parentheses decide between two cancellations that overlap. So `inv(X' * X * A) * X' * X * A / A * v` becomes `A \ v`, but with `(A / A)` the large inverse stays.
 - Sums and products are compared wherever their scalars stand. So `inv(s * A + B) * (A * s + B)` cancels, and `s * A + s * A'` is known to be symmetric. For this, `A + A'` and `A' + A` are the same sum.
 - A scalar cancels with its inverse also from inside an inverted product or a 1×1 product, but not from inside a sum. The scalar may itself be a 1×1 sum or product, such as `n - 1` or `y' * y`.
