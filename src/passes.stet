@@ -40,7 +40,7 @@ pub fn make_passes(edit best: Priced, first: Pass, edit pricer: Pricer) {
   }
 }
 
-// allow(may-not-terminate): each call is for a term or a factor of the part.
+// One pass over a part of a plan.
 pub fn Pass.over(self, part: Expression, place: Place, edit pricer: Pricer) -> Expression {
   if pricer.is_spent() or not pricer.is_within(@budget()) or signs_in(part) == 0 { return part }
   if is_too_deep_to_price(part, place.nesting) { return @inside(part, place, edit pricer) }
@@ -80,6 +80,7 @@ fn Pass.inside(self, part: Expression, place: Place, edit pricer: Pricer) -> Exp
   grouped_like(part, @over_terms(part, place, edit pricer)).signed()
 }
 
+// allow(may-not-terminate): each call is for a term or a factor of the part.
 fn Pass.over_terms(self, sum: Expression, place: Place, edit pricer: Pricer) -> List<Term?> {
   changed_terms(sum, place.room, (term, room) => {
     @over(term, Place { room, nesting: place.nesting + 1 }, edit pricer)
