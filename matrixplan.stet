@@ -6,6 +6,7 @@ import scan
 import ./src/analysis { describes }
 import ./src/expression
 import ./src/facts
+import ./src/inverted_sums { InvertedSums }
 import ./src/operands as declarations { Declared, declare }
 import ./src/parser
 import ./src/planning { checked, is_best_proposal, is_plan_for }
@@ -83,10 +84,11 @@ pub fn plan_expression(formula: Expression, operands: [Operand], across_sums: Bo
   usual = planning.within_sums(formula, declared)
   if not across_sums { return usual }
 
-  // src/stages.stet says what each of these rounds does for which formulas.
-  searched = cheaper_of(usual, propose(:rearranging, usual, declared), declared)
-  unsplit = cheaper_of(searched, propose(:gathering, searched, declared), declared)
-  cheaper_of(unsplit, propose(:splitting, searched, declared), declared)
+  // src/stages.stet says what each round does for which formulas.
+  sums = InvertedSums(formula, declared)
+  searched = cheaper_of(usual, propose(:rearranging, usual, sums), declared)
+  unsplit = cheaper_of(searched, propose(:gathering, searched, sums), declared)
+  cheaper_of(unsplit, propose(:splitting, searched, sums), declared)
 }
 
 fn cheaper_of(take kept: Plan, proposal: Expression?, declared: Declared) -> Plan {
@@ -121,8 +123,9 @@ spec fn usual_plan(formula: Expression, operands: [Operand]) -> Plan fails Probl
 // The plan with the option, but without the Woodbury identity.
 spec fn unsplit_plan(formula: Expression, operands: [Operand]) -> Plan fails Problem {
   (usual, declared) = (usual_plan(formula, operands), declare(operands))
-  searched = with_proposal(usual, propose(:rearranging, usual, declared), declared)
-  with_proposal(searched, propose(:gathering, searched, declared), declared)
+  sums = InvertedSums(formula, declared)
+  searched = with_proposal(usual, propose(:rearranging, usual, sums), declared)
+  with_proposal(searched, propose(:gathering, searched, sums), declared)
 }
 
 spec fn with_proposal(kept: Plan, proposal: Expression?, declared: Declared) -> Plan {

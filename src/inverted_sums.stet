@@ -5,7 +5,7 @@ import ./limits { large_sum }
 import ./operands { Declared }
 import ./pieces { Piece, pieces_of, shape_of_run }
 import ./spelling { spelled }
-import ./terms { size_of }
+import ./terms { signs_in, size_of }
 import ./woodbury { has_thin_term, inverses_of, operand_in }
 
 pub type InvertedSums {
@@ -19,7 +19,12 @@ pub type InvertedSums {
 }
 
 pub fn InvertedSums.new(formula: Expression, declared: Declared) -> InvertedSums {
-  inverted = inverted_pieces(formula, declared)
+  inverted: List<Piece> = if signs_in(formula) == 0 {
+    []
+  } else {
+    inverted_pieces(formula, declared)
+  }
+
   InvertedSums {
     declared,
     thin: inverted.map(piece => piece.expression).filter(it => has_thin_term(it, declared)),

@@ -14,12 +14,12 @@ import ./stages { Round, stages_of }
 import ./termwise { offer_termwise }
 import ./terms { signs_in }
 
-// Proposes a plan that has the formula's value, and counts less than `plan.after`.
-pub fn propose(round: Round, plan: Plan, declared: Declared) -> Expression? {
-  formula = plan.before.expression
+// Proposes a plan that has the formula's value, and counts less than `plan.after`. `sums` are the
+// formula's.
+pub fn propose(round: Round, plan: Plan, sums: InvertedSums) -> Expression? {
+  (formula, declared) = (plan.before.expression, sums.declared)
   if signs_in(formula) == 0 { return none }
 
-  sums = InvertedSums(formula, declared)
   var best = Priced.of(plan.after), work_on_terms = 0, splits = List<Split>()
   for stage in stages_of(round, plan, sums) {
     match stage {
