@@ -1,4 +1,4 @@
-// Times planning across sums, for the scripts in test/ and slow/.
+// Times planning across sums, for the programs in test/, tests/timed and slow/.
 import matrixplan { plan }
 import ./formulas { numbered, operands_for }
 

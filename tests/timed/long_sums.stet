@@ -1,4 +1,5 @@
 // Plans sums of 200 short products that are hard to search, each within ten seconds.
+// test/long_sums.sh builds and runs it.
 import /tests/support/timing { Trial }
 
 // A term, in which # stands for its number, and the most that the sum may count.
